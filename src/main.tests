@@ -1,0 +1,110 @@
+// These tests run the real server on a simulated network, disk and clock.
+import multipart
+import tasks
+import server/access_test { Customer }
+import server/request_search
+import server/scenarios { Reply, TestClient, anonymous, as_user, day, kill, start, wait }
+
+with scenarios
+
+fn with_server(scenario: fn()) { scenarios.run(main, scenario) }
+
+fn sign_up(name: Str) -> TestClient {
+  as_user(name).with_login(anonymous().post("/join", "name={name}&password={name}+password", :form))
+}
+
+fn log_in(name: Str) -> TestClient {
+  as_user(name)
+    .with_login(anonymous().post("/login", "name={name}&password={name}+password", :form))
+}
+
+fn send_form(client: TestClient, name: Str, parts: [multipart.Part]) -> Reply {
+  form = multipart.encode(parts)
+  client.with_header("content-type", form.content_type)
+    .call_with_bytes("PUT", "/runs/{name}", form.body)
+}
+
+fn upload(client: TestClient, name: Str, manifest: Str) -> Reply {
+  send_form(client, name, [:file("manifest", "samples.csv", "text/csv", manifest)])
+}
+
+const two_donors = "sample_id,group\nS1,donor 1\nS2,donor 1\nS3,donor 2\n"
+const one_donor = "sample_id,group\nS9,donor 9\n"
+
+test "a run survives a crash, and its name can't be used for another" {
+  with_server(() => {
+    ann = sign_up("ann")
+    first = upload(ann, "monday", two_donors)
+    expect first.status() == 201
+
+    kill()
+    start([])
+    again = upload(ann, "monday", two_donors)
+    expect again.status() == 200 and again.body == first.body
+    expect upload(ann, "monday", one_donor).text_at("error") == "name_taken"
+    expect upload(sign_up("bo"), "monday", one_donor).status() == 201
+  })
+}
+
+test "an upload needs a plain name, a manifest and someone who is signed in" {
+  with_server(() => {
+    ann = sign_up("ann")
+    for name in ["a%20b", "a%22b", "a.b", "a".repeat(65)] {
+      expect upload(ann, name, one_donor).text_at("field") == "name"
+    }
+
+    expect send_form(ann, "a", [:field("manifest", one_donor)]).text_at("field") == "manifest"
+    expect upload(anonymous(), "a", one_donor).status() == 401
+  })
+}
+
+test "when two uploads want the same name at once, only one gets it" {
+  with_server(() => {
+    ann = sign_up("ann")
+    manifests = [one_donor, two_donors]
+    statuses =
+      simulate(only: [], () => tasks.map_index(2, i => upload(ann, "a", manifests[i]).status()))
+    expect statuses.has(201) and statuses.has(409)
+  })
+}
+
+// This runs many times, each with a different fault inside `simulate`: a crash, a power loss, a
+// full disk or a failed sync, at each write and sync in turn.
+test "whatever fails, an acknowledged run is kept, and an upload can be sent again" {
+  with_server(() => {
+    ann = sign_up("ann")
+    replies = simulate(() => tasks.map_index(2, i => upload(ann, "run-{i}", two_donors)))
+    for i, reply in replies {
+      retry = upload(ann, "run-{i}", two_donors)
+      expect retry.status() is 200 | 201
+      if reply.end is :status(201) { expect retry.status() == 200 and retry.body == reply.body }
+    }
+  })
+}
+
+// The next two tests find each route by themselves, but can't make up a form with a file, so
+// this sends one.
+fn set_up_customer(name: Str) -> Customer {
+  (owner, spare) = (sign_up(name), log_in(name))
+  expect upload(owner, "{name}-run", "sample_id,group\n{name}-sample,{name}-donor\n").status()
+    == 201
+  Customer { people: [owner], leavers: [(spare, spare.new_request("POST", "/logout", ""))] }
+}
+
+test "each route keeps technicians apart" {
+  set_time_limit(5m)
+  access_test.run(with_server, set_up_customer)
+}
+
+test "no sequence of requests breaks a rule" (seed: request_search.Seed) {
+  request_search.run(with_server, seed, set_up_customer)
+}
+
+test "an old session needs the password to delete the account" {
+  with_server(() => {
+    ann = sign_up("ann")
+    wait(day)
+    expect ann.delete("/me").status() == 403
+    expect ann.call("DELETE", "/me", `{"password":"ann password"}`).status() == 204
+  })
+}

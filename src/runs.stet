@@ -1,0 +1,64 @@
+// The routes for a technician's runs.
+import error
+import json { Json }
+import multipart
+import streams
+import server/attachments
+import server/http { Request, Response, SignedIn }
+import server/private_rows { Private }
+import server/rules
+import server/verbs { Verbs }
+import ./access
+import ./state { database, Run }
+
+const max_upload_bytes = 4 << 20
+
+pub fn add_routes(edit router: http.Router<Text>) {
+  router.with(http.Options { max_body: max_upload_bytes }, group => {
+    group.write("PUT /runs/:name", create)
+  })
+}
+
+// A run's name goes in URLs and in the names of its downloads, so it's kept plain.
+const name_characters = ascii_set_where(c => c.is_letter() or c.is_digit() or c is '-' | '_')
+type RunName = Text where 1 <= it.size <= 64 and it.bytes.all(c => name_characters.has(c))
+
+data RunResponse is Json { name: Text, created_at: Moment, manifest_sha256: Text }
+
+fn describe(name: Str, run: Run) -> RunResponse {
+  RunResponse { name, created_at: run.created_at, manifest_sha256: run.manifest.sha256 }
+}
+
+// The technician names the run, so an upload that's sent again finds the first one's run, and
+// doesn't save a second.
+fn create(caller: SignedIn<Text>, name: Str, form: multipart.Form) -> Response {
+  _ = error.check_field("name", RunName.of(name), "must be 1 to 64 letters, digits, - or _")
+  upload = error.check_field("manifest", form.file("manifest"), "is needed, as a file")
+
+  var sent: Size = 0
+  attachments.create(
+    rules.caller(caller),
+    caller.id,
+    database.upload_folder(),
+    max_upload_bytes,
+    () => streams.next_from(upload.content, edit sent),
+    database,
+    (state, tx, file) => {
+      viewer = access.writer_for(tx)
+      run = Run { created_at: tx.now, manifest: file }
+      if access.find_run(state, viewer, name) is some(saved) {
+        if not is_same_upload(saved, run) {
+          fail error.conflict("you have a different run with that name", code: "name_taken")
+        }
+
+        return http.json_of(200, describe(name, saved))
+      }
+
+      response = http.json_of(201, describe(name, run))
+      state.runs.insert(viewer.key(name), Private(tx.user_id, run))
+      response
+    },
+  )
+}
+
+fn is_same_upload(a: Run, b: Run) -> Bool { a.manifest.sha256 == b.manifest.sha256 }

@@ -1,0 +1,49 @@
+// The stored data, and the rules that it follows. Rows are kept in memory, and each change is
+// synced to a log on disk before its response is sent.
+import server/attachments
+import server/private_rows { Private }
+import server/saved_state { Tx }
+import server/store
+
+pub const max_runs_per_technician = 10_000
+
+pub data Run { created_at: Moment, manifest: attachments.File }
+
+// A run's key is its owner and its name. Only access.stet can look inside a `Private` row, so a
+// handler that finds the wrong run can't show it.
+pub type State { pub runs: store.Table<(Text, Text), Private<Run>> = store.Table() }
+pub State is store.Tables
+
+pub const database = saved_state.Database<State>.new()
+
+// Deletes a removed member's runs. The library calls it as that member.
+pub fn State.remove_member(edit self, edit tx: Tx, _member_id: Str) {
+  State { runs: _ } = self  // A new table won't compile until it's listed here.
+  _ = @runs.remove_range(:under(tx.user_id))
+}
+
+pub State is saved_state.Stored {
+  keeps_members = true
+  keeps_files = true
+
+  // This runs after every change, whichever route made it. If a rule is broken, nothing is saved.
+  fn rules(before: State, after: State, edit tx: Tx) {
+    State { runs } = after  // A new table won't compile until it's listed here.
+
+    only_own_runs = runs.all_changes(before.runs, ((owner, _), _, _) => owner == tx.user_id)
+    tx.guard_rule("a technician can add or remove only their own runs", only_own_runs)
+
+    true_owner = runs.all_new_values(before.runs, row => row.owner, id => id == tx.user_id)
+    tx.guard_rule("a run belongs to the technician who made it", true_owner)
+
+    never_edited = runs.all_changes(before.runs, (_, was, now) => was is none or now is none)
+    tx.guard_rule("a saved run never changes", never_edited)
+
+    run_count = runs.count_under(tx.user_id)
+    tx.guard_rule(
+      "a technician's runs are within their quota",
+      run_count <= max_runs_per_technician or run_count <= before.runs.count_under(tx.user_id),
+      message: "You have too many runs. Delete some first.",
+    )
+  }
+}
