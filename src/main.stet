@@ -3,6 +3,7 @@
 // the rules that must always hold.
 
 import cores
+import json { Json }
 import settings
 import system
 import server/auth
@@ -11,8 +12,10 @@ import server/http
 import server/members
 import server/private_rows
 import server/saved_state
+import server/verbs { Verbs }
 import ./access
 import ./accounts
+import ./protocols { Protocol }
 import ./runs
 import ./state { database }
 
@@ -26,7 +29,14 @@ claim never uses private_rows.read_as except [access.viewer_for, access.writer_f
 fn add_routes(edit router: http.Router<Text>) {
   accounts.add_routes(edit router)
   runs.add_routes(edit router)
+  router.read("GET /protocols", list_protocols)
   router.health("/healthz", () => true)
+}
+
+data ProtocolList is Json { protocols: List<protocols.Description> }
+
+fn list_protocols(_: http.Anyone) -> ProtocolList {
+  ProtocolList { protocols: Protocol.all.map(protocol => protocol.description()) }
 }
 
 fn sign_in(request: http.SignInRequest) -> auth.SignIn<Text> {

@@ -31,6 +31,17 @@ fn upload(client: TestClient, name: Str, manifest: Str) -> Reply {
 const two_donors = "sample_id,group\nS1,donor 1\nS2,donor 1\nS3,donor 2\n"
 const one_donor = "sample_id,group\nS9,donor 9\n"
 
+test "anyone can see where each protocol puts its controls" {
+  with_server(() => {
+    listed = anonymous().get("/protocols")
+    expect listed.int_at("protocols.size") == 4
+    expect listed.text_at("protocols.0.name") == "elisa"
+    expect listed.int_at("protocols.0.samples_per_plate") == 80
+    expect listed.json_at("protocols.0.blanks") == `["H1","H2"]`
+    expect listed.json_at("protocols.0.standards.8") == `{"well":"B2","standard":2}`
+  })
+}
+
 test "a run survives a crash, and its name can't be used for another" {
   with_server(() => {
     ann = sign_up("ann")

@@ -1,0 +1,60 @@
+// The protocols that a run can follow, and where each one fixes its controls.
+import json { Json }
+import ./wells { Well, column_of, row_of, well_count, well_name }
+
+pub type Protocol = elisa | qpcr | bca | viability
+pub Protocol is Json
+
+// A standard's number is its point on the standard curve, counting from 1.
+pub type Control = blank | standard(Int)
+
+// Returns none for a well that's left for samples.
+pub fn Protocol.control_at(self, well: Well) -> Control? {
+  (row, column) = (row_of(well), column_of(well))
+  match self {
+    :elisa => if column < 2 { standard_or_blank(row, standards: 7) } else { none }
+    :qpcr => if column < 1 { standard_or_blank(row, standards: 6) } else { none }
+    :bca => if column < 3 { standard_or_blank(row, standards: 7) } else { none }
+    :viability => match (row, column) {
+      (0 | 7, _) | (_, 0 | 11) => :blank
+      (_, 1) => :standard(row)
+      else => none
+    }
+  }
+}
+
+// A column of controls has the standards from the top down, and blanks below them.
+fn standard_or_blank(row: Int, standards: Int) -> Control {
+  if row < standards { :standard(row + 1) } else { :blank }
+}
+
+pub fn Protocol.sample_wells(self) -> List<Well> {
+  var found = List<Well>()
+  for well in 0..well_count {
+    if @control_at(well) is none { found.push(well) }
+  }
+
+  found
+}
+
+pub data StandardWell is Json { well: Text, standard: Int }
+
+pub data Description is Json {
+  name: Protocol,
+  samples_per_plate: Int,
+  blanks: List<Text> = [],
+  standards: List<StandardWell> = [],
+}
+
+pub fn Protocol.description(self) -> Description {
+  var description = Description { name: self, samples_per_plate: @sample_wells().size }
+  for well in 0..well_count {
+    match @control_at(well) else continue {
+      :blank => description.blanks.push(well_name(well))
+      :standard(standard) =>
+        description.standards.push(StandardWell { well: well_name(well), standard })
+    }
+  }
+
+  description
+}

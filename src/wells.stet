@@ -1,0 +1,19 @@
+// The geometry of a 96-well plate: eight rows, A to H, by twelve columns, 1 to 12.
+
+pub const row_count = 8
+pub const column_count = 12
+pub const well_count = row_count * column_count
+
+// Wells are numbered down each column in turn, as a pipetting robot visits them: A1 is 0, B1 is 1
+// and A2 is 8.
+pub type Well = Int where 0 <= it < well_count
+
+// Rows and columns count from 0.
+pub fn row_of(well: Well) -> Int { well % row_count }
+pub fn column_of(well: Well) -> Int { well / row_count }
+
+pub fn well_name(well: Well) -> Text { "{Char("ABCDEFGH"[row_of(well)])}{column_of(well) + 1}" }
+
+pub fn share_an_edge(a: Well, b: Well) -> Bool {
+  (row_of(a) - row_of(b)).abs() + (column_of(a) - column_of(b)).abs() == 1
+}
