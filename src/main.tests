@@ -24,8 +24,11 @@ fn send_form(client: TestClient, name: Str, parts: [multipart.Part]) -> Reply {
     .call_with_bytes("PUT", "/runs/{name}", form.body)
 }
 
-fn upload(client: TestClient, name: Str, manifest: Str) -> Reply {
-  send_form(client, name, [:file("manifest", "samples.csv", "text/csv", manifest)])
+fn upload(client: TestClient, name: Str, manifest: Str, protocol: Str = "elisa") -> Reply {
+  send_form(client, name, [
+    :file("manifest", "samples.csv", "text/csv", manifest),
+    :field("protocol", protocol),
+  ])
 }
 
 const two_donors = "sample_id,group\nS1,donor 1\nS2,donor 1\nS3,donor 2\n"
@@ -53,11 +56,12 @@ test "a run survives a crash, and its name can't be used for another" {
     again = upload(ann, "monday", two_donors)
     expect again.status() == 200 and again.body == first.body
     expect upload(ann, "monday", one_donor).text_at("error") == "name_taken"
+    expect upload(ann, "monday", two_donors, "qpcr").text_at("error") == "name_taken"
     expect upload(sign_up("bo"), "monday", one_donor).status() == 201
   })
 }
 
-test "an upload needs a plain name, a manifest and someone who is signed in" {
+test "an upload needs a plain name, a manifest, a protocol and someone who is signed in" {
   with_server(() => {
     ann = sign_up("ann")
     for name in ["a%20b", "a%22b", "a.b", "a".repeat(65)] {
@@ -65,7 +69,24 @@ test "an upload needs a plain name, a manifest and someone who is signed in" {
     }
 
     expect send_form(ann, "a", [:field("manifest", one_donor)]).text_at("field") == "manifest"
+    for protocol in ["", "western"] {
+      expect upload(ann, "a", one_donor, protocol).text_at("field") == "protocol"
+    }
+
     expect upload(anonymous(), "a", one_donor).status() == 401
+  })
+}
+
+test "a bad manifest is refused with its row, and nothing is saved" {
+  with_server(() => {
+    ann = sign_up("ann")
+    refused = upload(ann, "a", "{two_donors}S1,donor 3\n")
+    expect refused.status() == 400 and refused.text_at("error") == "bad_manifest"
+    expect refused.text_at("message") == "manifest: row 5: sample_id is the same as in row 2"
+
+    mended = upload(ann, "a", two_donors, "bca")
+    expect mended.status() == 201
+    expect mended.int_at("samples") == 3 and mended.text_at("protocol") == "bca"
   })
 }
 

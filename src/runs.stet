@@ -9,6 +9,8 @@ import server/private_rows { Private }
 import server/rules
 import server/verbs { Verbs }
 import ./access
+import ./manifest { Sample }
+import ./protocols { Protocol }
 import ./state { database, Run }
 
 const max_upload_bytes = 4 << 20
@@ -23,17 +25,31 @@ pub fn add_routes(edit router: http.Router<Text>) {
 const name_characters = ascii_set_where(c => c.is_letter() or c.is_digit() or c is '-' | '_')
 type RunName = Text where 1 <= it.size <= 64 and it.bytes.all(c => name_characters.has(c))
 
-data RunResponse is Json { name: Text, created_at: Moment, manifest_sha256: Text }
+data RunResponse is Json {
+  name: Text,
+  created_at: Moment,
+  manifest_sha256: Text,
+  protocol: Protocol,
+  samples: Int,
+}
 
 fn describe(name: Str, run: Run) -> RunResponse {
-  RunResponse { name, created_at: run.created_at, manifest_sha256: run.manifest.sha256 }
+  RunResponse {
+    name,
+    created_at: run.created_at,
+    manifest_sha256: run.manifest.sha256,
+    protocol: run.protocol,
+    samples: run.sample_count,
+  }
 }
 
 // The technician names the run, so an upload that's sent again finds the first one's run, and
 // doesn't save a second.
-fn create(caller: SignedIn<Text>, name: Str, form: multipart.Form) -> Response {
+fn create(caller: SignedIn<Text>, request: Request, name: Str, form: multipart.Form) -> Response {
   _ = error.check_field("name", RunName.of(name), "must be 1 to 64 letters, digits, - or _")
   upload = error.check_field("manifest", form.file("manifest"), "is needed, as a file")
+  protocol = chosen_protocol(form)
+  samples = request.compute(() => samples_in(upload.content))
 
   var sent: Size = 0
   attachments.create(
@@ -45,7 +61,7 @@ fn create(caller: SignedIn<Text>, name: Str, form: multipart.Form) -> Response {
     database,
     (state, tx, file) => {
       viewer = access.writer_for(tx)
-      run = Run { created_at: tx.now, manifest: file }
+      run = Run { created_at: tx.now, manifest: file, protocol, sample_count: samples.size }
       if access.find_run(state, viewer, name) is some(saved) {
         if not is_same_upload(saved, run) {
           fail error.conflict("you have a different run with that name", code: "name_taken")
@@ -61,4 +77,17 @@ fn create(caller: SignedIn<Text>, name: Str, form: multipart.Form) -> Response {
   )
 }
 
-fn is_same_upload(a: Run, b: Run) -> Bool { a.manifest.sha256 == b.manifest.sha256 }
+fn chosen_protocol(form: multipart.Form) -> Protocol {
+  protocol = Protocol.from_name(form.fields.get("protocol") else "")
+  error.check_field("protocol", protocol, "must be one that GET /protocols lists")
+}
+
+fn samples_in(file: [u8]) -> List<Sample> {
+  manifest.read_samples(file) catch problem {
+    fail error.with_field(error.bad_request(problem.sentence(), code: "bad_manifest"), "manifest")
+  }
+}
+
+fn is_same_upload(a: Run, b: Run) -> Bool {
+  a.manifest.sha256 == b.manifest.sha256 and a.protocol == b.protocol
+}

@@ -4,10 +4,16 @@ import server/attachments
 import server/private_rows { Private }
 import server/saved_state { Tx }
 import server/store
+import ./protocols { Protocol }
 
 pub const max_runs_per_technician = 10_000
 
-pub data Run { created_at: Moment, manifest: attachments.File }
+pub data Run {
+  created_at: Moment,
+  manifest: attachments.File,
+  protocol: Protocol,
+  sample_count: Size,
+}
 
 // A run's key is its owner and its name. Only access.stet can look inside a `Private` row, so a
 // handler that finds the wrong run can't show it.

@@ -13,7 +13,12 @@ fn is_allowed(user_id: Str, make_edit: fn(edit State)) -> Bool {
 }
 
 fn run_from(manifest_text: Str) -> Run {
-  Run { created_at: Moment.epoch(), manifest: attachments.fake_file(manifest_text) }
+  Run {
+    created_at: Moment.epoch(),
+    manifest: attachments.fake_file(manifest_text),
+    protocol: :elisa,
+    sample_count: 1,
+  }
 }
 
 fn add_run(edit state: State, owner: Str, number: Int) {

@@ -1,0 +1,89 @@
+// Reads a manifest: a CSV file with a row for each sample.
+import csv
+import error
+import unicode
+
+pub const max_samples = 20_000
+const max_columns = 1_000
+const max_label_bytes = 200
+
+// Samples are in the same group exactly when their `group` is the same text.
+pub data Sample { id: Text, group: Text }
+
+pub type Column = sample_id | group
+
+// A row's number is the one that a spreadsheet shows beside it.
+pub type Problem =
+  | not_utf8
+  | bad_csv(csv.ParseError)
+  | missing_column(Column)
+  | bad_cell(row: Int, column: Column, fault: CellFault)
+  | repeated_id(row: Int, first_row: Int)
+  | no_samples
+  | too_many_samples
+
+pub type CellFault = empty | too_long | unprintable
+
+pub fn Problem.sentence(self) -> error.Sentence {
+  match self {
+    :not_utf8 => "isn't UTF-8 text, so save it as CSV UTF-8"
+    :bad_csv(cause) => "line {cause.line}: {cause.kind.message()}"
+    :missing_column(column) => "has no {column} column"
+    :bad_cell(row, column, :empty) => "row {row}: {column} is empty"
+    :bad_cell(row, column, :too_long) => "row {row}: {column} is over {max_label_bytes} bytes"
+    :bad_cell(row, column, :unprintable) => "row {row}: {column} has a control character"
+    :repeated_id(row, first_row) => "row {row}: sample_id is the same as in row {first_row}"
+    :no_samples => "has no samples"
+    :too_many_samples => "has more than {max_samples} samples"
+  }
+}
+
+// Returns the samples in the manifest's order, each with an id of its own. One bad row refuses the
+// whole file, since skipping it would lose a sample.
+pub fn read_samples(file: [u8]) -> List<Sample> {
+  text = file.utf8() else fail Problem.not_utf8
+  samples = read_rows(text) catch csv.ParseError(cause) { fail Problem.bad_csv(cause) }
+  if samples.is_empty() { fail Problem.no_samples }
+  samples
+}
+
+fn read_rows(text: Str) -> List<Sample> {
+  var reader = csv.named_reader(text, csv.guess_separator(text), max_cells: max_columns)
+  reader.rename_columns(name => unicode.name_key(name).replace(" ", "_"))
+  id_at = position_of(reader, :sample_id)
+  group_at = position_of(reader, :group)
+
+  var samples = List<Sample>(), row_by_id = Map<Text, Int>(), spellings = Map<Text, Text>()
+  while reader.next() {
+    if reader.row.all(cell => unicode.trim(cell).is_empty()) { continue }
+    if samples.size == max_samples { fail Problem.too_many_samples }
+
+    row = reader.row_number
+    id = read_label(reader.row[id_at], row, :sample_id)
+    if row_by_id.get(id) is some(first_row) { fail Problem.repeated_id(row, first_row) }
+    row_by_id[id] = row
+
+    // "Donor 1" and "donor 1" have to be kept apart too, so a group keeps its first spelling.
+    typed = read_label(reader.row[group_at], row, :group)
+    samples.push(Sample { id, group: spellings.get_or_insert(unicode.name_key(typed), typed) })
+  }
+
+  samples
+}
+
+fn position_of(reader: csv.Reader, column: Column) -> Int {
+  reader.names.find_where(name => name == column.name) else fail Problem.missing_column(column)
+}
+
+fn read_label(cell: Str, row: Int, column: Column) -> Text {
+  label = unicode.trim(cell)
+  if fault_in(label) is some(fault) { fail Problem.bad_cell(row, column, fault) }
+  label
+}
+
+fn fault_in(label: Str) -> CellFault? {
+  if label.is_empty() { return :empty }
+  if label.size > max_label_bytes { return :too_long }
+  if label.chars.any(c => c.is_unsafe_to_print()) { return :unprintable }
+  none
+}

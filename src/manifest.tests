@@ -1,0 +1,58 @@
+// Shows each sample as id:group, or else what the technician is told.
+fn outcome(file: [u8]) -> Text {
+  samples = read_samples(file) catch problem { return "{problem.sentence()}" }
+  samples.map(sample => "{sample.id}:{sample.group}").join(" ")
+}
+
+const header = "sample_id,group\n"
+
+test "a manifest is read as spreadsheets save it" {
+  expect outcome("sample_id,group\nS1,a\nS2,b") == "S1:a S2:b"
+  expect outcome("\u{feff}Sample ID; Group \r\n S1 ;a,b\r\n;\r\n\r\nS2;c\r\n") == "S1:a,b S2:c"
+  expect outcome("group\tvolume\tsample_id\n+LPS\t50\t007\n") == "007:+LPS"
+  expect outcome("{header}\"S,\"\"1\",a\n") == `S,"1:a`
+}
+
+test "groups that differ only in case, outer spaces or how an accent was typed are one group" {
+  expect outcome("{header}1,Donor A\n2, donor a\u{a0}\n3,Donor B")
+    == "1:Donor A 2:Donor A 3:Donor B"
+  expect outcome("{header}1,Ren\u{e9}\n2,RENE\u{301}\n3,Rene") == "1:Ren\u{e9} 2:Ren\u{e9} 3:Rene"
+}
+
+test "a bad row is refused by its number" {
+  expect outcome("{header}S1,a\n\nS2,b\n S1,c") == "row 5: sample_id is the same as in row 2"
+  expect outcome("{header}S1, ") == "row 2: group is empty"
+  expect outcome("{header},a") == "row 2: sample_id is empty"
+  expect outcome("{header}\"S\n1\",a") == "row 2: sample_id has a control character"
+  expect outcome("{header}S1,{"g".repeat(200)}") == "S1:{"g".repeat(200)}"
+  expect outcome("{header}S1,{"g".repeat(201)}") == "row 2: group is over 200 bytes"
+  expect outcome("{header}S1,\"a") == "line 2: a quote isn't closed"
+  expect read_samples("{header}S1,a\nS2,b,c") fails :bad_csv(csv.ParseError { line: 3, .. })
+}
+
+test "a file that isn't a manifest is refused" {
+  expect outcome("") == "has no sample_id column"
+  expect outcome("sample_id,donor\nS1,a") == "has no group column"
+  expect outcome(header) == "has no samples"
+  expect read_samples([0xff, 0xfe, 's', 0]) fails :not_utf8
+  expect read_samples("sample_id,group,Group\nS1,a,b") fails :bad_csv(_)
+}
+
+test "a manifest has at most 20,000 samples" {
+  var text: Text = header
+  for number in 0..20_000 { text.add("S{number},a\n") }
+  expect read_samples(text).size == 20_000
+  expect outcome("{text}last,a\n") == "has more than 20000 samples"
+}
+
+test "every row that's written is read back, whatever punctuation it has" (labels: List<Text>) {
+  var sheet = csv.Writer.for_programs(','), written = List<Sample>()
+  sheet.write_row(["sample_id", "group"])
+  for number, label in labels + [`;"|,`] {
+    if fault_in("<{label}>000") is not none { continue }
+    written.push(Sample { id: "<{label}>{number}", group: "{number};\"{number}" })
+    sheet.write_row(["<{label}>{number}", "{number};\"{number}"])
+  }
+
+  expect read_samples(sheet.take_text()) == written
+}
