@@ -1,0 +1,83 @@
+// One plate. This is the only module that can put a sample in a well.
+import server/store
+import ./manifest { Sample }
+import ./protocols { Control, Protocol }
+import ./wells { Well, column_count, column_of, row_count, row_of, share_an_edge, well_count }
+
+// A well holds one of these, so it can't have two samples, or a sample and a control.
+pub type Content = empty | control(Control) | sample(Sample)
+
+pub fn Content.is_in_group(self, group: Str) -> Bool {
+  self is :sample(sample) and sample.group == group
+}
+
+pub fn Content.shares_group_with(self, other: Content) -> Bool {
+  other is :sample(sample) and @is_in_group(sample.group)
+}
+
+pub type Plate { pub readonly wells: [Content; well_count] }
+  // Two samples of one group are never in wells that share an edge.
+  claim every a in 0..well_count {
+    every b in 0..well_count {
+      not (share_an_edge(a, b) and @wells[a].shares_group_with(@wells[b]))
+    }
+  }
+
+pub Plate is store.Row
+
+// Whether each of the protocol's controls is in its well, and there are no others.
+pub spec fn Plate.follows(self, protocol: Protocol) -> Bool {
+  every well in 0..well_count {
+    match protocol.control_at(well) {
+      some(control) => @wells[well] is :control(found) and found == control
+      none => @wells[well] is not :control(_)
+    }
+  }
+}
+
+// The number of wells that hold this sample.
+pub spec fn Plate.copies_of(self, sample: Sample) -> Int {
+  @wells.count(content => content is :sample(found) and found == sample)
+}
+
+// Returns a plate with the protocol's controls, and no samples.
+pub fn Plate.new(protocol: Protocol) -> Plate {
+  claim result.follows(protocol)
+  claim every sample: Sample { result.copies_of(sample) == 0 }
+
+  var wells: [Content; well_count] = [:empty; well_count]
+  for well in 0..well_count {
+    if protocol.control_at(well) is some(control) { wells[well] = :control(control) }
+  }
+
+  Plate { wells }
+}
+
+pub fn Plate.can_take(self, well: Well, group: Str) -> Bool {
+  @wells[well] is :empty and not touches_group(@wells, well, group)
+}
+
+fn touches_group(wells: [Content; well_count], well: Well, group: Str) -> Bool {
+  claim result == any other in 0..well_count {
+    share_an_edge(well, other) and wells[other].is_in_group(group)
+  }
+
+  (row, column) = (row_of(well), column_of(well))
+  (row > 0 and wells[well - 1].is_in_group(group))
+    or (row < row_count - 1 and wells[well + 1].is_in_group(group))
+    or (column > 0 and wells[well - row_count].is_in_group(group))
+    or (column < column_count - 1 and wells[well + row_count].is_in_group(group))
+}
+
+pub fn Plate.place(edit self, well: Well, take sample: Sample) {
+  proved require @can_take(well, sample.group)
+  claim every protocol: Protocol {
+    if (old self).follows(protocol) { @follows(protocol) }
+  }
+
+  claim every other: Sample {
+    @copies_of(other) == (old self).copies_of(other) + Int(other == old sample)
+  }
+
+  @wells[well] = :sample(sample)
+}

@@ -1,0 +1,22 @@
+import ./wells { well_name }
+
+fn wells_that_refuse(plate: Plate, group: Str) -> List<Text> {
+  Protocol.elisa.sample_wells()
+    .filter(well => not plate.can_take(well, group))
+    .map(well => well_name(well))
+}
+
+test "a control's well takes no sample" {
+  protocol = each(Protocol.all)
+  plate = Plate(protocol)
+  for well in 0..well_count {
+    expect plate.can_take(well, "a") == (protocol.control_at(well) is none)
+  }
+}
+
+test "a sample closes its own well to everyone, and the wells beside it to its group" {
+  var plate = Plate(:elisa)
+  plate.place(31, Sample { id: "1", group: "a" })
+  expect wells_that_refuse(plate, "a") == ["H3", "G4", "H4", "H5"]
+  expect wells_that_refuse(plate, "b") == ["H4"]
+}
