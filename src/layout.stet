@@ -1,0 +1,83 @@
+// A whole run's layout: its plates, and the samples that didn't fit.
+import random
+import server/store
+import ./allotment { Allotment, PlateLimit, Reason, allot }
+import ./manifest { Sample }
+import ./plate { Plate }
+import ./protocols { Protocol }
+import ./seating { capacity_of, seat }
+
+pub data Unplaced { sample: Sample, reason: Reason }
+
+// Only `lay_out` makes one, so its claims hold for every layout that's saved.
+pub type Layout { pub readonly plates: List<Plate>, pub readonly unplaced: List<Unplaced> }
+pub Layout is store.Row
+
+pub spec fn Layout.times_placed(self, sample: Sample) -> Int {
+  @plates.sum(plate => plate.copies_of(sample))
+}
+
+pub spec fn Layout.times_unplaced(self, sample: Sample) -> Int {
+  @unplaced.count(entry => entry.sample == sample)
+}
+
+// The seed is fixed, so that a layout can be made again from its manifest.
+const seed = 96
+
+pub fn lay_out(samples: [Sample], protocol: Protocol, max_plates: PlateLimit?) -> Layout {
+  claim every plate in result.plates { plate.follows(protocol) }
+
+  // No sample is lost, doubled or made up.
+  claim every sample: Sample {
+    result.times_placed(sample) + result.times_unplaced(sample)
+      == samples.count(each => each == sample)
+  }
+
+  claim if max_plates is some(limit) { result.plates.size <= limit }
+
+  var rng = random.new(seed)
+  allotment = allot(samples, capacity_of(protocol), max_plates, edit rng)
+  (batches, unplaced) = sort_into_batches(samples, allotment)
+
+  var plates = List<Plate>()
+  for at, batch in batches {
+    invariant every sample: Sample {
+      plates.sum(plate => plate.copies_of(sample)) == copies_in(batches[..at], sample)
+    }
+
+    plates.push(seat(protocol, batch))
+  }
+
+  Layout { plates, unplaced }
+}
+
+spec fn copies_in(batches: [List<Sample>], sample: Sample) -> Int {
+  batches.sum(batch => batch.count(each => each == sample))
+}
+
+// Returns each plate's samples, and then the rest.
+fn sort_into_batches(
+  samples: [Sample],
+  allotment: Allotment,
+) -> (List<List<Sample>>, List<Unplaced>) {
+  claim result.0.size == allotment.plate_count
+  claim every sample: Sample {
+    copies_in(result.0, sample) + result.1.count(entry => entry.sample == sample)
+      == samples.count(each => each == sample)
+  }
+
+  var batches = List.filled(allotment.plate_count, List<Sample>()), unplaced = List<Unplaced>()
+  for at, sample in samples {
+    invariant every other: Sample {
+      copies_in(batches, other) + unplaced.count(entry => entry.sample == other)
+        == samples[..at].count(each => each == other)
+    }
+
+    match allotment.destinations[at] {
+      :plate(index) => batches[index].push(sample)
+      :unplaced(reason) => unplaced.push(Unplaced { sample, reason })
+    }
+  }
+
+  (batches, unplaced)
+}
