@@ -1,6 +1,7 @@
 // Who may do what. A technician may do anything with their own runs, and nothing with anyone
 // else's. Handlers look inside rows only through these functions.
 
+import error
 import server/http
 import server/private_rows { Private, Reader }
 import server/saved_state { Tx }
@@ -35,4 +36,9 @@ pub fn read_run(viewer: Viewer, stored: Private<Run>) -> Run? {
 
 pub fn find_run(state: State, viewer: Viewer, name: Str) -> Run? {
   read_run(viewer, try state.runs.get(viewer.key(name)))
+}
+
+// Someone else's run gets 404, as if it didn't exist.
+pub fn run(state: State, viewer: Viewer, name: Str) -> Run {
+  error.found(find_run(state, viewer, name))
 }

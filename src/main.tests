@@ -1,9 +1,13 @@
 // These tests run the real server on a simulated network, disk and clock.
+import csv
+import json
 import multipart
 import tasks
 import server/access_test { Customer }
 import server/request_search
 import server/scenarios { Reply, TestClient, anonymous, as_user, day, kill, start, wait }
+import server/two_worlds
+import ./helpers { samples_in_groups }
 
 with scenarios
 
@@ -24,10 +28,17 @@ fn send_form(client: TestClient, name: Str, parts: [multipart.Part]) -> Reply {
     .call_with_bytes("PUT", "/runs/{name}", form.body)
 }
 
-fn upload(client: TestClient, name: Str, manifest: Str, protocol: Str = "elisa") -> Reply {
+fn upload(
+  client: TestClient,
+  name: Str,
+  manifest: Str,
+  protocol: Str = "elisa",
+  max_plates: Str = "",
+) -> Reply {
   send_form(client, name, [
     :file("manifest", "samples.csv", "text/csv", manifest),
     :field("protocol", protocol),
+    :field("max_plates", max_plates),
   ])
 }
 
@@ -50,13 +61,16 @@ test "a run survives a crash, and its name can't be used for another" {
     ann = sign_up("ann")
     first = upload(ann, "monday", two_donors)
     expect first.status() == 201
+    plate_map = ann.get("/runs/monday/plate-map.csv").body
 
     kill()
     start([])
+    expect ann.get("/runs/monday/plate-map.csv").body == plate_map
     again = upload(ann, "monday", two_donors)
     expect again.status() == 200 and again.body == first.body
     expect upload(ann, "monday", one_donor).text_at("error") == "name_taken"
     expect upload(ann, "monday", two_donors, "qpcr").text_at("error") == "name_taken"
+    expect upload(ann, "monday", two_donors, max_plates: "1").text_at("error") == "name_taken"
     expect upload(sign_up("bo"), "monday", one_donor).status() == 201
   })
 }
@@ -73,7 +87,72 @@ test "an upload needs a plain name, a manifest, a protocol and someone who is si
       expect upload(ann, "a", one_donor, protocol).text_at("field") == "protocol"
     }
 
+    for limit in ["0", "-1", "1.5", "two", "9".repeat(20)] {
+      expect upload(ann, "a", one_donor, max_plates: limit).text_at("field") == "max_plates"
+    }
+
     expect upload(anonymous(), "a", one_donor).status() == 401
+  })
+}
+
+// Returns a download's rows, without the header.
+fn rows_of(reply: Reply) -> List<List<Text>> { copy csv.rows(reply.body, ',')[1..] }
+
+// Checks the spec's four rules on what a technician downloads, using none of the server's code.
+fn check_downloads(client: TestClient, name: Str, manifest_rows: [Text], protocol: Str) {
+  listed = anonymous().get("/protocols")
+  controls = json.decode<ProtocolList>(listed.body).protocols
+      .first_where(it => it.name.name == protocol)
+    else panic("it's listed")
+
+  var accounted_for = List<Text>()
+  var group_at = Map<(Text, u8, Int), Text>()
+  var seen = Set<(Text, Text)>()
+  for row in rows_of(client.get("/runs/{name}/plate-map.csv")) {
+    [plate, well, kind, id, group, standard] = row else panic("a row has six cells")
+    expect seen.add((plate, well))
+    expect (kind == "blank") == controls.blanks.has(well)
+    expect (kind == "standard")
+      == controls.standards.any(it => it.well == well and "{it.standard}" == standard)
+    expect (kind == "sample") == (id != "")
+    if kind != "sample" { continue }
+
+    expect not controls.standards.any(it => it.well == well)
+    accounted_for.push("{id},{group}")
+    group_at[(plate, well[0], well[1..].to_int() else panic("a column is a number"))] = group
+  }
+
+  expect seen.size == 96 * Set.of(seen.map(it => copy it.0)).size
+  for (plate, letter, column), group in group_at {
+    expect group_at.get((plate, letter + 1, column)) != group
+    expect group_at.get((plate, letter, column + 1)) != group
+  }
+
+  for row in rows_of(client.get("/runs/{name}/unplaced.csv")) {
+    accounted_for.push("{row[0]},{row[1]}")
+  }
+
+  expect accounted_for.sorted() == manifest_rows.sorted()
+}
+
+test "the downloads keep controls fixed, groups apart and every sample accounted for" {
+  with_server(() => {
+    ann = sign_up("ann")
+    rows = samples_in_groups([100, 45, 30, 12, 1]).map(sample => "{sample.id},{sample.group}")
+    for protocol in ["elisa", "qpcr", "bca", "viability"] {
+      for limit in ["", "1", "2"] {
+        name = "{protocol}{limit}"
+        run = upload(ann, name, "sample_id,group\n{rows.join("\n")}", protocol, limit)
+        check_downloads(ann, name, rows, protocol)
+        expect run.int_at("plates") * 96 == rows_of(ann.get("/runs/{name}/plate-map.csv")).size
+        expect run.int_at("unplaced") == rows_of(ann.get("/runs/{name}/unplaced.csv")).size
+        expect (run.int_at("unplaced") == 0) == (limit == "")
+      }
+    }
+
+    expect ann.get("/runs/bca/plate-map.csv")
+      .header("content-disposition")
+      .contains("bca-plate-map.csv")
   })
 }
 
@@ -114,7 +193,7 @@ test "whatever fails, an acknowledged run is kept, and an upload can be sent aga
   })
 }
 
-// The next two tests find each route by themselves, but can't make up a form with a file, so
+// The next three tests find each route by themselves, but can't make up a form with a file, so
 // this sends one.
 fn set_up_customer(name: Str) -> Customer {
   (owner, spare) = (sign_up(name), log_in(name))
@@ -130,6 +209,18 @@ test "each route keeps technicians apart" {
 
 test "no sequence of requests breaks a rule" (seed: request_search.Seed) {
   request_search.run(with_server, seed, set_up_customer)
+}
+
+// Ann uploads in only one of two worlds, and the others have to be sent the same in both.
+test "nobody else can tell that Ann has a run" {
+  two_worlds.run(with_server, worlds => {
+    (ann, bo) = (set_up_customer("ann").people[0], set_up_customer("bo").people[0])
+    _ = worlds.secretly(
+      owner: ann,
+      outsiders: [bo, anonymous()],
+      () => upload(ann, "secret", two_donors),
+    )
+  })
 }
 
 test "an old session needs the password to delete the account" {

@@ -7,8 +7,12 @@ import server/attachments
 import server/http { Request, Response, SignedIn }
 import server/private_rows { Private }
 import server/rules
+import server/sheets
 import server/verbs { Verbs }
 import ./access
+import ./downloads
+import ./allotment { PlateLimit }
+import ./layout { lay_out }
 import ./manifest { Sample }
 import ./protocols { Protocol }
 import ./state { database, Run }
@@ -19,6 +23,9 @@ pub fn add_routes(edit router: http.Router<Text>) {
   router.with(http.Options { max_body: max_upload_bytes }, group => {
     group.write("PUT /runs/:name", create)
   })
+
+  router.read("GET /runs/:name/plate-map.csv", send_plate_map)
+  router.read("GET /runs/:name/unplaced.csv", send_unplaced)
 }
 
 // A run's name goes in URLs and in the names of its downloads, so it's kept plain.
@@ -30,7 +37,10 @@ data RunResponse is Json {
   created_at: Moment,
   manifest_sha256: Text,
   protocol: Protocol,
+  max_plates: Int?,
   samples: Int,
+  plates: Int,
+  unplaced: Int,
 }
 
 fn describe(name: Str, run: Run) -> RunResponse {
@@ -39,7 +49,10 @@ fn describe(name: Str, run: Run) -> RunResponse {
     created_at: run.created_at,
     manifest_sha256: run.manifest.sha256,
     protocol: run.protocol,
+    max_plates: run.max_plates,
     samples: run.sample_count,
+    plates: run.layout.plates.size,
+    unplaced: run.layout.unplaced.size,
   }
 }
 
@@ -49,7 +62,11 @@ fn create(caller: SignedIn<Text>, request: Request, name: Str, form: multipart.F
   _ = error.check_field("name", RunName.of(name), "must be 1 to 64 letters, digits, - or _")
   upload = error.check_field("manifest", form.file("manifest"), "is needed, as a file")
   protocol = chosen_protocol(form)
-  samples = request.compute(() => samples_in(upload.content))
+  max_plates = chosen_plate_limit(form)
+  (sample_count, layout) = request.compute(() => {
+    samples = samples_in(upload.content)
+    (samples.size, Frozen.of(lay_out(samples, protocol, max_plates)))
+  })
 
   var sent: Size = 0
   attachments.create(
@@ -61,7 +78,7 @@ fn create(caller: SignedIn<Text>, request: Request, name: Str, form: multipart.F
     database,
     (state, tx, file) => {
       viewer = access.writer_for(tx)
-      run = Run { created_at: tx.now, manifest: file, protocol, sample_count: samples.size }
+      run = Run { created_at: tx.now, manifest: file, protocol, max_plates, sample_count, layout }
       if access.find_run(state, viewer, name) is some(saved) {
         if not is_same_upload(saved, run) {
           fail error.conflict("you have a different run with that name", code: "name_taken")
@@ -82,6 +99,15 @@ fn chosen_protocol(form: multipart.Form) -> Protocol {
   error.check_field("protocol", protocol, "must be one that GET /protocols lists")
 }
 
+// A browser sends a blank input as an empty field.
+fn chosen_plate_limit(form: multipart.Form) -> PlateLimit? {
+  typed = (form.fields.get("max_plates") else "").trim()
+  if typed.is_empty() { return none }
+
+  limit = if typed.to_int() is some(number) { PlateLimit.of(number) } else { none }
+  error.check_field("max_plates", limit, "must be a whole number, at least 1")
+}
+
 fn samples_in(file: [u8]) -> List<Sample> {
   manifest.read_samples(file) catch problem {
     fail error.with_field(error.bad_request(problem.sentence(), code: "bad_manifest"), "manifest")
@@ -89,5 +115,21 @@ fn samples_in(file: [u8]) -> List<Sample> {
 }
 
 fn is_same_upload(a: Run, b: Run) -> Bool {
-  a.manifest.sha256 == b.manifest.sha256 and a.protocol == b.protocol
+  a.manifest.sha256 == b.manifest.sha256
+    and a.protocol == b.protocol
+    and a.max_plates == b.max_plates
+}
+
+fn send_plate_map(caller: SignedIn<Text>, request: Request, name: Str) -> Response {
+  database.read(request, state => {
+    run = access.run(state, access.viewer_for(caller), name)
+    sheets.download("{name}-plate-map.csv", downloads.plate_map(run.layout))
+  })
+}
+
+fn send_unplaced(caller: SignedIn<Text>, request: Request, name: Str) -> Response {
+  database.read(request, state => {
+    run = access.run(state, access.viewer_for(caller), name)
+    sheets.download("{name}-unplaced.csv", downloads.unplaced_list(run.layout))
+  })
 }

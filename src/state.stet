@@ -4,6 +4,8 @@ import server/attachments
 import server/private_rows { Private }
 import server/saved_state { Tx }
 import server/store
+import ./allotment { PlateLimit }
+import ./layout { Layout }
 import ./protocols { Protocol }
 
 pub const max_runs_per_technician = 10_000
@@ -12,7 +14,9 @@ pub data Run {
   created_at: Moment,
   manifest: attachments.File,
   protocol: Protocol,
+  max_plates: PlateLimit?,
   sample_count: Size,
+  layout: Frozen<Layout>,  // Frozen, so that reading a run doesn't copy its plates.
 }
 
 // A run's key is its owner and its name. Only access.stet can look inside a `Private` row, so a

@@ -1,5 +1,6 @@
 // These tests break each rule in `State.rules` on purpose. The routes never do, so nothing else
 // would notice if a rule were weakened or removed.
+import ./layout { lay_out }
 
 // Returns whether the rules let `user_id` make this edit, starting from a State in which Ann has
 // one run.
@@ -17,7 +18,9 @@ fn run_from(manifest_text: Str) -> Run {
     created_at: Moment.epoch(),
     manifest: attachments.fake_file(manifest_text),
     protocol: :elisa,
-    sample_count: 1,
+    max_plates: none,
+    sample_count: 0,
+    layout: Frozen.of(lay_out([], :elisa, none)),
   }
 }
 
