@@ -24,8 +24,11 @@ pub fn writer_for(tx: Tx) -> Viewer {
   Viewer { reader: private_rows.read_as(tx.user_id) }
 }
 
+// Whose runs the viewer works with.
+pub fn Viewer.owner(self) -> Str { @reader.owner }
+
 // The key of the viewer's run with this name.
-pub fn Viewer.key(self, name: Str) -> (Text, Text) { (@reader.owner, name) }
+pub fn Viewer.key(self, name: Str) -> (Text, Text) { (@owner(), name) }
 
 // Returns none if the run is someone else's.
 pub fn read_run(viewer: Viewer, stored: Private<Run>) -> Run? {

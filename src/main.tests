@@ -1,11 +1,15 @@
 // These tests run the real server on a simulated network, disk and clock.
+import codec
 import csv
 import json
 import multipart
+import sha256
 import tasks
 import server/access_test { Customer }
 import server/request_search
-import server/scenarios { Reply, TestClient, anonymous, as_user, day, kill, start, wait }
+import server/scenarios {
+  Reply, TestClient, anonymous, as_user, count_files_containing, day, kill, power_loss, start, wait,
+}
 import server/two_worlds
 import ./helpers { samples_in_groups }
 
@@ -156,6 +160,49 @@ test "the downloads keep controls fixed, groups apart and every sample accounted
   })
 }
 
+test "the manifest comes back byte for byte, with the hash that the run shows" {
+  with_server(() => {
+    ann = sign_up("ann")
+    original = "\u{feff}Group;Sample ID;note\r\n donor 1 ;S1;thawed\r\n\r\n"
+    expect upload(ann, "a", original).status() == 201
+    expect upload(ann, "a", one_donor).status() == 409
+
+    power_loss()
+    start([])
+    expect ann.get("/runs/a/manifest.csv").bytes() == original.bytes
+    expect ann.get("/runs/a").text_at("manifest_sha256") == codec.hex(sha256.sha256(original))
+  })
+}
+
+test "runs are listed by name, a page at a time" {
+  with_server(() => {
+    ann = sign_up("ann")
+    for name in ["c", "a", "b"] { expect upload(ann, name, one_donor).status() == 201 }
+    first = ann.get("/runs?limit=2")
+    expect first.int_at("runs.size") == 2 and first.json_at("runs.0") == ann.get("/runs/a").body
+    last = ann.get("/runs?from={first.text_at("next")}")
+    expect last.text_at("runs.0.name") == "c" and last.json_at("next") == "null"
+  })
+}
+
+test "a deleted run is gone with its manifest, and another run of the same file is kept" {
+  with_server(() => {
+    ann = sign_up("ann")
+    for name in ["a", "b"] { expect upload(ann, name, one_donor).status() == 201 }
+    expect ann.delete("/runs/a").status() == 204
+    expect ann.delete("/runs/a").status() == 404
+    for part in ["", "/manifest.csv", "/plate-map.csv", "/unplaced.csv"] {
+      expect ann.get("/runs/a{part}").status() == 404
+    }
+
+    wait(day)
+    expect ann.get("/runs/b/manifest.csv").body == one_donor
+    expect ann.delete("/runs/b").status() == 204
+    wait(day)
+    expect count_files_containing("donor 9") == 0
+  })
+}
+
 test "a bad manifest is refused with its row, and nothing is saved" {
   with_server(() => {
     ann = sign_up("ann")
@@ -189,7 +236,10 @@ test "whatever fails, an acknowledged run is kept, and an upload can be sent aga
       retry = upload(ann, "run-{i}", two_donors)
       expect retry.status() is 200 | 201
       if reply.end is :status(201) { expect retry.status() == 200 and retry.body == reply.body }
+      expect ann.get("/runs/run-{i}/manifest.csv").body == two_donors
     }
+
+    expect ann.get("/runs").int_at("runs.size") == 2
   })
 }
 

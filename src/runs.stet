@@ -24,6 +24,10 @@ pub fn add_routes(edit router: http.Router<Text>) {
     group.write("PUT /runs/:name", create)
   })
 
+  router.read("GET /runs", list)
+  router.read("GET /runs/:name", show)
+  router.write("DELETE /runs/:name", delete)
+  router.stream("GET /runs/:name/manifest.csv", send_manifest)
   router.read("GET /runs/:name/plate-map.csv", send_plate_map)
   router.read("GET /runs/:name/unplaced.csv", send_unplaced)
 }
@@ -32,7 +36,7 @@ pub fn add_routes(edit router: http.Router<Text>) {
 const name_characters = ascii_set_where(c => c.is_letter() or c.is_digit() or c is '-' | '_')
 type RunName = Text where 1 <= it.size <= 64 and it.bytes.all(c => name_characters.has(c))
 
-data RunResponse is Json {
+data RunResponse {
   name: Text,
   created_at: Moment,
   manifest_sha256: Text,
@@ -42,6 +46,8 @@ data RunResponse is Json {
   plates: Int,
   unplaced: Int,
 }
+
+RunResponse is Json { writes_null = true }
 
 fn describe(name: Str, run: Run) -> RunResponse {
   RunResponse {
@@ -118,6 +124,54 @@ fn is_same_upload(a: Run, b: Run) -> Bool {
   a.manifest.sha256 == b.manifest.sha256
     and a.protocol == b.protocol
     and a.max_plates == b.max_plates
+}
+
+type PageSize = Int where 1 <= it <= 200
+data Wanted is http.Query { from: Text = "", limit: PageSize = 50 }
+
+data RunPage { runs: List<RunResponse>, next: Text? }
+RunPage is Json { writes_null = true }
+
+fn list(caller: SignedIn<Text>, request: Request, wanted: Wanted) -> RunPage {
+  database.read(request, state => {
+    viewer = access.viewer_for(caller)
+    rows = state.runs.all().under(viewer.owner())
+    page = rows.page(wanted.from, wanted.limit, ((_, name), stored) => {
+      describe(name, try access.read_run(viewer, stored))
+    })
+
+    RunPage { runs: page.items, next: page.next }
+  })
+}
+
+fn show(caller: SignedIn<Text>, request: Request, name: Str) -> RunResponse {
+  database.read(
+    request,
+    state => describe(name, access.run(state, access.viewer_for(caller), name)),
+  )
+}
+
+// The store frees the manifest's file along with the run.
+fn delete(caller: SignedIn<Text>, request: Request, name: Str) -> Response {
+  database.write(request, caller, (state, tx) => {
+    viewer = access.writer_for(tx)
+    _ = access.run(state, viewer, name)  // This fails unless the viewer has such a run.
+    state.runs.remove(viewer.key(name))
+    http.empty(204)
+  })
+}
+
+fn send_manifest(caller: SignedIn<Text>, edit out: http.Stream, request: Request, name: Str) {
+  file =
+    database.read(request, state => access.run(state, access.viewer_for(caller), name).manifest)
+  attachments.send(
+    request,
+    database.upload_folder(),
+    file,
+    sheets.content_type,
+    "{name}-manifest.csv",
+    edit out,
+  )
 }
 
 fn send_plate_map(caller: SignedIn<Text>, request: Request, name: Str) -> Response {
