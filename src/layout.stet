@@ -1,11 +1,13 @@
 // A whole run's layout: its plates, and the samples that didn't fit.
 import random
+import sha256
 import server/store
 import ./allotment { Allotment, PlateLimit, Reason, allot }
 import ./manifest { Sample }
 import ./plate { Plate }
 import ./protocols { Protocol }
 import ./seating { capacity_of, seat }
+import ./spreading { Spreader }
 
 pub data Unplaced { sample: Sample, reason: Reason }
 
@@ -21,9 +23,6 @@ pub spec fn Layout.times_unplaced(self, sample: Sample) -> Int {
   @unplaced.count(entry => entry.sample == sample)
 }
 
-// The seed is fixed, so that a layout can be made again from its manifest.
-const seed = 96
-
 pub fn lay_out(samples: [Sample], protocol: Protocol, max_plates: PlateLimit?) -> Layout {
   claim every plate in result.plates { plate.follows(protocol) }
 
@@ -35,20 +34,30 @@ pub fn lay_out(samples: [Sample], protocol: Protocol, max_plates: PlateLimit?) -
 
   claim if max_plates is some(limit) { result.plates.size <= limit }
 
-  var rng = random.new(seed)
+  var rng = random.new(seed_from(samples))
   allotment = allot(samples, capacity_of(protocol), max_plates, edit rng)
   (batches, unplaced) = sort_into_batches(samples, allotment)
 
-  var plates = List<Plate>()
+  var plates = List<Plate>(), spreader = Spreader(protocol)
   for at, batch in batches {
     invariant every sample: Sample {
-      plates.sum(plate => plate.copies_of(sample)) == copies_in(batches[..at], sample)
+      plates.sum(each => each.copies_of(sample)) == copies_in(batches[..at], sample)
     }
 
-    plates.push(seat(protocol, batch))
+    var plate = seat(protocol, batch)
+    spreader.spread(edit plate, edit rng)
+    plates.push(plate)
   }
 
   Layout { plates, unplaced }
+}
+
+// The same samples always get the same layout, so it can be made again from its manifest. Other
+// samples get another, so the first row of every manifest doesn't land in the same well.
+fn seed_from(samples: [Sample]) -> u64 {
+  var hash = sha256.Sha256.new()
+  for sample in samples { hash.add(sample.id) }
+  hash.digest().le64(0) else panic("a digest has 32 bytes")
 }
 
 spec fn copies_in(batches: [List<Sample>], sample: Sample) -> Int {

@@ -81,3 +81,27 @@ pub fn Plate.place(edit self, well: Well, take sample: Sample) {
 
   @wells[well] = :sample(sample)
 }
+
+// Swaps two wells' contents. Returns false, and changes nothing, if that would move a control or
+// put a sample next to one of its group.
+pub fn Plate.try_swap(edit self, a: Well, b: Well) -> Bool {
+  claim every protocol: Protocol {
+    if (old self).follows(protocol) { @follows(protocol) }
+  }
+
+  claim every sample: Sample { @copies_of(sample) == (old self).copies_of(sample) }
+
+  if @wells[a] is :control(_) or @wells[b] is :control(_) { return false }
+
+  @wells.swap(a, b)
+  if touches_own_group(@wells, a) or touches_own_group(@wells, b) {
+    @wells.swap(a, b)
+    return false
+  }
+
+  true
+}
+
+fn touches_own_group(wells: [Content; well_count], well: Well) -> Bool {
+  wells[well] is :sample(sample) and touches_group(wells, well, sample.group)
+}

@@ -20,3 +20,15 @@ test "a sample closes its own well to everyone, and the wells beside it to its g
   expect wells_that_refuse(plate, "a") == ["H3", "G4", "H4", "H5"]
   expect wells_that_refuse(plate, "b") == ["H4"]
 }
+
+test "a swap is refused if it moves a control or brings a group together" {
+  var plate = Plate(:elisa)
+  plate.place(16, Sample { id: "1", group: "a" })
+  plate.place(18, Sample { id: "2", group: "a" })
+  before = copy plate
+  expect not plate.try_swap(16, 0) and not plate.try_swap(16, 19) and not plate.try_swap(19, 16)
+  expect plate == before
+  expect plate.try_swap(18, 19)
+    and plate.wells[19] == before.wells[18]
+    and plate.wells[18] is :empty
+}

@@ -17,3 +17,11 @@ pub fn well_name(well: Well) -> Text { "{Char("ABCDEFGH"[row_of(well)])}{column_
 pub fn share_an_edge(a: Well, b: Well) -> Bool {
   (row_of(a) - row_of(b)).abs() + (column_of(a) - column_of(b)).abs() == 1
 }
+
+// The outermost wells evaporate faster and change temperature sooner, which skews their readings.
+pub fn is_on_rim(well: Well) -> Bool {
+  row_of(well) == 0
+    or row_of(well) == row_count - 1
+    or column_of(well) == 0
+    or column_of(well) == column_count - 1
+}
