@@ -8,7 +8,8 @@ import ./allotment { PlateLimit }
 import ./layout { Layout }
 import ./protocols { Protocol }
 
-pub const max_runs_per_technician = 10_000
+const max_runs_per_technician = 10_000
+const max_samples_per_technician = 1_000_000
 
 pub data Run {
   created_at: Moment,
@@ -21,8 +22,27 @@ pub data Run {
 
 // A run's key is its owner and its name. Only access.stet can look inside a `Private` row, so a
 // handler that finds the wrong run can't show it.
-pub type State { pub runs: store.Table<(Text, Text), Private<Run>> = store.Table() }
+pub type State {
+  pub runs: store.Table<(Text, Text), Private<Run>, store.InMemory, RunIndexes> = store.Table(),
+}
+
 pub State is store.Tables
+
+pub data RunIndexes { samples_by_owner: store.Index<Text> }
+
+RunIndexes is store.Indexes<(Text, Text), Private<Run>> {
+  fn add_keys(edit self, _key: (Text, Text), stored: Private<Run>) {
+    @samples_by_owner.add_amount(
+      stored.owner,
+      stored.read_for_index(@samples_by_owner).sample_count,
+    )
+  }
+}
+
+fn State.is_within_quota(self, owner: Str) -> Bool {
+  @runs.count_under(owner) <= max_runs_per_technician
+    and @runs.sum_by(it => it.samples_by_owner, owner) <= max_samples_per_technician
+}
 
 pub const database = saved_state.Database<State>.new()
 
@@ -49,11 +69,12 @@ pub State is saved_state.Stored {
     never_edited = runs.all_changes(before.runs, (_, was, now) => was is none or now is none)
     tx.guard_rule("a saved run never changes", never_edited)
 
-    run_count = runs.count_under(tx.user_id)
+    // Someone who is over a quota that has been lowered can still delete runs.
+    adds_nothing = runs.all_changes(before.runs, (_, _, now) => now is none)
     tx.guard_rule(
       "a technician's runs are within their quota",
-      run_count <= max_runs_per_technician or run_count <= before.runs.count_under(tx.user_id),
-      message: "You have too many runs. Delete some first.",
+      adds_nothing or after.is_within_quota(tx.user_id),
+      message: "You have too many runs or samples. Delete some runs first.",
     )
   }
 }

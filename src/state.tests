@@ -13,13 +13,13 @@ fn is_allowed(user_id: Str, make_edit: fn(edit State)) -> Bool {
   tx.broken_rule is none
 }
 
-fn run_from(manifest_text: Str) -> Run {
+fn run_from(manifest_text: Str, sample_count: Size = 0) -> Run {
   Run {
     created_at: Moment.epoch(),
     manifest: attachments.fake_file(manifest_text),
     protocol: :elisa,
     max_plates: none,
-    sample_count: 0,
+    sample_count,
     layout: Frozen.of(lay_out([], :elisa, none)),
   }
 }
@@ -47,6 +47,16 @@ test "a saved run never changes" {
 test "a technician has at most 10,000 runs" {
   expect is_allowed("ann", state => for i in 1..10_000 { add_run(edit state, "ann", i) })
   expect not is_allowed("ann", state => for i in 1..10_001 { add_run(edit state, "ann", i) })
+}
+
+test "a technician has at most 1,000,000 samples in all" {
+  extra = each(0, 1)
+  is_saved = is_allowed("ann", state => {
+    state.runs.put(("ann", "1"), Private("ann", run_from("first", 600_000)))
+    state.runs.put(("ann", "2"), Private("ann", run_from("first", 400_000 + extra)))
+  })
+
+  expect is_saved == (extra == 0)
 }
 
 test "a removed member's runs are deleted, and nobody else's are" {
