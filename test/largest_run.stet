@@ -1,0 +1,82 @@
+// Sends the largest manifests to the built server, all at once, and reads them back after a kill.
+// Its path is in PROGRAM, and its address in URL.
+import csv
+import exec
+import json { Json }
+import multipart
+import settings
+import tasks
+import unix
+import web
+
+data Joined is Json { token: Text }
+data Run is Json { plates: Int, unplaced: Int }
+
+const sample_count = 20_000
+
+// One group takes the most plates, and a few large ones take the longest to spread.
+const group_counts = [1, 8, sample_count]
+
+// Starts the server, and waits until it says that it's ready.
+fn start() -> exec.Child {
+  program = settings.program("PROGRAM") else panic("PROGRAM isn't set")
+  options = exec.Start { output: :pipe, error: :inherit, overrides: exec.any_environment() }
+  :started(server) = exec.start(program, options) else panic("the server didn't start")
+  if Exec.stream(server, :output)?.next() is none { panic("the server didn't start") }
+  server
+}
+
+// The labels are long enough to bring the upload close to its limit of 4 MiB.
+fn manifest_with(group_count: Int) -> Text {
+  var text = "sample_id,group\n"
+  for number in 0..sample_count {
+    text.add("{number.zero_pad(103)},{(number % group_count).zero_pad(103)}\n")
+  }
+
+  text
+}
+
+fn upload(api: web.Client, group_count: Int) -> Run {
+  manifest = manifest_with(group_count)
+  form = multipart.encode([
+    :file("manifest", "m.csv", "text/csv", manifest),
+    :field("protocol", "viability"),
+  ])
+  put = web.Request { method: "PUT", body: :bytes(form.content_type, form.body) }
+  api.request("/runs/{group_count}", put).parse_json<Run>()
+}
+
+fn check_downloads(api: web.Client, group_count: Int) {
+  if api.get("/runs/{group_count}/manifest.csv").text() != manifest_with(group_count) {
+    panic("the manifest has changed")
+  }
+
+  rows = csv.rows(api.get("/runs/{group_count}/plate-map.csv").text(), ',')
+  ids = rows.filter(row => row[2] == "sample").map(row => copy row[3])
+  if ids.size != sample_count or Set.of(ids).size != sample_count {
+    panic("a sample is lost or doubled")
+  }
+}
+
+fn main() {
+  url = settings.url("URL") else panic("URL isn't set")
+  var api = web.Client { site: web.site(url) }, server = start()
+  token = api.post_json<Joined>("/join", `{"name": "ann", "password": "a long password"}`).token
+  api.auth = web.bearer_from_secret(copy token, url)
+
+  // A viability plate holds 54 samples, and 27 of one group.
+  runs = tasks.map_index(group_counts.size, at => upload(api, group_counts[at]))
+  if runs != [741, 371, 371].map(plates => Run { plates, unplaced: 0 }) {
+    panic("a run has the wrong number of plates, or left a sample out")
+  }
+
+  _ = exec.stop(server, :kill, 0s)
+  server = start()
+  for group_count in group_counts { check_downloads(api, group_count) }
+
+  // On Windows, :term is a kill.
+  stopped = exec.stop(server, :term, 10s)
+  if stopped is not :exited(0) and Process.system() is not :windows {
+    panic("the server didn't stop cleanly")
+  }
+}
