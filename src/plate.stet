@@ -11,15 +11,13 @@ pub fn Content.is_in_group(self, group: Str) -> Bool {
   self is :sample(sample) and sample.group == group
 }
 
-pub fn Content.shares_group_with(self, other: Content) -> Bool {
-  other is :sample(sample) and @is_in_group(sample.group)
-}
-
 pub type Plate { pub readonly wells: [Content; well_count] }
   // Two samples of one group are never in wells that share an edge.
   claim every a in 0..well_count {
     every b in 0..well_count {
-      not (share_an_edge(a, b) and @wells[a].shares_group_with(@wells[b]))
+      if share_an_edge(a, b) and @wells[a] is :sample(one) and @wells[b] is :sample(other) {
+        one.group != other.group
+      }
     }
   }
 

@@ -85,7 +85,8 @@ fn Spreader.improve(edit self, edit plate: Plate) -> Bool {
 }
 
 fn Spreader.swap_helps(self, plate: Plate, a: Well, b: Well) -> Bool {
-  if plate.wells[a].shares_group_with(plate.wells[b]) { return false }
+  // Two samples of one group would only trade places, which the costs below can't tell.
+  if plate.wells[a] is :sample(sample) and plate.wells[b].is_in_group(sample.group) { return false }
 
   there = @cost_of_move(plate.wells[a], from: a, to: b)
   back = @cost_of_move(plate.wells[b], from: b, to: a)

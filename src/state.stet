@@ -61,13 +61,17 @@ pub State is saved_state.Stored {
     State { runs } = after  // A new table won't compile until it's listed here.
 
     only_own_runs = runs.all_changes(before.runs, ((owner, _), _, _) => owner == tx.user_id)
-    tx.guard_rule("a technician can add or remove only their own runs", only_own_runs)
+    kept_only_own_runs =
+      tx.keeps_rule("a technician can add or remove only their own runs", only_own_runs)
+    proved require kept_only_own_runs
 
     true_owner = runs.all_new_values(before.runs, row => row.owner, id => id == tx.user_id)
-    tx.guard_rule("a run belongs to the technician who made it", true_owner)
+    kept_true_owner = tx.keeps_rule("a run belongs to the technician who made it", true_owner)
+    proved require kept_true_owner
 
     never_edited = runs.all_changes(before.runs, (_, was, now) => was is none or now is none)
-    tx.guard_rule("a saved run never changes", never_edited)
+    kept_never_edited = tx.keeps_rule("a saved run never changes", never_edited)
+    proved require kept_never_edited
 
     // Someone who is over a quota that has been lowered can still delete runs.
     adds_nothing = runs.all_changes(before.runs, (_, _, now) => now is none)
