@@ -10,8 +10,8 @@ import server/rules
 import server/sheets
 import server/verbs { Verbs }
 import ./access
-import ./downloads
 import ./allotment { PlateLimit }
+import ./downloads
 import ./layout { lay_out }
 import ./manifest { Sample }
 import ./protocols { Protocol }
