@@ -19,3 +19,25 @@
 5. No sample is left out if my plates could have held one more, and no plate is wasted.
 6. A saved run never changes, and I can get back the very manifest that it was made from.
 7. Nobody else can see or change my runs.
+
+## Other rules
+- A run's name is 1 to 64 ASCII letters, digits, `-` or `_`, and case counts.
+- Sending the same manifest, protocol and `max_plates` to the same name again gets 200 and the saved
+  run. Anything else under that name gets 409, until the run is deleted.
+- The same samples, protocol and `max_plates` always get the same layout from one version of the
+  service. A saved run keeps its layout, controls included, even if a protocol is changed later.
+- A manifest may be separated by commas, semicolons, tabs or bars. Case doesn't count in a heading,
+  and `Sample ID` is `sample_id`. Spaces around a cell and empty rows are ignored.
+- One bad row refuses the whole manifest, and the reply names it: an empty id or group, a repeated
+  id, a control character, or the wrong number of cells. So does a manifest with no samples.
+- Ids are compared exactly, so replicates need ids of their own.
+- Groups that differ only in case, or in how an accent was typed, are one group. The downloads show
+  its first spelling.
+- Wells that only share a corner may hold one group, though that's avoided where there's room.
+- Plates are filled evenly, and not one after another. Each has all of the protocol's controls.
+- When plates run short, the groups take turns in the manifest's order, so the largest groups lose
+  their last samples first.
+- The plate map goes down each column in turn (A1, B1, …), and its cells are exact. The unplaced list
+  is for a spreadsheet, so a cell that could run as a formula gets a `'` in front.
+- An upload is at most 4 MiB, with 20,000 samples and 1,000 columns, and an id or a group is at most
+  200 bytes. A technician can keep 10,000 runs, 1,000,000 samples and 1 GiB of manifests.
