@@ -229,6 +229,7 @@ test "when two uploads want the same name at once, only one gets it" {
 // This runs many times, each with a different fault inside `simulate`: a crash, a power loss, a
 // full disk or a failed sync, at each write and sync in turn.
 test "whatever fails, an acknowledged run is kept, and an upload can be sent again" {
+  set_time_limit(120s)
   with_server(() => {
     ann = sign_up("ann")
     replies = simulate(() => tasks.map_index(2, i => upload(ann, "run-{i}", two_donors)))
