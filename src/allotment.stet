@@ -31,12 +31,14 @@ pub fn allot(
 
   // Groups take turns, so a manifest that's sorted by group doesn't lose its last group altogether.
   var destinations = List.filled(samples.size, Destination.unplaced(:plates_full))
-  var chosen = List<Size>()
+  var chosen = List<Size>(), chosen_by_group = Map<Text, Int>()
   for index in List.filled_by(samples.size, index => index).sorted_by(index => turns[index]) {
-    if turns[index] > plate_count * capacity.of_one_group {
+    group = samples[index].group
+    if (chosen_by_group.get(group) else 0) == plate_count * capacity.of_one_group {
       destinations[index] = :unplaced(:group_too_large)
     } else if chosen.size < plate_count * capacity.samples {
       chosen.push(index)
+      chosen_by_group.increment(group)
     }
   }
 

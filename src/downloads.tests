@@ -1,6 +1,8 @@
-import ./helpers { samples_in_groups }
+import ./helpers { awkward_labels, samples_in_groups }
 import ./layout { lay_out }
 import ./manifest { Sample }
+import ./protocols { Protocol }
+import ./robot
 
 fn lines_of(take sheet: csv.Writer) -> List<Text> {
   sheet.take_text().lines().map(line => Text(line))
@@ -21,4 +23,38 @@ test "the unplaced list gives a reason, and a spreadsheet can't run its cells" {
   layout = lay_out(samples_in_groups([40]) + [formula], :elisa, 1)
   expect lines_of(unplaced_list(layout))
     == ["sample_id,group,reason", `"'=1+1","g0","group_too_large"`]
+}
+
+fn check_downloads_of(samples: [Sample], protocol: Protocol, max_plates: Int?) -> robot.Counts {
+  layout = lay_out(samples, protocol, max_plates)
+  var map = plate_map(layout), list = unplaced_list(layout)
+  robot.check_downloads(map.take_text(), list.take_text(), samples, protocol.name, max_plates)
+}
+
+test "an awkward id or group is exact in both downloads" {
+  label = each(awkward_labels)
+  (itself, others) = ([Sample { id: label, group: label }], samples_in_groups([27]))
+  of_its_group = others.map(sample => Sample { ..sample, group: label })
+  expect check_downloads_of(itself + of_its_group, :viability, 1).unplaced == 1
+  expect check_downloads_of(of_its_group + itself, :viability, 1).unplaced == 1
+}
+
+type GroupSize = Int where 0 <= it <= 100
+type Groups = List<(Text, GroupSize)> where it.size <= 8
+type FewPlates = Int where 1 <= it <= 3
+
+test "the downloads keep the rules, whatever the ids and groups are" (
+  groups: Groups,
+  protocol: Protocol,
+  max_plates: FewPlates?,
+) {
+  var samples = List<Sample>()
+  for (label, size) in groups {
+    for _ in 0..size {
+      awkward = awkward_labels[samples.size % awkward_labels.size]
+      samples.push(Sample { id: "{awkward}<{samples.size}>{label}", group: label })
+    }
+  }
+
+  _ = check_downloads_of(samples, protocol, max_plates)
 }

@@ -12,3 +12,57 @@ pub fn samples_in_groups(sizes: [Int]) -> List<Sample> {
 
   samples
 }
+
+// Labels that a manifest may have, and that a careless CSV writer or reader would change, run
+// together or take for something else. No two are spellings of one group.
+pub const awkward_labels: List<Text> = [
+  "Smith, J",
+  "a;b",
+  "a|b",
+  ",",
+  `"`,
+  `""`,
+  `"quoted"`,
+  `5" tube`,
+  `a","b`,
+  `back\slash`,
+  `\.`,
+  "=1+1",
+  "'=1+1",
+  "''=1+1",
+  "'",
+  "+LPS",
+  "-LPS",
+  "@home",
+  "a,=b",
+  "a;'@b",
+  "-1",
+  "007",
+  "7",
+  "1E5",
+  "blank",
+  "standard",
+  "sample_id",
+  "A1",
+  "#note",
+  "two  spaces",
+  "Ren\u{e9}",
+  "Rene",
+  "5 \u{b5}M",
+  "\u{6837}\u{672c}",
+  "\u{1f9ea}",
+  "\u{feff}marked",
+  "\u{e9},\"".repeat(50),
+]
+
+// Writes a manifest with every cell in quotes, without the csv library.
+pub fn manifest_of(samples: [Sample], separator: Str = ",") -> Text {
+  var text = "sample_id{separator}group\r\n"
+  for sample in samples {
+    text.add("{quoted(sample.id)}{separator}{quoted(sample.group)}\r\n")
+  }
+
+  text
+}
+
+fn quoted(cell: Str) -> Text { "\"{cell.replace("\"", "\"\"")}\"" }

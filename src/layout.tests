@@ -24,6 +24,12 @@ test "with too few plates, the largest groups lose their last samples" {
     == ["g0-40 group_too_large", "g0-41 group_too_large"]
 }
 
+test "a group is only called too large if it has half of the wells" {
+  expect left_out(lay_out(samples_in_groups([1, 27, 28]), :viability, 1))
+    == ["g2-26 plates_full", "g2-27 plates_full"]
+  expect left_out(lay_out(samples_in_groups([28, 27]), :viability, 1)) == ["g0-27 group_too_large"]
+}
+
 test "a manifest's order doesn't decide which plate a sample is on" {
   for sizes in [List.filled(2, 80), List.filled(80, 2), List.filled(160, 1)] {
     samples = samples_in_groups(sizes)

@@ -1,6 +1,5 @@
 // These tests run the real server on a simulated network, disk and clock.
 import codec
-import csv
 import json
 import multipart
 import sha256
@@ -11,7 +10,9 @@ import server/scenarios {
   Reply, TestClient, anonymous, as_user, count_files_containing, day, kill, power_loss, start, wait,
 }
 import server/two_worlds
-import ./helpers { samples_in_groups }
+import ./helpers { awkward_labels, manifest_of, samples_in_groups }
+import ./manifest { Sample }
+import ./robot
 
 with scenarios
 
@@ -57,6 +58,9 @@ test "anyone can see where each protocol puts its controls" {
     expect listed.int_at("protocols.0.samples_per_plate") == 80
     expect listed.json_at("protocols.0.blanks") == `["H1","H2"]`
     expect listed.json_at("protocols.0.standards.8") == `{"well":"B2","standard":2}`
+    for protocol in json.decode<ProtocolList>(listed.body).protocols {
+      robot.check_listed_controls(protocol)
+    }
   })
 }
 
@@ -99,64 +103,71 @@ test "an upload needs a plain name, a manifest, a protocol and someone who is si
   })
 }
 
-// Returns a download's rows, without the header.
-fn rows_of(reply: Reply) -> List<List<Text>> { copy csv.rows(reply.body, ',')[1..] }
-
-// Checks the spec's four rules on what a technician downloads, using none of the server's code.
-fn check_downloads(client: TestClient, name: Str, manifest_rows: [Text], protocol: Str) {
-  listed = anonymous().get("/protocols")
-  controls = json.decode<ProtocolList>(listed.body).protocols
-      .first_where(it => it.name.name == protocol)
-    else panic("it's listed")
-
-  var accounted_for = List<Text>()
-  var group_at = Map<(Text, u8, Int), Text>()
-  var seen = Set<(Text, Text)>()
-  for row in rows_of(client.get("/runs/{name}/plate-map.csv")) {
-    [plate, well, kind, id, group, standard] = row else panic("a row has six cells")
-    expect seen.add((plate, well))
-    expect (kind == "blank") == controls.blanks.has(well)
-    expect (kind == "standard")
-      == controls.standards.any(it => it.well == well and "{it.standard}" == standard)
-    expect (kind == "sample") == (id != "")
-    if kind != "sample" { continue }
-
-    expect not controls.standards.any(it => it.well == well)
-    accounted_for.push("{id},{group}")
-    group_at[(plate, well[0], well[1..].to_int() else panic("a column is a number"))] = group
-  }
-
-  expect seen.size == 96 * Set.of(seen.map(it => copy it.0)).size
-  for (plate, letter, column), group in group_at {
-    expect group_at.get((plate, letter + 1, column)) != group
-    expect group_at.get((plate, letter, column + 1)) != group
-  }
-
-  for row in rows_of(client.get("/runs/{name}/unplaced.csv")) {
-    accounted_for.push("{row[0]},{row[1]}")
-  }
-
-  expect accounted_for.sorted() == manifest_rows.sorted()
+// Uploads a manifest of these samples, and checks the rules on what a technician then downloads.
+fn upload_and_check(
+  client: TestClient,
+  name: Str,
+  manifest: Str,
+  samples: [Sample],
+  protocol: Str,
+  max_plates: Int?,
+) -> robot.Counts {
+  run = upload(client, name, manifest, protocol, max_plates.map(limit => "{limit}") else "")
+  counts = robot.check_downloads(
+    client.get("/runs/{name}/plate-map.csv").body,
+    client.get("/runs/{name}/unplaced.csv").body,
+    samples,
+    protocol,
+    max_plates,
+  )
+  expect run.int_at("samples") == samples.size
+  expect run.int_at("plates") == counts.plates and run.int_at("unplaced") == counts.unplaced
+  counts
 }
 
 test "the downloads keep controls fixed, groups apart and every sample accounted for" {
   with_server(() => {
     ann = sign_up("ann")
-    rows = samples_in_groups([100, 45, 30, 12, 1]).map(sample => "{sample.id},{sample.group}")
+    samples = samples_in_groups([100, 45, 30, 12, 1])
+    manifest = "sample_id,group\n{samples.map(it => "{it.id},{it.group}").join("\n")}"
     for protocol in ["elisa", "qpcr", "bca", "viability"] {
-      for limit in ["", "1", "2"] {
-        name = "{protocol}{limit}"
-        run = upload(ann, name, "sample_id,group\n{rows.join("\n")}", protocol, limit)
-        check_downloads(ann, name, rows, protocol)
-        expect run.int_at("plates") * 96 == rows_of(ann.get("/runs/{name}/plate-map.csv")).size
-        expect run.int_at("unplaced") == rows_of(ann.get("/runs/{name}/unplaced.csv")).size
-        expect (run.int_at("unplaced") == 0) == (limit == "")
+      for limit in [none, some(1), some(2)] {
+        name = "{protocol}{limit else 0}"
+        counts = upload_and_check(ann, name, manifest, samples, protocol, limit)
+        expect (counts.unplaced == 0) == (limit is none)
       }
     }
 
-    expect ann.get("/runs/bca/plate-map.csv")
+    expect ann.get("/runs/bca0/plate-map.csv")
       .header("content-disposition")
-      .contains("bca-plate-map.csv")
+      .contains("bca0-plate-map.csv")
+  })
+}
+
+test "commas, quotes, formulas and accents get from a manifest to the downloads unchanged" {
+  with_server(() => {
+    ann = sign_up("ann")
+
+    // These fill a viability plate, so that the awkward labels are unplaced if they come last.
+    plain = samples_in_groups(List.filled(54, 1))
+    awkward = awkward_labels.map(label => Sample { id: label, group: label })
+    for at, separator in [",", ";", "\t", "|"] {
+      samples = plain + awkward
+      manifest = manifest_of(samples, separator)
+      expect upload_and_check(ann, "all-{at}", manifest, samples, "viability", none).unplaced == 0
+      expect upload_and_check(ann, "some-{at}", manifest, samples, "viability", 1).unplaced
+        == awkward.size
+    }
+  })
+}
+
+test "a group is kept apart on the plate map, however its name was typed" {
+  with_server(() => {
+    spellings = ["Ren\u{e9}, 1", "RENE\u{301}, 1", " ren\u{e9}, 1\u{a0}"]
+    typed = List.filled_by(45, at => Sample { id: "S{at}", group: spellings[at % 3] })
+    meant = typed.map(sample => Sample { ..sample, group: spellings[0] })
+    counts = upload_and_check(sign_up("ann"), "a", manifest_of(typed), meant, "elisa", 1)
+    expect counts.unplaced == 5
   })
 }
 
