@@ -6,6 +6,7 @@ import unicode
 pub const max_samples = 20_000
 const max_columns = 1_000
 const max_label_bytes = 200
+const separators: [csv.Separator; 4] = [',', ';', '\t', '|']
 
 // Samples are in the same group exactly when their `group` is the same text.
 pub data Sample { id: Text, group: Text }
@@ -48,31 +49,74 @@ pub fn read_samples(file: [u8]) -> List<Sample> {
 }
 
 fn read_rows(text: Str) -> List<Sample> {
-  var reader = csv.named_reader(text, csv.guess_separator(text), max_cells: max_columns)
-  reader.rename_columns(name => unicode.name_key(name).replace(" ", "_"))
-  id_at = position_of(reader, :sample_id)
-  group_at = position_of(reader, :group)
+  var reader = csv.reader(text, separator_of(text))
+  header = read_header(edit reader)
 
   var samples = List<Sample>(), row_by_id = Map<Text, Int>(), spellings = Map<Text, Text>()
-  while reader.next() {
-    if reader.row.all(cell => unicode.trim(cell).is_empty()) { continue }
+  while next_row(edit reader) {
+    if reader.row.size != header.size {
+      fail csv.ParseError { line: reader.line, kind: :wrong_cell_count }
+    }
+
     if samples.size == max_samples { fail Problem.too_many_samples }
 
     row = reader.row_number
-    id = read_label(reader.row[id_at], row, :sample_id)
+    id = read_label(reader.row[header.id_at], row, :sample_id)
     if row_by_id.get(id) is some(first_row) { fail Problem.repeated_id(row, first_row) }
     row_by_id[id] = row
 
     // "Donor 1" and "donor 1" have to be kept apart too, so a group keeps its first spelling.
-    typed = read_label(reader.row[group_at], row, :group)
+    typed = read_label(reader.row[header.group_at], row, :group)
     samples.push(Sample { id, group: spellings.get_or_insert(unicode.name_key(typed), typed) })
   }
 
   samples
 }
 
-fn position_of(reader: csv.Reader, column: Column) -> Int {
-  reader.names.find_where(name => name == column.name) else fail Problem.missing_column(column)
+// The separator is whichever one gives a header that can be used. Failing that, a guess is good
+// enough to say what's wrong with the file.
+fn separator_of(text: Str) -> csv.Separator {
+  for separator in separators {
+    var reader = csv.reader(text, separator)
+    _ = read_header(edit reader) catch _ { continue }
+    return separator
+  }
+
+  csv.guess_separator(text)
+}
+
+data Header { size: Size, id_at: Size, group_at: Size }
+
+fn read_header(edit reader: csv.Reader) -> Header {
+  reader.max_cells = max_columns
+  if not next_row(edit reader) { fail Problem.missing_column(:sample_id) }
+
+  names = reader.row.map(name => unicode.name_key(name).replace(" ", "_"))
+  var seen = Set<Text>()
+  for name in names {
+    if not name.is_empty() and not seen.add(name) {
+      fail csv.ParseError { line: reader.line, kind: :duplicate_column }
+    }
+  }
+
+  Header {
+    size: names.size,
+    id_at: position_of(names, :sample_id),
+    group_at: position_of(names, :group),
+  }
+}
+
+// Reads the next row that has anything in it, and returns whether there was one.
+fn next_row(edit reader: csv.Reader) -> Bool {
+  while reader.next() {
+    if not reader.row.all(cell => unicode.trim(cell).is_empty()) { return true }
+  }
+
+  false
+}
+
+fn position_of(names: [Text], column: Column) -> Size {
+  names.find_where(name => name == column.name) else fail Problem.missing_column(column)
 }
 
 fn read_label(cell: Str, row: Int, column: Column) -> Text {

@@ -1,3 +1,5 @@
+import ./helpers { awkward_labels }
+
 // Shows each sample as id:group, or else what the technician is told.
 fn outcome(file: [u8]) -> Text {
   samples = read_samples(file) catch problem { return "{problem.sentence()}" }
@@ -11,6 +13,17 @@ test "a manifest is read as spreadsheets save it" {
   expect outcome("\u{feff}Sample ID; Group \r\n S1 ;a,b\r\n;\r\n\r\nS2;c\r\n") == "S1:a,b S2:c"
   expect outcome("group\tvolume\tsample_id\n+LPS\t50\t007\n") == "007:+LPS"
   expect outcome("{header}\"S,\"\"1\",a\n") == `S,"1:a`
+}
+
+test "an empty row is ignored, wherever it is and however many cells it has" {
+  expect outcome("{header}S1,a\n  \nS2,b\n,,\n") == "S1:a S2:b"
+  expect outcome(";\r\n \r\nsample_id;group\r\nS1;a\r\n") == "S1:a"
+  expect outcome(",\n{header}S1,a\n \nS1,b") == "row 5: sample_id is the same as in row 3"
+}
+
+test "another column's punctuation isn't taken for the separator" {
+  expect outcome("sample_id;group;name (last, first, middle, title)\nS1;a;Doe, J, K, Dr") == "S1:a"
+  expect outcome("sample_id,group,1|2|3|4\nS1,a,y|n|n|y") == "S1:a"
 }
 
 test "groups that differ only in case, outer spaces or how an accent was typed are one group" {
@@ -28,6 +41,7 @@ test "a bad row is refused by its number" {
   expect outcome("{header}S1,{"g".repeat(201)}") == "row 2: group is over 200 bytes"
   expect outcome("{header}S1,\"a") == "line 2: a quote isn't closed"
   expect read_samples("{header}S1,a\nS2,b,c") fails :bad_csv(csv.ParseError { line: 3, .. })
+  expect read_samples("{header}S1,a\nS2") fails :bad_csv(csv.ParseError { line: 3, .. })
 }
 
 test "a file that isn't a manifest is refused" {
@@ -36,6 +50,15 @@ test "a file that isn't a manifest is refused" {
   expect outcome(header) == "has no samples"
   expect read_samples([0xff, 0xfe, 's', 0]) fails :not_utf8
   expect read_samples("sample_id,group,Group\nS1,a,b") fails :bad_csv(_)
+}
+
+test "a manifest has at most 1,000 columns" {
+  others = ",".repeat(998)
+  expect outcome("sample_id,group{others}\nS1,a{others}") == "S1:a"
+  expect read_samples("sample_id,group,{others}\nS1,a,{others}") fails :bad_csv(csv.ParseError {
+    line: 1,
+    kind: :too_many_cells,
+  })
 }
 
 test "a manifest has at most 20,000 samples" {
@@ -52,6 +75,23 @@ test "every row that's written is read back, whatever punctuation it has" (label
     if fault_in("<{label}>000") is not none { continue }
     written.push(Sample { id: "<{label}>{number}", group: "{number};\"{number}" })
     sheet.write_row(["<{label}>{number}", "{number};\"{number}"])
+  }
+
+  expect read_samples(sheet.take_text()) == written
+}
+
+test "a manifest is read whatever its separator, its empty rows and its other columns" (
+  rows: List<(u8, Text)>,
+  heading: Text,
+) {
+  separator: csv.Separator = each(',', ';', '\t', '|')
+  var sheet = csv.Writer.for_programs(separator), written = List<Sample>()
+  sheet.write_row(["<{heading}>", "group", "sample_id"])
+  for number, (choice, note) in rows + [(0, ",;\t|")] {
+    label = awkward_labels[choice % (awkward_labels.size - 1)]  // The last is too long to add to.
+    if choice % 3 == 1 { sheet.write_row(List.filled(choice % 4 + 1, Text(" "))) }
+    written.push(Sample { id: "{label}:{number}", group: label })
+    sheet.write_row([note, label, "{label}:{number}"])
   }
 
   expect read_samples(sheet.take_text()) == written
