@@ -39,9 +39,24 @@ pub fn Problem.sentence(self) -> error.Sentence {
   }
 }
 
+pub spec fn have_distinct_ids(samples: [Sample]) -> Bool {
+  samples.all_distinct(sample => sample.id)
+}
+
 // Returns the samples in the manifest's order, each with an id of its own. One bad row refuses the
 // whole file, since skipping it would lose a sample.
 pub fn read_samples(file: [u8]) -> List<Sample> {
+  claim if succeeds { 1 <= result.size <= 20_000 and have_distinct_ids(result) }
+
+  // A plate compares groups exactly, so two spellings of one group must not get past here.
+  claim if succeeds {
+    every one in result {
+      every other in result {
+        if unicode.name_key(one.group) == unicode.name_key(other.group) { one.group == other.group }
+      }
+    }
+  }
+
   text = file.utf8() else fail Problem.not_utf8
   samples = read_rows(text) catch csv.ParseError(cause) { fail Problem.bad_csv(cause) }
   if samples.is_empty() { fail Problem.no_samples }
@@ -54,6 +69,13 @@ fn read_rows(text: Str) -> List<Sample> {
 
   var samples = List<Sample>(), row_by_id = Map<Text, Int>(), spellings = Map<Text, Text>()
   while next_row(edit reader) {
+    invariant samples.size <= max_samples and have_distinct_ids(samples)
+    invariant every sample in samples { row_by_id.has(sample.id) }
+    invariant every key, spelling in spellings { unicode.name_key(spelling) == key }
+    invariant every sample in samples {
+      spellings.get(unicode.name_key(sample.group)) == sample.group
+    }
+
     if reader.row.size != header.size {
       fail csv.ParseError { line: reader.line, kind: :wrong_cell_count }
     }
