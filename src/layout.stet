@@ -1,10 +1,12 @@
 // A whole run's layout: its plates, and the samples that didn't fit.
+part proofs/layout
+
 import random
 import sha256
 import server/store
 import ./allotment { Allotment, PlateLimit, Reason, allot }
 import ./manifest { Sample }
-import ./plate { Plate }
+import ./plate { Content, Plate, samples_in }
 import ./protocols { Protocol }
 import ./seating { capacity_of, seat }
 import ./spreading { Spreader }
@@ -23,6 +25,32 @@ pub spec fn Layout.times_unplaced(self, sample: Sample) -> Int {
   @unplaced.count(entry => entry.sample == sample)
 }
 
+pub spec fn Layout.placed(self) -> [Sample] { @plates.flat_map(plate => plate.samples()) }
+
+// The samples in the wells, and then those on the unplaced list.
+pub spec fn Layout.samples(self) -> [Sample] { @placed() + @unplaced.map(entry => entry.sample) }
+
+pub fn Layout.follows(self, protocol: Protocol) -> Bool {
+  @plates.all(plate => plate.follows(protocol))
+}
+
+pub fn Layout.is_within(self, max_plates: PlateLimit?) -> Bool {
+  if max_plates is some(limit) { @plates.size <= limit } else { true }
+}
+
+pub fn Layout.sample_count(self) -> Int {
+  claim result == @samples().size
+
+  proof count_on_plates(@plates, _ => true)
+  prove every plate in @plates {
+    plate.samples().count(_ => true) == plate.wells.count(content => content is :sample(_))
+  } by {
+    count_in_wells(plate.wells, _ => true)
+  }
+
+  @plates.sum(plate => plate.wells.count(content => content is :sample(_))) + @unplaced.size
+}
+
 pub fn lay_out(samples: [Sample], protocol: Protocol, max_plates: PlateLimit?) -> Layout {
   claim every plate in result.plates { plate.follows(protocol) }
 
@@ -32,6 +60,7 @@ pub fn lay_out(samples: [Sample], protocol: Protocol, max_plates: PlateLimit?) -
       == samples.count(each => each == sample)
   }
 
+  claim is_permutation(result.samples(), samples)
   claim if max_plates is some(limit) { result.plates.size <= limit }
 
   var rng = random.new(seed_from(samples))
@@ -49,7 +78,15 @@ pub fn lay_out(samples: [Sample], protocol: Protocol, max_plates: PlateLimit?) -
     plates.push(plate)
   }
 
-  Layout { plates, unplaced }
+  layout = Layout { plates, unplaced }
+  prove every sample: Sample {
+    layout.samples().count(each => each == sample) == samples.count(each => each == sample)
+  } by {
+    copies_are_counted(layout, sample)
+  }
+
+  proof same_copies(layout.samples(), samples)
+  layout
 }
 
 // The same samples always get the same layout, so it can be made again from its manifest. Other

@@ -24,7 +24,7 @@ pub type Plate { pub readonly wells: [Content; well_count] }
 pub Plate is store.Row
 
 // Whether each of the protocol's controls is in its well, and there are no others.
-pub spec fn Plate.follows(self, protocol: Protocol) -> Bool {
+pub fn Plate.follows(self, protocol: Protocol) -> Bool {
   every well in 0..well_count {
     match protocol.control_at(well) {
       some(control) => @wells[well] is :control(found) and found == control
@@ -36,6 +36,12 @@ pub spec fn Plate.follows(self, protocol: Protocol) -> Bool {
 // The number of wells that hold this sample.
 pub spec fn Plate.copies_of(self, sample: Sample) -> Int {
   @wells.count(content => content is :sample(found) and found == sample)
+}
+
+pub spec fn Plate.samples(self) -> [Sample] { samples_in(@wells) }
+
+pub spec fn samples_in(wells: [Content]) -> [Sample] {
+  wells.flat_map(content => if content is :sample(sample) { [sample] } else { [] })
 }
 
 // Returns a plate with the protocol's controls, and no samples.

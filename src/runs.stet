@@ -12,8 +12,7 @@ import server/verbs { Verbs }
 import ./access
 import ./allotment { PlateLimit }
 import ./downloads
-import ./layout { lay_out }
-import ./manifest { Sample }
+import ./plan { Plan }
 import ./protocols { Protocol }
 import ./state { database, Run }
 
@@ -69,10 +68,7 @@ fn create(caller: SignedIn<Text>, request: Request, name: Str, form: multipart.F
   upload = error.check_field("manifest", form.file("manifest"), "is needed, as a file")
   protocol = chosen_protocol(form)
   max_plates = chosen_plate_limit(form)
-  (sample_count, layout) = request.compute(() => {
-    samples = samples_in(upload.content)
-    (samples.size, Frozen.of(lay_out(samples, protocol, max_plates)))
-  })
+  plan = request.compute(() => plan_for(upload.content, protocol, max_plates))
 
   var sent: Size = 0
   attachments.create(
@@ -84,7 +80,15 @@ fn create(caller: SignedIn<Text>, request: Request, name: Str, form: multipart.F
     database,
     (state, tx, file) => {
       viewer = access.writer_for(tx)
-      run = Run { created_at: tx.now, manifest: file, protocol, max_plates, sample_count, layout }
+      run = Run {
+        created_at: tx.now,
+        manifest: file,
+        protocol: plan.protocol,
+        max_plates: plan.max_plates,
+        sample_count: plan.sample_count,
+        layout: plan.layout,
+      }
+
       if access.find_run(state, viewer, name) is some(saved) {
         if not is_same_upload(saved, run) {
           fail error.conflict("you have a different run with that name", code: "name_taken")
@@ -114,8 +118,8 @@ fn chosen_plate_limit(form: multipart.Form) -> PlateLimit? {
   error.check_field("max_plates", limit, "must be a whole number, at least 1")
 }
 
-fn samples_in(file: [u8]) -> List<Sample> {
-  manifest.read_samples(file) catch problem {
+fn plan_for(file: [u8], protocol: Protocol, max_plates: PlateLimit?) -> Plan {
+  Plan(file, protocol, max_plates) catch problem {
     fail error.with_field(error.bad_request(problem.sentence(), code: "bad_manifest"), "manifest")
   }
 }

@@ -1,0 +1,34 @@
+// What an upload comes to: the layout of its manifest, with the choices that it was made for.
+import ./allotment { PlateLimit }
+import ./layout { Layout, lay_out }
+import ./manifest { have_distinct_ids, read_samples }
+import ./protocols { Protocol }
+
+// These claims aren't on the saved Run, because they'd be tested as it's read, and a change to a
+// protocol would then make its old runs unreadable.
+pub type Plan {
+  pub readonly protocol: Protocol,
+  pub readonly max_plates: PlateLimit?,
+  pub readonly sample_count: Size,
+  pub readonly layout: Frozen<Layout>,
+}
+  claim @layout.follows(@protocol)
+  claim @layout.is_within(@max_plates)
+  claim @layout.samples().size == @sample_count and have_distinct_ids(@layout.samples())
+
+pub fn Plan.new(file: [u8], protocol: Protocol, max_plates: PlateLimit?) -> Plan {
+  claim if succeeds {
+    result.protocol == protocol and result.max_plates == max_plates
+  }
+
+  // Each id in the manifest is in one well or once on the unplaced list, and never both.
+  claim if read_samples(file) returns samples {
+    succeeds and is_permutation(result.layout.samples(), samples) and every sample in samples {
+      result.layout.samples().count(each => each.id == sample.id) == 1
+    }
+  }
+
+  samples = read_samples(file)
+  layout = lay_out(samples, protocol, max_plates)
+  Plan { protocol, max_plates, sample_count: samples.size, layout: Frozen.of(layout) }
+}
