@@ -5,7 +5,7 @@ import random
 import sha256
 import server/store
 import ./allotment { Allotment, PlateLimit, Reason, allot }
-import ./manifest { Sample }
+import ./manifest { Sample, have_distinct_ids }
 import ./plate { Content, Plate, samples_in }
 import ./protocols { Protocol }
 import ./seating { capacity_of, seat }
@@ -38,17 +38,24 @@ pub fn Layout.is_within(self, max_plates: PlateLimit?) -> Bool {
   if max_plates is some(limit) { @plates.size <= limit } else { true }
 }
 
-pub fn Layout.sample_count(self) -> Int {
-  claim result == @samples().size
+// Whether the layout has this many samples in all, and no id twice.
+pub spec fn Layout.accounts_for(self, sample_count: Int) -> Bool {
+  @samples().size == sample_count and have_distinct_ids(@samples())
+}
 
-  proof count_on_plates(@plates, _ => true)
-  prove every plate in @plates {
-    plate.samples().count(_ => true) == plate.wells.count(content => content is :sample(_))
-  } by {
-    count_in_wells(plate.wells, _ => true)
+pub fn Layout.adds_up_to(self, sample_count: Int) -> Bool {
+  claim result == @accounts_for(sample_count)
+
+  samples = @plates.flat_map(plate => plate.list_samples()) + @unplaced.map(entry => entry.sample)
+  var seen = Set<Text>()
+  for at, sample in samples {
+    invariant have_distinct_ids(samples[..at])
+    invariant every id: Text { seen.has(id) == samples[..at].any(each => each.id == id) }
+
+    if not seen.add(sample.id) { return false }
   }
 
-  @plates.sum(plate => plate.wells.count(content => content is :sample(_))) + @unplaced.size
+  samples.size == sample_count
 }
 
 pub fn lay_out(samples: [Sample], protocol: Protocol, max_plates: PlateLimit?) -> Layout {

@@ -1,7 +1,7 @@
 // What an upload comes to: the layout of its manifest, with the choices that it was made for.
 import ./allotment { PlateLimit }
 import ./layout { Layout, lay_out }
-import ./manifest { have_distinct_ids, read_samples }
+import ./manifest { read_samples }
 import ./protocols { Protocol }
 
 // These claims aren't on the saved Run, because they'd be tested as it's read, and a change to a
@@ -14,7 +14,7 @@ pub type Plan {
 }
   claim @layout.follows(@protocol)
   claim @layout.is_within(@max_plates)
-  claim @layout.samples().size == @sample_count and have_distinct_ids(@layout.samples())
+  claim @layout.accounts_for(@sample_count)
 
 pub fn Plan.new(file: [u8], protocol: Protocol, max_plates: PlateLimit?) -> Plan {
   claim if succeeds {
@@ -30,5 +30,8 @@ pub fn Plan.new(file: [u8], protocol: Protocol, max_plates: PlateLimit?) -> Plan
 
   samples = read_samples(file)
   layout = lay_out(samples, protocol, max_plates)
+  proof permutation_distinct(layout.samples(), samples, sample => sample.id)
+  proof permutation_size(layout.samples(), samples)
+  prove layout.accounts_for(samples.size)
   Plan { protocol, max_plates, sample_count: samples.size, layout: Frozen.of(layout) }
 }

@@ -44,6 +44,12 @@ pub spec fn samples_in(wells: [Content]) -> [Sample] {
   wells.flat_map(content => if content is :sample(sample) { [sample] } else { [] })
 }
 
+pub fn Plate.list_samples(self) -> List<Sample> {
+  claim result == @samples()
+
+  @wells.flat_map(content => if content is :sample(sample) { [sample] } else { [] })
+}
+
 // Returns a plate with the protocol's controls, and no samples.
 pub fn Plate.new(protocol: Protocol) -> Plate {
   claim result.follows(protocol)

@@ -80,15 +80,7 @@ fn create(caller: SignedIn<Text>, request: Request, name: Str, form: multipart.F
     database,
     (state, tx, file) => {
       viewer = access.writer_for(tx)
-      run = Run {
-        created_at: tx.now,
-        manifest: file,
-        protocol: plan.protocol,
-        max_plates: plan.max_plates,
-        sample_count: plan.sample_count,
-        layout: plan.layout,
-      }
-
+      run = run_from(plan, file, tx.now)
       if access.find_run(state, viewer, name) is some(saved) {
         if not is_same_upload(saved, run) {
           fail error.conflict("you have a different run with that name", code: "name_taken")
@@ -121,6 +113,21 @@ fn chosen_plate_limit(form: multipart.Form) -> PlateLimit? {
 fn plan_for(file: [u8], protocol: Protocol, max_plates: PlateLimit?) -> Plan {
   Plan(file, protocol, max_plates) catch problem {
     fail error.with_field(error.bad_request(problem.sentence(), code: "bad_manifest"), "manifest")
+  }
+}
+
+// The claims are what the proof of `State.rules` needs to know of a new run.
+fn run_from(plan: Plan, file: attachments.File, now: Moment) -> Run {
+  claim result.layout.follows(result.protocol) and result.layout.is_within(result.max_plates)
+  claim result.layout.accounts_for(result.sample_count)
+
+  Run {
+    created_at: now,
+    manifest: file,
+    protocol: plan.protocol,
+    max_plates: plan.max_plates,
+    sample_count: plan.sample_count,
+    layout: plan.layout,
   }
 }
 

@@ -4,6 +4,7 @@ import server/attachments
 import server/private_rows { Private }
 import server/saved_state { Tx }
 import server/store
+import ./access
 import ./allotment { PlateLimit }
 import ./layout { Layout }
 import ./protocols { Protocol }
@@ -44,6 +45,15 @@ fn State.is_within_quota(self, owner: Str) -> Bool {
     and @runs.sum_by(it => it.samples_by_owner, owner) <= max_samples_per_technician
 }
 
+// Whether each run that a change saves is its technician's own, and passes `rule`.
+inline fn all_new_runs(before: State, after: State, tx: Tx, rule: fn(Run) -> Bool) -> Bool {
+  viewer = access.writer_for(tx)
+  after.runs.all_changes(before.runs, (_, _, now) => {
+    stored = now else return true
+    access.read_run(viewer, stored) is some(run) and rule(run)
+  })
+}
+
 pub const database = saved_state.Database<State>.new()
 
 // Deletes a removed member's runs. The library calls it as that member.
@@ -72,6 +82,19 @@ pub State is saved_state.Stored {
     never_edited = runs.all_changes(before.runs, (_, was, now) => was is none or now is none)
     kept_never_edited = tx.keeps_rule("a saved run never changes", never_edited)
     proved require kept_never_edited
+
+    // These look only at new runs, so a change to a protocol leaves its old runs as they were.
+    follows_protocol = all_new_runs(before, after, tx, run => run.layout.follows(run.protocol))
+    kept_follows_protocol = tx.keeps_rule("a run has its protocol's controls", follows_protocol)
+    proved require kept_follows_protocol
+
+    within_limit = all_new_runs(before, after, tx, run => run.layout.is_within(run.max_plates))
+    kept_within_limit = tx.keeps_rule("a run is within its max_plates", within_limit)
+    proved require kept_within_limit
+
+    adds_up = all_new_runs(before, after, tx, run => run.layout.adds_up_to(run.sample_count))
+    kept_adds_up = tx.keeps_rule("a run has each of its samples once", adds_up)
+    proved require kept_adds_up
 
     // Someone who is over a quota that has been lowered can still delete runs.
     adds_nothing = runs.all_changes(before.runs, (_, _, now) => now is none)
