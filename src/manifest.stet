@@ -43,6 +43,10 @@ pub spec fn have_distinct_ids(samples: [Sample]) -> Bool {
   samples.all_distinct(sample => sample.id)
 }
 
+pub spec fn count_in_group(samples: [Sample], group: Text) -> Int {
+  samples.count(sample => sample.group == group)
+}
+
 // Returns the samples in the manifest's order, each with an id of its own. One bad row refuses the
 // whole file, since skipping it would lose a sample.
 pub fn read_samples(file: [u8]) -> List<Sample> {

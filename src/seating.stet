@@ -3,18 +3,30 @@
 // Color the plate like a chessboard, and no two wells of one color share an edge. A protocol's
 // sample wells form a rectangle with an even side, so half of them are dark, and no group could
 // have more than half.
-import ./manifest { Sample }
+import ./manifest { Sample, count_in_group }
 import ./plate { Plate }
 import ./protocols { Protocol }
 import ./wells { Well, column_of, row_of }
 
 // What one plate can hold. Any samples within both limits can be seated.
-pub data Capacity { samples: Int, of_one_group: Int }
+pub data Capacity { samples: Size, of_one_group: Size }
+
+pub spec fn Capacity.holds(self, samples: [Sample]) -> Bool {
+  samples.size <= @samples and every group: Text { count_in_group(samples, group) <= @of_one_group }
+}
 
 pub fn capacity_of(protocol: Protocol) -> Capacity {
-  samples = protocol.sample_wells().size
+  claim result.samples > 0 and result.of_one_group > 0
+
+  samples = dark_then_light(protocol).size
   Capacity { samples, of_one_group: samples / 2 }
 }
+
+// The build works these out, so the proofs are about each protocol's real wells.
+const seating_orders: List<List<Well>> =
+  Protocol.all.map(protocol => protocol.sample_wells().sorted_by(well => is_light(well)))
+
+fn dark_then_light(protocol: Protocol) -> [Well] { seating_orders[Int(protocol)] }
 
 fn is_light(well: Well) -> Bool { (row_of(well) + column_of(well)) % 2 == 1 }
 
@@ -32,7 +44,7 @@ pub fn seat(protocol: Protocol, samples: [Sample]) -> Plate {
 
   queue = largest_groups_first(samples)
   second_group = queue.first_where(sample => sample.group != queue[0].group)?.group
-  dark_then_light = protocol.sample_wells().sorted_by(well => is_light(well))
+  wells = dark_then_light(protocol)
 
   var plate = Plate(protocol)
   for at, sample in queue {
@@ -41,9 +53,9 @@ pub fn seat(protocol: Protocol, samples: [Sample]) -> Plate {
     }
 
     found = if second_group == sample.group {
-      dark_then_light.last_where(well => plate.can_take(well, sample.group))
+      wells.last_where(well => plate.can_take(well, sample.group))
     } else {
-      dark_then_light.first_where(well => plate.can_take(well, sample.group))
+      wells.first_where(well => plate.can_take(well, sample.group))
     }
 
     plate.place(found else panic("the samples are within a plate's capacity"), sample)
