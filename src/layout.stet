@@ -114,6 +114,7 @@ fn sort_into_batches(
   allotment: Allotment,
 ) -> (List<List<Sample>>, List<Unplaced>) {
   claim result.0.size == allotment.plate_count
+  claim every plate, batch in result.0 { batch == allotment.batch(plate, samples) }
   claim every sample: Sample {
     copies_in(result.0, sample) + result.1.count(entry => entry.sample == sample)
       == samples.count(each => each == sample)
@@ -121,6 +122,7 @@ fn sort_into_batches(
 
   var batches = List.filled(allotment.plate_count, List<Sample>()), unplaced = List<Unplaced>()
   for at, sample in samples {
+    invariant every plate, batch in batches { batch == allotment.batch(plate, samples[..at]) }
     invariant every other: Sample {
       copies_in(batches, other) + unplaced.count(entry => entry.sample == other)
         == samples[..at].count(each => each == other)

@@ -54,6 +54,7 @@ pub fn Plate.list_samples(self) -> List<Sample> {
 pub fn Plate.new(protocol: Protocol) -> Plate {
   claim result.follows(protocol)
   claim every sample: Sample { result.copies_of(sample) == 0 }
+  claim every content in result.wells { content is not :sample(_) }
 
   var wells: [Content; well_count] = [:empty; well_count]
   for well in 0..well_count {
@@ -81,6 +82,7 @@ fn touches_group(wells: [Content; well_count], well: Well, group: Str) -> Bool {
 
 pub fn Plate.place(edit self, well: Well, take sample: Sample) {
   proved require @can_take(well, sample.group)
+  claim @wells == (old @wells).with_item_at(well, :sample(old sample))
   claim every protocol: Protocol {
     if (old self).follows(protocol) { @follows(protocol) }
   }

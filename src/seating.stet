@@ -3,10 +3,12 @@
 // Color the plate like a chessboard, and no two wells of one color share an edge. A protocol's
 // sample wells form a rectangle with an even side, so half of them are dark, and no group could
 // have more than half.
+part proofs/seating
+
 import ./manifest { Sample, count_in_group }
 import ./plate { Plate }
 import ./protocols { Protocol }
-import ./wells { Well, column_of, row_of }
+import ./wells { Well, column_of, row_of, share_an_edge, well_count }
 
 // What one plate can hold. Any samples within both limits can be seated.
 pub data Capacity { samples: Size, of_one_group: Size }
@@ -30,13 +32,15 @@ fn dark_then_light(protocol: Protocol) -> [Well] { seating_orders[Int(protocol)]
 
 fn is_light(well: Well) -> Bool { (row_of(well) + column_of(well)) % 2 == 1 }
 
-// Returns a plate with all of these samples, which have to be within `capacity_of(protocol)`.
+// Returns a plate with all of these samples.
 //
 // The largest group takes dark wells from the left, and the second largest takes light ones from
 // the right. The others fill the rest of the dark wells and then the light ones, from the left. So
 // only one group can be on both colors. It has at most a third of the wells, at opposite ends of
 // the plate, where they can't touch.
 pub fn seat(protocol: Protocol, samples: [Sample]) -> Plate {
+  proved require capacity_of(protocol).holds(samples)
+  claim never panics
   claim result.follows(protocol)
   claim every sample: Sample {
     result.copies_of(sample) == samples.count(each => each == sample)
@@ -45,27 +49,75 @@ pub fn seat(protocol: Protocol, samples: [Sample]) -> Plate {
   queue = largest_groups_first(samples)
   second_group = queue.first_where(sample => sample.group != queue[0].group)?.group
   wells = dark_then_light(protocol)
+  proof wells_are_in_order(protocol)
 
-  var plate = Plate(protocol)
+  // The wells from `front` up to `back` are still empty.
+  var plate = Plate(protocol), front = 0, back = wells.size
+  spec var seated_at: List<Int> = []
   for at, sample in queue {
+    invariant plate.follows(protocol)
     invariant every other: Sample {
       plate.copies_of(other) == queue[..at].count(each => each == other)
     }
 
-    found = if second_group == sample.group {
-      wells.last_where(well => plate.can_take(well, sample.group))
-    } else {
-      wells.first_where(well => plate.can_take(well, sample.group))
-    }
+    invariant seated_at.size == front
+      and back == wells.size - at + front
+      and at - front == queue[..at].count(each => second_group == each.group)
+    invariant is_seated(plate, wells, queue, second_group, seated_at, at)
 
-    plate.place(found else panic("the samples are within a plate's capacity"), sample)
+    if second_group == sample.group {
+      proof back_is_free(protocol, plate, queue, second_group, seated_at, at)
+      back -= 1
+      plate.place(wells[back], sample)
+    } else {
+      proof front_is_free(protocol, plate, queue, second_group, seated_at, at)
+      plate.place(wells[front], sample)
+      front += 1
+      spec seated_at = seated_at + [at]
+    }
   }
 
   plate
 }
 
 fn largest_groups_first(samples: [Sample]) -> List<Sample> {
+  proved require samples.size <= well_count
+  claim never panics
+  claim is_permutation(result, samples) and is_in_order(result)
+  claim every group: Text {
+    count_in_group(result, group) == count_in_group(samples, group)
+  }
+
   var sizes = Map<Text, Int>()
-  for sample in samples { sizes.increment(sample.group) }
-  samples.sorted_by(sample => (-sizes[sample.group], sample.group[..]))
+  for at, sample in samples {
+    invariant sizes.size <= at
+    invariant every group: Text {
+      (sizes.get(group) else 0) == count_in_group(samples[..at], group)
+    }
+
+    invariant every earlier in samples[..at] { sizes.has(earlier.group) }
+
+    sizes.increment(sample.group)
+  }
+
+  queue = samples.sorted_by(sample => (-sizes[sample.group], sample.group[..]))
+  prove every group: Text {
+    count_in_group(queue, group) == count_in_group(samples, group)
+  }
+
+  prove every last in 0..queue.size {
+    every first in 0..last {
+      count_in_group(queue, queue[first].group) >= count_in_group(queue, queue[last].group)
+    }
+  }
+
+  prove every last in 0..queue.size {
+    every first in 0..last {
+      every between in first..last {
+        if queue[first].group == queue[last].group { queue[between].group == queue[last].group }
+      }
+    }
+  }
+
+  queue
 }
