@@ -4,11 +4,11 @@ part proofs/layout
 import random
 import sha256
 import server/store
-import ./allotment { Allotment, PlateLimit, Reason, allot }
-import ./manifest { Sample, have_distinct_ids }
-import ./plate { Content, Plate, samples_in }
+import ./allotment { Allotment, Destination, PlateLimit, Reason, allot, overflow }
+import ./manifest { Sample, count_in_group, have_distinct_ids }
+import ./plate { Plate, count_in_wells }
 import ./protocols { Protocol }
-import ./seating { capacity_of, seat }
+import ./seating { Capacity, capacity_is_the_most, capacity_of, seat }
 import ./spreading { Spreader }
 
 pub data Unplaced { sample: Sample, reason: Reason }
@@ -25,7 +25,9 @@ pub spec fn Layout.times_unplaced(self, sample: Sample) -> Int {
   @unplaced.count(entry => entry.sample == sample)
 }
 
-pub spec fn Layout.placed(self) -> [Sample] { @plates.flat_map(plate => plate.samples()) }
+pub spec fn samples_on(plates: [Plate]) -> [Sample] { plates.flat_map(plate => plate.samples()) }
+
+pub spec fn Layout.placed(self) -> [Sample] { samples_on(@plates) }
 
 // The samples in the wells, and then those on the unplaced list.
 pub spec fn Layout.samples(self) -> [Sample] { @placed() + @unplaced.map(entry => entry.sample) }
@@ -58,6 +60,43 @@ pub fn Layout.adds_up_to(self, sample_count: Int) -> Bool {
   samples.size == sample_count
 }
 
+pub spec fn Layout.gives_true_reasons(self, capacity: Capacity) -> Bool {
+  every entry in @unplaced {
+    entry.reason.is_true(entry.sample.group, @placed(), @plates.size, capacity)
+  }
+}
+
+// Whether someone could have laid out some of the samples on these plates. A Plate already keeps
+// its groups apart.
+pub spec fn is_possible(
+  plates: [Plate],
+  samples: [Sample],
+  protocol: Protocol,
+  max_plates: PlateLimit?,
+) -> Bool {
+  (every plate in plates { plate.follows(protocol) })
+    and (max_plates is not some(limit) or plates.size <= limit)
+    and every group: Text {
+      count_in_group(samples_on(plates), group) <= count_in_group(samples, group)
+    }
+}
+
+// Whether the rival places no more samples, and if it takes fewer plates, places fewer.
+pub spec fn Layout.is_as_good_as(self, rival: [Plate]) -> Bool {
+  samples_on(rival).size + Int(rival.size < @plates.size) <= @placed().size
+}
+
+pub spec fn Layout.is_best(
+  self,
+  samples: [Sample],
+  protocol: Protocol,
+  max_plates: PlateLimit?,
+) -> Bool {
+  every rival: List<Plate> {
+    if is_possible(rival, samples, protocol, max_plates) { @is_as_good_as(rival) }
+  }
+}
+
 pub fn lay_out(samples: [Sample], protocol: Protocol, max_plates: PlateLimit?) -> Layout {
   claim every plate in result.plates { plate.follows(protocol) }
 
@@ -69,6 +108,13 @@ pub fn lay_out(samples: [Sample], protocol: Protocol, max_plates: PlateLimit?) -
 
   claim is_permutation(result.samples(), samples)
   claim if max_plates is some(limit) { result.plates.size <= limit }
+
+  // A sample is left out only if the run has all the plates that it may, and the reason is true.
+  claim result.unplaced.is_empty() or max_plates == result.plates.size
+  claim result.gives_true_reasons(capacity_of(protocol))
+
+  // Nobody could have placed one more sample, or saved a plate. This doesn't rest on `capacity_of`.
+  claim result.is_best(samples, protocol, max_plates)
 
   var rng = random.new(seed_from(samples))
   allotment = allot(samples, capacity_of(protocol), max_plates, edit rng)
@@ -93,6 +139,13 @@ pub fn lay_out(samples: [Sample], protocol: Protocol, max_plates: PlateLimit?) -
   }
 
   proof same_copies(layout.samples(), samples)
+  proof reasons_stay_true(layout, samples, allotment, capacity_of(protocol))
+  prove every rival: List<Plate> {
+    if is_possible(rival, samples, protocol, max_plates) { layout.is_as_good_as(rival) }
+  } by {
+    no_rival_wins(layout, samples, rival, protocol, max_plates)
+  }
+
   layout
 }
 
@@ -113,7 +166,7 @@ fn sort_into_batches(
   samples: [Sample],
   allotment: Allotment,
 ) -> (List<List<Sample>>, List<Unplaced>) {
-  claim result.0.size == allotment.plate_count
+  claim result.0.size == allotment.plate_count and lists_the_rest(result.1, samples, allotment)
   claim every plate, batch in result.0 { batch == allotment.batch(plate, samples) }
   claim every sample: Sample {
     copies_in(result.0, sample) + result.1.count(entry => entry.sample == sample)
@@ -122,6 +175,7 @@ fn sort_into_batches(
 
   var batches = List.filled(allotment.plate_count, List<Sample>()), unplaced = List<Unplaced>()
   for at, sample in samples {
+    invariant lists_the_rest(unplaced, samples[..at], allotment)
     invariant every plate, batch in batches { batch == allotment.batch(plate, samples[..at]) }
     invariant every other: Sample {
       copies_in(batches, other) + unplaced.count(entry => entry.sample == other)

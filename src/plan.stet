@@ -3,6 +3,7 @@ import ./allotment { PlateLimit }
 import ./layout { Layout, lay_out }
 import ./manifest { read_samples }
 import ./protocols { Protocol }
+import ./seating { capacity_of }
 
 // These claims aren't on the saved Run, because they'd be tested as it's read, and a change to a
 // protocol would then make its old runs unreadable.
@@ -26,6 +27,12 @@ pub fn Plan.new(file: [u8], protocol: Protocol, max_plates: PlateLimit?) -> Plan
     succeeds and is_permutation(result.layout.samples(), samples) and every sample in samples {
       result.layout.samples().count(each => each.id == sample.id) == 1
     }
+  }
+
+  claim if read_samples(file) returns samples {
+    succeeds
+      and result.layout.is_best(samples, protocol, max_plates)
+      and result.layout.gives_true_reasons(capacity_of(protocol))
   }
 
   samples = read_samples(file)

@@ -44,6 +44,12 @@ pub spec fn samples_in(wells: [Content]) -> [Sample] {
   wells.flat_map(content => if content is :sample(sample) { [sample] } else { [] })
 }
 
+// Samples can be counted well by well.
+pub proof fn count_in_wells(wells: [Content], is_counted: fn(Sample) -> Bool) {
+  claim samples_in(wells).count(is_counted)
+    == wells.count(content => content is :sample(sample) and is_counted(sample))
+}
+
 pub fn Plate.list_samples(self) -> List<Sample> {
   claim result == @samples()
 

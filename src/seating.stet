@@ -6,7 +6,8 @@
 part proofs/seating
 
 import ./manifest { Sample, count_in_group }
-import ./plate { Plate }
+import ./plate { Content, Plate, count_in_wells }
+import ./proofs/counting { count_up_to }
 import ./protocols { Protocol }
 import ./wells { Well, column_of, row_of, share_an_edge, well_count }
 
@@ -17,11 +18,33 @@ pub spec fn Capacity.holds(self, samples: [Sample]) -> Bool {
   samples.size <= @samples and every group: Text { count_in_group(samples, group) <= @of_one_group }
 }
 
+// How many of the first `end` wells have no control.
+pub spec fn count_sample_wells(protocol: Protocol, end: Int) -> Int {
+  range_list(0, end).count(well => 0 <= well < well_count and protocol.control_at(well) is none)
+}
+
 pub fn capacity_of(protocol: Protocol) -> Capacity {
-  claim result.samples > 0 and result.of_one_group > 0
+  claim result.samples == count_sample_wells(protocol, well_count) by {
+    order_has_each_well(protocol, well_count)
+  }
+
+  claim result.samples == 2 * result.of_one_group > 0
 
   samples = dark_then_light(protocol).size
   Capacity { samples, of_one_group: samples / 2 }
+}
+
+// No plate holds more than its capacity, however its samples are arranged.
+pub proof fn capacity_is_the_most(plate: Plate, protocol: Protocol) {
+  require plate.follows(protocol)
+  claim capacity_of(protocol).holds(plate.samples())
+
+  count_in_order(plate, protocol, _ => true)
+  prove every group: Text {
+    count_in_group(plate.samples(), group) <= capacity_of(protocol).of_one_group
+  } by {
+    group_has_half_at_most(plate, protocol, group)
+  }
 }
 
 // The build works these out, so the proofs are about each protocol's real wells.

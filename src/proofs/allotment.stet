@@ -97,13 +97,6 @@ proof fn same_positions(a: [Int], b: [Int], samples: [Sample]) {
   permutation_distinct(a, b, index => index)
 }
 
-proof fn count_up_to(indexes: [Int], end: Int, is_counted: fn(Int) -> Bool) {
-  require indexes.all_distinct(index => index)
-  claim indexes.count(index => index <= end and is_counted(index))
-    == indexes.count(index => index < end and is_counted(index))
-      + Int(indexes.has(end) and is_counted(end))
-}
-
 proof fn joined_are_together(entries: [MapEntry<Text, List<Int>>], samples: [Sample]) {
   require entries.all_distinct(entry => entry.key)
   require every entry in entries {
@@ -183,6 +176,7 @@ proof fn count_in_deck(
     count_in_deck(samples, deck, destinations, end - 1, is_wanted, is_counted)
     count_up_to(
       deck,
+      index => index,
       end - 1,
       index => passes(destinations, index, is_wanted) and passes(samples, index, is_counted),
     )

@@ -42,6 +42,18 @@ proof fn wells_are_in_order(protocol: Protocol) {
   }
 }
 
+proof fn order_has_each_well(protocol: Protocol, end: Int) {
+  require 0 <= end <= well_count
+  decreases end
+  claim dark_then_light(protocol).count(well => well < end) == count_sample_wells(protocol, end)
+
+  if end > 0 {
+    wells_are_in_order(protocol)
+    order_has_each_well(protocol, end - 1)
+    count_up_to(dark_then_light(protocol), well => well, end - 1, _ => true)
+  }
+}
+
 // Whether each group's samples are together, and no group comes before a larger one.
 spec fn is_in_order(queue: [Sample]) -> Bool {
   every last in 0..queue.size {
@@ -158,4 +170,85 @@ proof fn back_is_free(
   wells_are_in_order(protocol)
   prove queue[..at].count(each => second_group == each.group) == count_in_group(queue[..at], group)
   prove count_in_group(queue[..at], group) < count_in_group(queue, group)
+}
+
+spec fn holds_one(content: Content, is_counted: fn(Sample) -> Bool) -> Bool {
+  content is :sample(sample) and is_counted(sample)
+}
+
+// A list's items can be counted through any list of positions that has each counted one once.
+proof fn count_by_position(
+  contents: [Content],
+  order: [Well],
+  end: Int,
+  is_counted: fn(Sample) -> Bool,
+) {
+  require 0 <= end <= contents.size, order.all_distinct(well => well)
+  require every well, content in contents {
+    content is not :sample(_) or order.any(each => each == well)
+  }
+
+  decreases end
+  claim contents[..end].count(content => holds_one(content, is_counted)) == order.count(
+    well => well < end and contents.get(well) is some(content) and holds_one(content, is_counted)
+  )
+
+  if end > 0 {
+    count_by_position(contents, order, end - 1, is_counted)
+    count_up_to(
+      order,
+      well => well,
+      end - 1,
+      well => contents.get(well) is some(content) and holds_one(content, is_counted),
+    )
+  }
+}
+
+proof fn count_in_order(plate: Plate, protocol: Protocol, is_counted: fn(Sample) -> Bool) {
+  require plate.follows(protocol)
+  claim plate.samples().count(is_counted)
+    == dark_then_light(protocol).count(well => holds_one(plate.wells[well], is_counted))
+
+  wells_are_in_order(protocol)
+  count_in_wells(plate.wells, is_counted)
+  count_by_position(plate.wells, dark_then_light(protocol), well_count, is_counted)
+}
+
+proof fn one_of_each_pair(dark: [Well], light: [Well], is_counted: fn(Well) -> Bool) {
+  require dark.size == light.size,
+    every at, well in dark { not (is_counted(well) and is_counted(light[at])) }
+  claim dark.count(is_counted) + light.count(is_counted) <= dark.size
+
+  prove every end in 0..dark.size + 1 {
+    dark[..end].count(is_counted) + light[..end].count(is_counted) <= end
+  }
+}
+
+proof fn halves_pair_up(protocol: Protocol, spot: Int) {
+  spec wells = dark_then_light(protocol)
+
+  require 0 <= spot < wells.size / 2
+
+  claim share_an_edge(wells[spot], wells[wells.size / 2 + spot])
+}
+
+// Each dark well shares an edge with a light one of its own, and a group can't have both.
+proof fn group_has_half_at_most(plate: Plate, protocol: Protocol, group: Text) {
+  require plate.follows(protocol)
+  claim count_in_group(plate.samples(), group) <= dark_then_light(protocol).size / 2
+
+  wells = dark_then_light(protocol)
+  half = wells.size / 2
+  wells_are_in_order(protocol)
+  count_in_order(plate, protocol, sample => sample.group == group)
+  prove every spot in 0..half { share_an_edge(wells[spot], wells[half + spot]) } by {
+    halves_pair_up(protocol, spot)
+  }
+
+  one_of_each_pair(
+    wells[..half],
+    wells[half..],
+    well => holds_one(plate.wells[well], sample => sample.group == group),
+  )
+  prove wells == wells[..half] + wells[half..]
 }
