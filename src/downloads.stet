@@ -1,39 +1,128 @@
 // A layout as CSV files.
+part proofs/downloads
+
 import csv
-import ./layout { Layout }
-import ./wells { well_name }
+import system
+import ./layout { Layout, Unplaced }
+import ./plate { Content, Plate }
+import ./wells { Well, well_count, well_name }
+
+pub spec fn is_valid_csv(sheet: csv.Writer) -> Bool {
+  csv.is_table(sheet.pending_text(), ',', system.no_limit)
+}
+
+// The rows and cells that a CSV reader finds in a sheet.
+pub spec fn read_back(sheet: csv.Writer) -> [List<List<u8>>] {
+  csv.table_of(sheet.pending_text(), ',')
+}
+
+// Whether a row of the plate map names this well, and says exactly what's in it.
+pub spec fn describes(row: [List<u8>], plate_number: Int, well: Well, content: Content) -> Bool {
+  row.size == 6
+    and row[0] == signed_decimal(plate_number)
+    and row[1] == well_name(well)
+    and match content {
+      :sample(sample) =>
+        row[2] == "sample" and row[3] == sample.id and row[4] == sample.group and row[5] == ""
+      :control(:standard(number)) =>
+        row[2] == "standard" and row[3] == "" and row[4] == "" and row[5] == signed_decimal(number)
+      else => row[2] == (if content is :empty { "empty" } else { "blank" })
+        and row[3] == ""
+        and row[4] == ""
+        and row[5] == ""
+    }
+}
 
 // A row for each well of each plate. A robot reads this, so every cell is exact, even one that a
 // spreadsheet would take for a formula.
 pub fn plate_map(layout: Layout) -> csv.Writer {
-  var sheet = csv.Writer.for_programs(',')
-  sheet.write_row(["plate", "well", "type", "sample_id", "group", "standard"])
-  for index, plate in layout.plates {
-    for well, content in plate.wells {
-      sheet.write_cell("{index + 1}")
-      sheet.write_cell(well_name(well))
-      cells: [Str; 4] = match content {
-        :empty => ["empty", "", "", ""]
-        :control(:blank) => ["blank", "", "", ""]
-        :control(:standard(number)) => ["standard", "", "", "{number}"]
-        :sample(sample) => ["sample", sample.id, sample.group, ""]
-      }
-
-      for cell in cells { sheet.write_cell(cell) }
-      sheet.end_row()
+  claim is_valid_csv(result) and read_back(result).size == 1 + layout.plates.size * well_count
+  claim every index, plate in layout.plates {
+    every well, content in plate.wells {
+      describes(read_back(result)[1 + index * well_count + well], index + 1, well, content)
     }
   }
 
+  var sheet = csv.Writer.for_programs(',')
+  header: [Text; 6] = ["plate", "well", "type", "sample_id", "group", "standard"]
+  add_row(edit sheet, header, proof_only([]))
+  spec var rows: List<List<Text>> = [header]
+  for index, plate in layout.plates {
+    invariant has_rows(sheet, rows)
+      and not sheet.escapes_formulas()
+      and maps_wells(rows, layout.plates, index * well_count)
+
+    for well, content in plate.wells {
+      invariant has_rows(sheet, rows)
+        and not sheet.escapes_formulas()
+        and maps_wells(rows, layout.plates, index * well_count + well)
+
+      row = well_row(index + 1, well, content)
+      add_row(edit sheet, row, proof_only(rows))
+      spec rows = rows + [row]
+    }
+  }
+
+  proof reads_back_exactly(sheet, rows)
   sheet
+}
+
+fn well_row(plate_number: Int, well: Well, content: Content) -> [Text; 6] {
+  claim describes(as_bytes(result), plate_number, well, content)
+
+  (plate, name) = ("{plate_number}", well_name(well))
+  match content {
+    :empty => [plate, name, "empty", "", "", ""]
+    :control(:blank) => [plate, name, "blank", "", "", ""]
+    :control(:standard(number)) => [plate, name, "standard", "", "", "{number}"]
+    :sample(sample) => [plate, name, "sample", sample.id, sample.group, ""]
+  }
+}
+
+// Whether a row has this entry, once the marks that keep a spreadsheet from running it are removed.
+pub spec fn lists(row: [List<u8>], entry: Unplaced) -> Bool {
+  row.size == 3
+    and csv.reads_back_as(row[0], entry.sample.id, true)
+    and csv.reads_back_as(row[1], entry.sample.group, true)
+    and csv.reads_back_as(row[2], entry.reason.name, true)
 }
 
 // A row for each sample that didn't fit, in the manifest's order. A person reads this.
 pub fn unplaced_list(layout: Layout) -> csv.Writer {
+  claim is_valid_csv(result) and read_back(result).size == 1 + layout.unplaced.size
+  claim every at, entry in layout.unplaced { lists(read_back(result)[1 + at], entry) }
+
   var sheet = csv.Writer.for_people(',')
-  sheet.write_row(["sample_id", "group", "reason"])
-  for entry in layout.unplaced {
-    sheet.write_row([entry.sample.id, entry.sample.group, entry.reason.name])
+  header: [Text; 3] = ["sample_id", "group", "reason"]
+  add_row(edit sheet, header, proof_only([]))
+  spec var rows: List<List<Text>> = [header]
+  for at, entry in layout.unplaced {
+    invariant has_rows(sheet, rows) and sheet.escapes_formulas() and rows.size == 1 + at
+    invariant every done, each in layout.unplaced[..at] {
+      rows[1 + done] == [each.sample.id, each.sample.group, each.reason.name]
+    }
+
+    row: [Text; 3] = [entry.sample.id, entry.sample.group, entry.reason.name]
+    add_row(edit sheet, row, proof_only(rows))
+    spec rows = rows + [row]
   }
 
+  proof csv.written_table_reads_back(sheet.pending_text(), rows, ',', true)
   sheet
+}
+
+fn add_row(edit sheet: csv.Writer, row: [Text], earlier: ProofOnly<List<List<Text>>>) {
+  proved require has_rows(sheet, earlier) and row.size > 0
+  claim has_rows(sheet, earlier + [row])
+    and sheet.escapes_formulas() == (old sheet).escapes_formulas()
+
+  sheet.write_row(row)
+  prove (earlier + [row])[..earlier.size] == earlier
+  proof csv.written_table_grows(
+    sheet.pending_text(),
+    (old sheet).pending_text(),
+    earlier + [row],
+    earlier.size,
+    sheet,
+  )
 }

@@ -12,7 +12,14 @@ pub type Well = Int where 0 <= it < well_count
 pub fn row_of(well: Well) -> Int { well % row_count }
 pub fn column_of(well: Well) -> Int { well / row_count }
 
-pub fn well_name(well: Well) -> Text { "{Char("ABCDEFGH"[row_of(well)])}{column_of(well) + 1}" }
+pub fn well_name(well: Well) -> Text {
+  // The robot finds a well by its name, so that has to give the row and column that the rules use.
+  claim result.size > 1
+    and result[0] == 'A' + row_of(well)
+    and result[1..] == signed_decimal(column_of(well) + 1)
+
+  "{Char("ABCDEFGH"[row_of(well)])}{column_of(well) + 1}"
+}
 
 pub fn share_an_edge(a: Well, b: Well) -> Bool {
   (row_of(a) - row_of(b)).abs() + (column_of(a) - column_of(b)).abs() == 1
