@@ -234,6 +234,88 @@ test "when two uploads want the same name at once, only one gets it" {
     statuses =
       simulate(only: [], () => tasks.map_index(2, i => upload(ann, "a", manifests[i]).status()))
     expect statuses.has(201) and statuses.has(409)
+
+    // The run's manifest and its layout are both the winner's.
+    winner = manifests[statuses.find(201) else panic("one got it")]
+    expect ann.get("/runs/a/manifest.csv").body == winner
+    expect ann.get("/runs/a/plate-map.csv").contains("donor 9") == (winner == one_donor)
+  })
+}
+
+type Technician = ann | bo
+type Name = monday | friday
+data Upload { is_large: Bool, protocol: Protocol, is_limited: Bool }
+
+type Action =
+  | save(Technician, Name, Upload)
+  | delete(Technician, Name)
+  | leave_and_rejoin(Technician)
+  | lose_power
+  | wait_a_day
+
+type Actions = List<Action> where it.size <= 12
+
+fn Upload.manifest(self, owner: Technician) -> Text {
+  size = if @is_large { 45 } else { 2 }
+  manifest_of(List.filled_by(size, at => Sample { id: "{owner}-{at}", group: "g" }))
+}
+
+// All that can be read of a run, with its manifest first.
+fn files_of(client: TestClient, name: Name) -> List<Text> {
+  parts = ["/manifest.csv", "/plate-map.csv", "/unplaced.csv", ""]
+  parts.map(part => client.get("/runs/{name}{part}").body)
+}
+
+test "each technician's runs stay as they were saved, whatever anyone does next" (
+  actions: Actions,
+) {
+  set_time_limit(120s)
+  with_server(() => {
+    var clients = Technician.all.map(who => sign_up(who.name))
+    var model = Map<(Technician, Name), (Upload, List<Text>)>()
+    for action in actions {
+      match action {
+        :save(who, name, sent) => {
+          (client, manifest) = (clients[Int(who)], sent.manifest(who))
+          limit = if sent.is_limited { "1" } else { "" }
+          status = upload(client, name.name, manifest, sent.protocol.name, limit).status()
+          if model.get((who, name)) is some((saved, _)) {
+            expect status == if saved == sent { 200 } else { 409 }
+          } else {
+            files = files_of(client, name)
+            expect status == 201 and files[0] == manifest
+            model[(who, name)] = (sent, files)
+          }
+        }
+        :delete(who, name) => {
+          status = clients[Int(who)].delete("/runs/{name}").status()
+          expect status == if model.swap_remove((who, name)) is none { 404 } else { 204 }
+        }
+        :leave_and_rejoin(who) => {
+          password = json.object().put("password", "{who} password").finish()
+          expect clients[Int(who)].call("DELETE", "/me", password).status() == 204
+          expect clients[Int(who)].get("/runs").status() == 401
+          model.retain(((owner, _), _) => owner != who)
+          clients[Int(who)] = sign_up(who.name)
+        }
+        :lose_power => {
+          power_loss()
+          start([])
+        }
+        :wait_a_day => wait(day)
+      }
+
+      for who in Technician.all {
+        client = clients[Int(who)]
+        expect client.get("/runs").int_at("runs.size") == model.count((key, _) => key.0 == who)
+        for name in Name.all {
+          match model.get((who, name)) {
+            some((_, files)) => expect files_of(client, name) == files
+            none => expect client.get("/runs/{name}/manifest.csv").status() == 404
+          }
+        }
+      }
+    }
   })
 }
 
