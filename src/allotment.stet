@@ -99,7 +99,6 @@ pub fn allot(
 
   // Groups take turns, so a manifest that's sorted by group doesn't lose its last group altogether.
   queue = List.filled_by(samples.size, index => index).sorted_by(index => turns[index])
-  proof queue_has_each_position(queue, samples.size)
   var (chosen, destinations) = choose(samples, queue, room)
 
   // Dealing one group after another, like cards, shares each evenly among the plates. Without the
@@ -162,11 +161,7 @@ fn deal(deck: [Int], plate_count: Size, edit destinations: List<Destination>) {
   proved require are_positions(deck, destinations.size)
   claim is_dealt(deck, plate_count, destinations, old destinations)
 
-  for dealt, index in deck {
-    invariant is_dealt(deck[..dealt], plate_count, destinations, old destinations)
-
-    destinations[index] = :plate(dealt % plate_count)
-  }
+  for dealt, index in deck { destinations[index] = :plate(dealt % plate_count) }
 }
 
 // For each sample, returns 1 if it's the first of its group, 2 if it's the second, and so on.
@@ -176,7 +171,6 @@ fn turns_in_group(samples: [Sample]) -> List<Int> {
 
   var seen = Map<Text, Int>(), turns = List<Int>()
   for at, sample in samples {
-    invariant turns.size == at
     invariant every group: Text {
       (seen.get(group) else 0) == count_in_group(samples[..at], group)
     }
@@ -203,6 +197,5 @@ fn plates_needed(samples: [Sample], turns: [Int], capacity: Capacity) -> Size {
     turns_bound_groups(samples, turns, group, largest_group)
   }
 
-  prove every at, sample in samples { turns[at] <= count_in_group(samples, sample.group) }
   max(samples.size.ceil_div(capacity.samples), largest_group.ceil_div(capacity.of_one_group))
 }

@@ -48,10 +48,6 @@ pub fn plate_map(layout: Layout) -> csv.Writer {
   add_row(edit sheet, header, proof_only([]))
   spec var rows: List<List<Text>> = [header]
   for index, plate in layout.plates {
-    invariant has_rows(sheet, rows)
-      and not sheet.escapes_formulas()
-      and maps_wells(rows, layout.plates, index * well_count)
-
     for well, content in plate.wells {
       invariant has_rows(sheet, rows)
         and not sheet.escapes_formulas()
@@ -117,7 +113,6 @@ fn add_row(edit sheet: csv.Writer, row: [Text], earlier: ProofOnly<List<List<Tex
     and sheet.escapes_formulas() == (old sheet).escapes_formulas()
 
   sheet.write_row(row)
-  prove (earlier + [row])[..earlier.size] == earlier
   proof csv.written_table_grows(
     sheet.pending_text(),
     (old sheet).pending_text(),

@@ -38,7 +38,5 @@ pub fn Plan.new(file: [u8], protocol: Protocol, max_plates: PlateLimit?) -> Plan
   samples = read_samples(file)
   layout = lay_out(samples, protocol, max_plates)
   proof permutation_distinct(layout.samples(), samples, sample => sample.id)
-  proof permutation_size(layout.samples(), samples)
-  prove layout.accounts_for(samples.size)
   Plan { protocol, max_plates, sample_count: samples.size, layout: Frozen.of(layout) }
 }

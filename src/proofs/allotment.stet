@@ -77,15 +77,6 @@ proof fn turns_bound_groups(samples: [Sample], turns: [Int], group: Text, larges
   prove every n in 0..samples.size + 1 { count_in_group(samples[..n], group) <= largest }
 }
 
-proof fn queue_has_each_position(queue: [Int], size: Int) {
-  require is_permutation(queue, range_list(0, size))
-  claim are_positions(queue, size) and every index in 0..size { queue.has(index) }
-
-  permutation_distinct(queue, range_list(0, size), index => index)
-  permutation_has_same_items(queue, range_list(0, size))
-  permutation_has_same_items(range_list(0, size), queue)
-}
-
 proof fn same_positions(a: [Int], b: [Int], samples: [Sample]) {
   require is_permutation(a, b), are_positions(b, samples.size)
   claim are_positions(a, samples.size) and a.size == b.size
@@ -93,8 +84,6 @@ proof fn same_positions(a: [Int], b: [Int], samples: [Sample]) {
   claim every group: Text {
     members_in(a, samples, group) == members_in(b, samples, group)
   }
-
-  permutation_distinct(a, b, index => index)
 }
 
 proof fn joined_are_together(entries: [MapEntry<Text, List<Int>>], samples: [Sample]) {
@@ -109,22 +98,7 @@ proof fn joined_are_together(entries: [MapEntry<Text, List<Int>>], samples: [Sam
   if entries.last() is some(last) {
     joined_are_together(entries[..entries.size - 1], samples)
     earlier = entries[..entries.size - 1].flat_map(entry => entry.value)
-    prove entries.flat_map(entry => entry.value) == earlier + last.value
     prove every index in earlier { group_at(samples, index) != last.key }
-    one_more_group(earlier, last.value, last.key, samples)
-  }
-}
-
-proof fn one_more_group(deck: [Int], members: [Int], group: Text, samples: [Sample]) {
-  require keeps_groups_together(deck, samples)
-  require every index in deck { group_at(samples, index) != group }
-  require every index in members { is_member(index, samples, group) }
-  claim keeps_groups_together(deck + members, samples)
-
-  prove members_in(members, samples, group) == members.size
-  prove every other: Text {
-    members_in(deck + members, samples, other)
-      == members_in(deck, samples, other) + members_in(members, samples, other)
   }
 }
 
@@ -203,11 +177,7 @@ proof fn spaced_out(deck: [Int], step: Int, most: Int, is_counted: fn(Int) -> Bo
   claim deck.count(is_counted) <= most
 
   if deck.find_where(is_counted) is some(first) {
-    prove most > 0
     next = min(first + step, deck.size)
-    prove deck[..first].count(is_counted) == 0
-    prove deck[first + 1..next].count(is_counted) == 0
-    prove deck == deck[..first] + [deck[first]] + deck[first + 1..next] + deck[next..]
     spaced_out(deck[next..], step, most - 1, is_counted)
   }
 }
@@ -245,11 +215,6 @@ proof fn batch_gets_at_most(
     to => to is :plate(index) and index == plate,
     is_counted,
   )
-  prove every last in 0..deck.size {
-    every first in 0..last {
-      if first % plate_count == last % plate_count { last - first >= plate_count }
-    }
-  }
 
   spaced_out(
     deck,

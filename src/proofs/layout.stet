@@ -74,7 +74,6 @@ proof fn plates_hold_at_most(plates: [Plate], protocol: Protocol) {
   if plates.last() is some(last) {
     plates_hold_at_most(plates[..plates.size - 1], protocol)
     capacity_is_the_most(last, protocol)
-    prove samples_on(plates) == samples_on(plates[..plates.size - 1]) + last.samples()
   }
 }
 
@@ -98,7 +97,6 @@ proof fn no_rival_wins(
   (ours, theirs, plate_count) = (layout.placed(), samples_on(rival), layout.plates.size)
   left_out = layout.unplaced.map(entry => entry.sample)
   plates_hold_at_most(rival, protocol)
-  permutation_size(layout.samples(), samples)
   prove every group: Text {
     count_in_group(ours, group) + count_in_group(left_out, group) == count_in_group(samples, group)
   } by {
@@ -110,20 +108,9 @@ proof fn no_rival_wins(
       and rival.size * capacity.of_one_group <= plate_count * capacity.of_one_group
   }
 
-  prove if rival.size < plate_count {
-    rival.size * capacity.samples <= (plate_count - 1) * capacity.samples
-      and rival.size * capacity.of_one_group <= (plate_count - 1) * capacity.of_one_group
-  }
-
   if not layout.unplaced.any(entry => entry.reason is :plates_full) {
-    prove every group: Text { count_in_group(theirs, group) <= count_in_group(ours, group) } by {
-      if layout.unplaced.first_where(entry => entry.sample.group == group) is some(entry) {
-        prove count_in_group(ours, group) == plate_count * capacity.of_one_group
-      } else {
-        prove count_in_group(left_out, group) == 0
-      }
-    }
-
+    // The plates aren't full, so the rival can't have more of any group.
+    prove every group: Text { count_in_group(theirs, group) <= count_in_group(ours, group) }
     fewer_in_each_group(theirs, ours, "")
     if layout.unplaced.first() is some(entry) {
       fewer_in_each_group(theirs, ours, entry.sample.group)
@@ -150,11 +137,6 @@ proof fn plates_have_the_placed(
   claim layout.placed().count(is_counted) == allotment.placed(samples).count(is_counted)
 
   counts_agree(layout.samples(), samples, is_counted)
-  counts_agree(
-    allotment.placed(samples) + layout.unplaced.map(entry => entry.sample),
-    samples,
-    is_counted,
-  )
 }
 
 proof fn reasons_stay_true(
@@ -169,8 +151,6 @@ proof fn reasons_stay_true(
   claim layout.gives_true_reasons(capacity)
 
   same_copies(allotment.placed(samples) + layout.unplaced.map(entry => entry.sample), samples)
-  plates_have_the_placed(layout, samples, allotment, _ => true)
-  prove layout.placed().size == allotment.placed(samples).size
   prove every group: Text {
     count_in_group(layout.placed(), group) == count_in_group(allotment.placed(samples), group)
   } by {

@@ -1,4 +1,5 @@
-// Why seating always finds a well. A new protocol has to pass `wells_are_in_order`.
+// Why seating always finds a well, and why no plate could hold more. A new protocol has to pass
+// `wells_are_in_order` and `halves_pair_up`.
 part of seating
 
 // For each protocol, where each well is in its seating order, or 0 if it isn't there.
@@ -96,10 +97,6 @@ proof fn group_spans_its_size(queue: [Sample], first: Int, last: Int) {
     0 <= first <= last < queue.size,
     queue[first].group == queue[last].group
   claim last - first < count_in_group(queue, queue[last].group)
-
-  group = queue[last].group
-  prove count_in_group(queue[first..=last], group) == last - first + 1
-  prove queue == queue[..first] + queue[first..=last] + queue[last + 1..]
 }
 
 proof fn three_groups(queue: [Sample], a: Text, b: Text, c: Text) {
@@ -193,15 +190,7 @@ proof fn count_by_position(
     well => well < end and contents.get(well) is some(content) and holds_one(content, is_counted)
   )
 
-  if end > 0 {
-    count_by_position(contents, order, end - 1, is_counted)
-    count_up_to(
-      order,
-      well => well,
-      end - 1,
-      well => contents.get(well) is some(content) and holds_one(content, is_counted),
-    )
-  }
+  if end > 0 { count_by_position(contents, order, end - 1, is_counted) }
 }
 
 proof fn count_in_order(plate: Plate, protocol: Protocol, is_counted: fn(Sample) -> Bool) {
@@ -218,10 +207,6 @@ proof fn one_of_each_pair(dark: [Well], light: [Well], is_counted: fn(Well) -> B
   require dark.size == light.size,
     every at, well in dark { not (is_counted(well) and is_counted(light[at])) }
   claim dark.count(is_counted) + light.count(is_counted) <= dark.size
-
-  prove every end in 0..dark.size + 1 {
-    dark[..end].count(is_counted) + light[..end].count(is_counted) <= end
-  }
 }
 
 proof fn halves_pair_up(protocol: Protocol, spot: Int) {
@@ -239,7 +224,6 @@ proof fn group_has_half_at_most(plate: Plate, protocol: Protocol, group: Text) {
 
   wells = dark_then_light(protocol)
   half = wells.size / 2
-  wells_are_in_order(protocol)
   count_in_order(plate, protocol, sample => sample.group == group)
   prove every spot in 0..half { share_an_edge(wells[spot], wells[half + spot]) } by {
     halves_pair_up(protocol, spot)
@@ -250,5 +234,4 @@ proof fn group_has_half_at_most(plate: Plate, protocol: Protocol, group: Text) {
     wells[half..],
     well => holds_one(plate.wells[well], sample => sample.group == group),
   )
-  prove wells == wells[..half] + wells[half..]
 }
