@@ -8,6 +8,8 @@
   wants other columns needs another download.
 - **How many plates does a run have?** As few as hold every sample, unless the upload sets
   `max_plates`. So a sample is only ever unplaced when the technician limits the plates.
+- **Are `donor 1` and `donor  1` one group?** For now they aren't, so their samples may be side by
+  side. Nor are names that differ by a no-break space or an invisible character inside them.
 - **Should colleagues see each other's runs?** Manifests can name donors, so for now they can't.
   Anyone who can reach the server may sign up.
 
@@ -19,15 +21,18 @@
 5. No sample is left out if my plates could have held one more, and no plate is wasted.
 6. A saved run never changes, and I can get back the very manifest that it was made from.
 7. Nobody else can see or change my runs.
+8. The reason that I'm given for an unplaced sample is true of my plates.
 
 ## Other rules
 - A run's name is 1 to 64 ASCII letters, digits, `-` or `_`, and case counts.
 - Sending the same manifest, protocol and `max_plates` to the same name again gets 200 and the saved
   run. Anything else under that name gets 409, until the run is deleted.
 - The same samples, protocol and `max_plates` always get the same layout from one version of the
-  service. A saved run keeps its layout, controls included, even if a protocol is changed later.
+  service. A saved run keeps its layout, controls and reasons included, even if a protocol or the
+  service is changed later.
 - A manifest may be separated by commas, semicolons, tabs or bars. Case doesn't count in a heading,
-  and `Sample ID` is `sample_id`. Spaces around a cell and empty rows are ignored.
+  and `Sample ID` is `sample_id`. Spaces around a cell and empty rows are ignored, even above the
+  header. A cell that's in quotes can't have spaces outside them.
 - One bad row refuses the whole manifest, and the reply names it: an empty id or group, a repeated
   id, a control character, or the wrong number of cells. So does a manifest with no samples.
 - Ids are compared exactly, so replicates need ids of their own.

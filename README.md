@@ -46,25 +46,50 @@ A manifest is a UTF-8 CSV file with the columns `sample_id` and `group`, and any
 
 One group can have at most half of a plate's sample wells. The protocols are in src/protocols.stet.
 
+An unplaced sample's reason is `plates_full` if every sample well is taken, or `group_too_large` if
+its group already has half of them. If both are true, it may be either.
+
 ## What's proved, and what's tested
 
-**Proved** of every layout that the service makes:
-- Each plate has the protocol's controls in their wells, and no sample there.
-- Two samples of one group are never in wells that share an edge.
-- Each sample that was read from the manifest is in exactly one well or on the unplaced list, and
-  never both. A well's type can't hold two.
-- It has no more plates than `max_plates`.
+**Proved** of every run that's saved, by any route:
+- Each plate has the run's own protocol's controls in their wells, and no sample there.
+- Two samples of one group are never in wells that share an edge. A well's type can't hold two.
+- It has no more plates than its `max_plates`.
+- Its placed and unplaced samples add up to its count, and no id is there twice.
+- No route edits it, and none reads, adds or deletes another technician's. That trusts the library's
+  sign-in and store.
 
-It's also proved that no route edits a saved run, or reads, adds or deletes another technician's.
-That trusts the library's sign-in and store.
+**Proved** of the layout that's made from a manifest:
+- The samples that were read have different ids, and each is in exactly one well or once on the
+  unplaced list, and never both. No other sample is in the layout.
+- Spellings that the library's `unicode.name_key` takes for one name are one group.
+- No layout that keeps the controls, the spacing and `max_plates` places more samples, or as many on
+  fewer plates.
+- A sample is left out only if the run has all the plates that it may, and its reason is true.
+- No plate is given more than it can hold, and a well is found for every sample that it's given.
+
+**Proved** of the two CSV files that are written from a layout, trusting the `csv` library's claims:
+- They're valid CSV, whatever is in the ids and groups.
+- After its header, the plate map has one row for each well, in order, with that well's plate, name
+  and exact contents.
+- After its header, the unplaced list has one row for each unplaced sample, with its id, group and
+  reason. Those are exact once the `'` marks that guard against formulas are taken off.
+
+The proofs are about calls that finish, and assume that memory and time don't run out. They say
+nothing of runs that an earlier version saved.
 
 **Only tested:**
-- Reading the manifest, including which spellings are one group, and writing the CSV downloads.
+- Reading the manifest: that every row becomes a sample with that row's id and group, and which
+  files are refused.
+- That the routes join the proved parts rightly: a run has the protocol and `max_plates` that were
+  sent, keeps the manifest that its layout was made from, and sends that layout's files. The tests
+  check the downloads against rules 1 to 4 in NOTES.md, and each reason, with a reader of their own.
+  They use ids and groups with commas, quotes, formulas and accents, and generated ones.
+- The downloads' headers, and that the unplaced list's cells can't run as formulas.
 - That the protocols' controls are where the table above says.
-- That as many samples are placed as any layout could place, on as few plates.
 - That groups are shared evenly among the plates. Spreading them within a plate and evening out the
   rim is a best effort, which gets within one sample of each group's share on the designs tested.
+- That no reply tells one technician anything about another's runs.
 - That a run and its manifest survive crashes and disk faults, and an upload can be sent again.
 
-**Checked at run time:** the quotas, and that a well is found for each sample that was given a plate.
-If one weren't, the upload would fail and save nothing.
+**Checked at run time:** the quotas.

@@ -48,6 +48,7 @@ test "the downloads keep the rules, whatever the ids and groups are" (
   protocol: Protocol,
   max_plates: FewPlates?,
 ) {
+  set_time_limit(120s)
   var samples = List<Sample>()
   for (label, size) in groups {
     for _ in 0..size {

@@ -29,9 +29,11 @@ pub fn Plan.new(file: [u8], protocol: Protocol, max_plates: PlateLimit?) -> Plan
     }
   }
 
+  // A sample is left out only when it has to be, and no plate is wasted.
   claim if read_samples(file) returns samples {
     succeeds
       and result.layout.is_best(samples, protocol, max_plates)
+      and (result.layout.unplaced.is_empty() or max_plates == result.layout.plates.size)
       and result.layout.gives_true_reasons(capacity_of(protocol))
   }
 
