@@ -44,6 +44,19 @@ test "a bad row is refused by its number" {
   expect read_samples("{header}S1,a\nS2") fails :bad_csv(csv.ParseError { line: 3, .. })
 }
 
+test "a stray quote can't swallow the rows after it" {
+  swallows = "a quote takes in what looks like another row"
+  expect outcome("{header}S1,donor 1\nS2,\"\nS3,\"\nS4,donor 2\n") == "row 3: {swallows}"
+  expect outcome("sample_id\tgroup\tnote\nS1\ta\t\"cold\nS2\tb\t\nS3\tc\t5\"\n")
+    == "row 2: {swallows}"
+  expect outcome("sample_id,group,\"size\nS1,a,5\"\nS2,b,6\n") == "row 1: {swallows}"
+}
+
+test "another column's heading or cell may have several lines" {
+  expect outcome("sample_id,group,\"volume\n(ml)\"\nS1,a,\"thawed\r\nspun, split\"\n") == "S1:a"
+  expect outcome("note,sample_id,group\n\"thawed, spun\nsplit\",S1,a\n,S2,b") == "S1:a S2:b"
+}
+
 test "a file that isn't a manifest is refused" {
   expect outcome("") == "has no sample_id column"
   expect outcome("sample_id,donor\nS1,a") == "has no group column"
