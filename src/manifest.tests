@@ -109,3 +109,38 @@ test "a manifest is read whatever its separator, its empty rows and its other co
 
   expect read_samples(sheet.take_text()) == written
 }
+
+// What a person, or a program that doesn't quote, might put in a cell.
+type Typing = plain | ditto | opens_quote | closes_quote | in_quotes
+
+fn Typing.applied_to(self, word: Str) -> Text {
+  match self {
+    :plain => word
+    :ditto => `"`
+    :opens_quote => "\"{word}"
+    :closes_quote => "{word}\""
+    :in_quotes => "\"{word}\""
+  }
+}
+
+test "each line that's typed is a sample, or else the manifest is refused" (column: List<Typing>) {
+  separator = each(",", ";", "\t", "|")
+  typed_at = each(0..4)
+  lines = List.filled_by(column.size + 1, line => {
+    var cells: List<Text> = if line == 0 {
+      ["box", "sample_id", "group", "note"]
+    } else {
+      ["b", "S{line}", "g", "n"]
+    }
+
+    if column.get(line) is some(typing) { cells[typed_at] = typing.applied_to(cells[typed_at]) }
+    cells.join(separator)
+  })
+
+  samples = read_samples(lines.join("\n")) catch _ {
+    expect column.is_empty() or column.any(typing => typing is not :plain | :in_quotes)
+    return
+  }
+
+  expect samples == List.filled_by(column.size, at => Sample { id: "S{at + 1}", group: "g" })
+}
