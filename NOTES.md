@@ -35,6 +35,8 @@
   header. A cell that's in quotes can't have spaces outside them.
 - One bad row refuses the whole manifest, and the reply names it: an empty id or group, a repeated
   id, a control character, or the wrong number of cells. So does a manifest with no samples.
+- A cell in quotes may have several lines. But a row is bad if two of its lines each have enough
+  separators to be a row, since stray quotes or ditto marks may have joined them.
 - Ids are compared exactly, so replicates need ids of their own.
 - Groups that differ only in case, or in how an accent was typed, are one group. The downloads show
   its first spelling.

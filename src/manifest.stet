@@ -19,6 +19,7 @@ pub type Problem =
   | bad_csv(csv.ParseError)
   | missing_column(Column)
   | bad_cell(row: Int, column: Column, fault: CellFault)
+  | swallowed_row(row: Int)
   | repeated_id(row: Int, first_row: Int)
   | no_samples
   | too_many_samples
@@ -33,6 +34,7 @@ pub fn Problem.sentence(self) -> error.Sentence {
     :bad_cell(row, column, :empty) => "row {row}: {column} is empty"
     :bad_cell(row, column, :too_long) => "row {row}: {column} is over {max_label_bytes} bytes"
     :bad_cell(row, column, :unprintable) => "row {row}: {column} has a control character"
+    :swallowed_row(row) => "row {row}: a quote takes in what looks like another row"
     :repeated_id(row, first_row) => "row {row}: sample_id is the same as in row {first_row}"
     :no_samples => "has no samples"
     :too_many_samples => "has more than {max_samples} samples"
@@ -68,8 +70,10 @@ pub fn read_samples(file: [u8]) -> List<Sample> {
 }
 
 fn read_rows(text: Str) -> List<Sample> {
-  var reader = csv.reader(text, separator_of(text))
+  separator = separator_of(text)
+  var reader = csv.reader(text, separator)
   header = read_header(edit reader)
+  if swallows_a_row(reader.row, separator) { fail Problem.swallowed_row(reader.row_number) }
 
   var samples = List<Sample>(), row_by_id = Map<Text, Int>(), spellings = Map<Text, Text>()
   while next_row(edit reader) {
@@ -87,6 +91,8 @@ fn read_rows(text: Str) -> List<Sample> {
     if samples.size == max_samples { fail Problem.too_many_samples }
 
     row = reader.row_number
+    if swallows_a_row(reader.row, separator) { fail Problem.swallowed_row(row) }
+
     id = read_label(reader.row[header.id_at], row, :sample_id)
     if row_by_id.get(id) is some(first_row) { fail Problem.repeated_id(row, first_row) }
     row_by_id[id] = row
@@ -139,6 +145,16 @@ fn next_row(edit reader: csv.Reader) -> Bool {
   }
 
   false
+}
+
+// To CSV, all that's between two stray quotes, such as ditto marks, is one cell. That differs from
+// a note of several lines in that more than one of the lines has enough separators to be a whole
+// row.
+fn swallows_a_row(cells: [Text], separator: csv.Separator) -> Bool {
+  if not cells.any(cell => cell.has('\n')) { return false }
+
+  mark = "{Char(separator)}"
+  cells.join(mark).split('\n').filter(line => line.count(mark) >= cells.size - 1).size > 1
 }
 
 fn position_of(names: [Text], column: Column) -> Size {

@@ -107,7 +107,19 @@ test "a manifest is read whatever its separator, its empty rows and its other co
     sheet.write_row([note, label, "{label}:{number}"])
   }
 
-  expect read_samples(sheet.take_text()) == written
+  // A first cell with a line of three parts can't be told from a row that begins with a stray
+  // quote.
+  first_cells = rows.map(row => copy row.1) + [heading]
+  is_ambiguous = first_cells.any(cell => {
+    (lines, last_line) = cell.cut_last('\n')
+    last_line is not none and lines.split('\n').any(line => line.split(separator).count() >= 3)
+  })
+
+  if is_ambiguous {
+    expect read_samples(sheet.take_text()) fails :swallowed_row(_)
+  } else {
+    expect read_samples(sheet.take_text()) == written
+  }
 }
 
 // What a person, or a program that doesn't quote, might put in a cell.
