@@ -171,6 +171,16 @@ test "a group is kept apart on the plate map, however its name was typed" {
   })
 }
 
+test "a group is kept apart when its name was pasted with characters that can't be seen" {
+  with_server(() => {
+    spellings = ["donor 1", "donor\u{a0}1", "donor  1", "donor 1\u{200b}", "\u{feff}donor 1"]
+    typed = List.filled_by(45, at => Sample { id: "S{at}", group: spellings[at % 5] })
+    meant = typed.map(sample => Sample { ..sample, group: "donor 1" })
+    counts = upload_and_check(sign_up("ann"), "a", manifest_of(typed), meant, "elisa", none)
+    expect counts.plates == 2
+  })
+}
+
 test "the manifest comes back byte for byte, with the hash that the run shows" {
   with_server(() => {
     ann = sign_up("ann")

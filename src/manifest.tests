@@ -36,6 +36,8 @@ test "a bad row is refused by its number" {
   expect outcome("{header}S1,a\n\nS2,b\n S1,c") == "row 5: sample_id is the same as in row 2"
   expect outcome("{header}S1, ") == "row 2: group is empty"
   expect outcome("{header},a") == "row 2: sample_id is empty"
+  expect outcome("{header}S1,\u{200b}") == "row 2: group is empty"
+  expect outcome("{header}\u{feff} \u{200b},a") == "row 2: sample_id is empty"
   expect outcome("{header}\"S\n1\",a") == "row 2: sample_id has a control character"
   expect outcome("{header}S1,{"g".repeat(200)}") == "S1:{"g".repeat(200)}"
   expect outcome("{header}S1,{"g".repeat(201)}") == "row 2: group is over 200 bytes"
