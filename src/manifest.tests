@@ -1,3 +1,4 @@
+import random
 import ./helpers { awkward_labels }
 
 // Shows each sample as id:group, or else what the technician is told.
@@ -157,4 +158,44 @@ test "each line that's typed is a sample, or else the manifest is refused" (colu
   }
 
   expect samples == List.filled_by(column.size, at => Sample { id: "S{at + 1}", group: "g" })
+}
+
+type Word = donor | day | one | ten
+type Name = List<Word> where 1 <= it.size <= 3
+
+// How a name may come out when it's typed, or pasted from a page or a document.
+const gaps = [" ", "  ", "\u{a0}", "\u{202f}", "\u{3000}", " \u{200b} "]
+const unseen = ["", "\u{200b}", "\u{feff}", "\u{ad}", "\u{2060}", "\u{200d}", "\u{fe0f}"]
+
+fn pasted(words: [Str], edit rng: random.Rng) -> Text {
+  var text = Text("")
+  for word in words {
+    if not text.is_empty() or rng.below(2) == 0 { text.add(gaps[rng.below(gaps.size)]) }
+    for letter in word.chars {
+      text.push_char(if rng.below(2) == 0 { letter } else { unicode.upper_char(letter) })
+      text.add(unseen[rng.below(unseen.size)])
+    }
+  }
+
+  text
+}
+
+test "samples are in one group just when their groups read the same" (
+  names: List<Name>,
+  seed: u64,
+) {
+  var rng = random.new(seed), text: Text = header
+  meant = names + names + [[:donor]]
+  for at, name in meant {
+    text.add("S{at},{pasted(name.map(word => word.name), edit rng)}\n")
+  }
+
+  groups = read_samples(text).map(sample => copy sample.group)
+  expect groups.map(group => groups.find(group)) == meant.map(name => meant.find(name))
+}
+
+test "a heading or an empty row is known by how it reads" (seed: u64) {
+  var rng = random.new(seed)
+  headings = "{pasted(["sample", "id"], edit rng)},{pasted(["group"], edit rng)}"
+  expect outcome("{headings}\n{each(gaps)}{each(unseen)}\nS1,a") == "S1:a"
 }
