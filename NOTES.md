@@ -8,8 +8,6 @@
   wants other columns needs another download.
 - **How many plates does a run have?** As few as hold every sample, unless the upload sets
   `max_plates`. So a sample is only ever unplaced when the technician limits the plates.
-- **Are `donor 1` and `donor  1` one group?** For now they aren't, so their samples may be side by
-  side. Nor are names that differ by a no-break space or an invisible character inside them.
 - **Should colleagues see each other's runs?** Manifests can name donors, so for now they can't.
   Anyone who can reach the server may sign up.
 
@@ -30,16 +28,17 @@
 - The same samples, protocol and `max_plates` always get the same layout from one version of the
   service. A saved run keeps its layout, controls and reasons included, even if a protocol or the
   service is changed later.
-- A manifest may be separated by commas, semicolons, tabs or bars. Case doesn't count in a heading,
-  and `Sample ID` is `sample_id`. Spaces around a cell and empty rows are ignored, even above the
-  header. A cell that's in quotes can't have spaces outside them.
+- A manifest may be separated by commas, semicolons, tabs or bars. The heading `Sample ID` is
+  `sample_id`. Spaces around a cell and empty rows are ignored, even above the header. A cell that's
+  in quotes can't have spaces outside them, and one that isn't can't have a quote.
 - One bad row refuses the whole manifest, and the reply names it: an empty id or group, a repeated
   id, a control character, or the wrong number of cells. So does a manifest with no samples.
 - A cell in quotes may have several lines. But a row is bad if two of its lines each have enough
   separators to be a row, since stray quotes or ditto marks may have joined them.
 - Ids are compared exactly, so replicates need ids of their own.
-- Groups that differ only in case, or in how an accent was typed, are one group. The downloads show
-  its first spelling.
+- Groups that differ only in case, in how an accent was typed, in the kind or number of spaces
+  between words, or by invisible characters are one group. The downloads show its first spelling.
+  Headings are compared in the same way, and a cell with nothing visible in it is empty.
 - Wells that only share a corner may hold one group, though that's avoided where there's room.
 - Plates are filled evenly, and not one after another. Each has all of the protocol's controls.
 - When plates run short, the groups take turns in the manifest's order, so the largest groups lose

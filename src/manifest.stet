@@ -58,6 +58,15 @@ pub fn read_samples(file: [u8]) -> List<Sample> {
   claim if succeeds {
     every one in result {
       every other in result {
+        if key_of(one.group) == key_of(other.group) { one.group == other.group }
+      }
+    }
+  }
+
+  // Whatever else `key_of` does, it has to ignore case and how an accent was typed.
+  claim if succeeds {
+    every one in result {
+      every other in result {
         if unicode.name_key(one.group) == unicode.name_key(other.group) { one.group == other.group }
       }
     }
@@ -79,9 +88,12 @@ fn read_rows(text: Str) -> List<Sample> {
   while next_row(edit reader) {
     invariant samples.size <= max_samples and have_distinct_ids(samples)
     invariant every sample in samples { row_by_id.has(sample.id) }
-    invariant every key, spelling in spellings { unicode.name_key(spelling) == key }
+    invariant every key, spelling in spellings {
+      key_of(spelling) returns _ and key_of(spelling) == key
+    }
+
     invariant every sample in samples {
-      spellings.get(unicode.name_key(sample.group)) == sample.group
+      key_of(sample.group) returns _ and spellings.get(key_of(sample.group)) == sample.group
     }
 
     if reader.row.size != header.size {
@@ -99,7 +111,7 @@ fn read_rows(text: Str) -> List<Sample> {
 
     // "Donor 1" and "donor 1" have to be kept apart too, so a group keeps its first spelling.
     typed = read_label(reader.row[header.group_at], row, :group)
-    samples.push(Sample { id, group: spellings.get_or_insert(unicode.name_key(typed), typed) })
+    samples.push(Sample { id, group: spellings.get_or_insert(key_of(typed), typed) })
   }
 
   samples
@@ -123,7 +135,7 @@ fn read_header(edit reader: csv.Reader) -> Header {
   reader.max_cells = max_columns
   if not next_row(edit reader) { fail Problem.missing_column(:sample_id) }
 
-  names = reader.row.map(name => unicode.name_key(name).replace(" ", "_"))
+  names = reader.row.map(name => key_of(name).replace(" ", "_"))
   var seen = Set<Text>()
   for name in names {
     if not name.is_empty() and not seen.add(name) {
@@ -141,7 +153,7 @@ fn read_header(edit reader: csv.Reader) -> Header {
 // Reads the next row that has anything in it, and returns whether there was one.
 fn next_row(edit reader: csv.Reader) -> Bool {
   while reader.next() {
-    if not reader.row.all(cell => unicode.trim(cell).is_empty()) { return true }
+    if not reader.row.all(cell => looks_empty(cell)) { return true }
   }
 
   false
@@ -168,8 +180,25 @@ fn read_label(cell: Str, row: Int, column: Column) -> Text {
 }
 
 fn fault_in(label: Str) -> CellFault? {
-  if label.is_empty() { return :empty }
+  if looks_empty(label) { return :empty }
   if label.size > max_label_bytes { return :too_long }
   if label.chars.any(c => c.is_unsafe_to_print()) { return :unprintable }
   none
+}
+
+// Names that read the same have the same key. Text that's pasted from a page or a document often
+// has no-break spaces or invisible characters, which a technician can't see to mend.
+fn key_of(name: Str) -> Text { as_seen(unicode.name_key(name)) }
+
+fn as_seen(text: Str) -> Text {
+  var visible = Text("")
+  for c in text.chars {
+    if not unicode.is_default_ignorable(c) { visible.push_char(c) }
+  }
+
+  unicode.words(visible).join(" ")
+}
+
+fn looks_empty(cell: Str) -> Bool {
+  cell.chars.all(c => c.is_space() or unicode.is_default_ignorable(c))
 }
