@@ -60,6 +60,13 @@ test "another column's heading or cell may have several lines" {
   expect outcome("note,sample_id,group\n\"thawed, spun\nsplit\",S1,a\n,S2,b") == "S1:a S2:b"
 }
 
+test "a second header isn't taken for a sample" {
+  refusal = "row 3: it's a second header"
+  expect outcome("{header}S1,a\n{header}S2,b\n") == refusal
+  expect outcome("\u{feff}{header}S1,a\n\u{feff}Group,Sample ID\nb,S2\n") == refusal
+  expect outcome("{header}sample_id,a\nS2,group\n") == "sample_id:a S2:group"
+}
+
 test "a file that isn't a manifest is refused" {
   expect outcome("") == "has no sample_id column"
   expect outcome("sample_id,donor\nS1,a") == "has no group column"
