@@ -206,3 +206,28 @@ test "a heading or an empty row is known by how it reads" (seed: u64) {
   headings = "{pasted(["sample", "id"], edit rng)},{pasted(["group"], edit rng)}"
   expect outcome("{headings}\n{each(gaps)}{each(unseen)}\nS1,a") == "S1:a"
 }
+
+// A manifest of one sample, with its headings spelled and its columns ordered at random.
+fn exported(sample: Sample, separator: Str, edit rng: random.Rng) -> Text {
+  var columns: List<(Text, Text)> = [
+    (pasted(["sample", "id"], edit rng), sample.id),
+    (pasted(["group"], edit rng), sample.group),
+    ("box", "box {sample.id}"),
+    ("rack", "rack {sample.id}"),
+  ]
+
+  rng.shuffle(edit columns)
+  headings = columns.map(column => copy column.0).join(separator)
+  "\u{feff}{headings}\r\n{columns.map(column => copy column.1).join(separator)}\r\n"
+}
+
+test "manifests that are joined give just their own samples, or else are refused" (seed: u64) {
+  var rng = random.new(seed)
+  separator = each(",", ";", "\t", "|")
+  (one, other) = (Sample { id: "S1", group: "a" }, Sample { id: "S2", group: "b" })
+  (first, second) = (exported(one, separator, edit rng), exported(other, separator, edit rng))
+  expect read_samples(first) == [one] and read_samples(second) == [other]
+
+  joined = read_samples("{first}{second}") catch _ { return }
+  expect joined == [one, other]
+}
