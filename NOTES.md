@@ -32,7 +32,8 @@
   `sample_id`. Spaces around a cell and empty rows are ignored, even above the header. A cell that's
   in quotes can't have spaces outside them, and one that isn't can't have a quote.
 - One bad row refuses the whole manifest, and the reply names it: an empty id or group, a repeated
-  id, a control character, or the wrong number of cells. So does a manifest with no samples.
+  id, a control character, the wrong number of cells, or a second header, as when two files are
+  joined. So does a manifest with no samples.
 - A cell in quotes may have several lines. But a row is bad if two of its lines each have enough
   separators to be a row, since stray quotes or ditto marks may have joined them.
 - Ids are compared exactly, so replicates need ids of their own.

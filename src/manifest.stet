@@ -20,6 +20,7 @@ pub type Problem =
   | missing_column(Column)
   | bad_cell(row: Int, column: Column, fault: CellFault)
   | swallowed_row(row: Int)
+  | second_header(row: Int)
   | repeated_id(row: Int, first_row: Int)
   | no_samples
   | too_many_samples
@@ -35,6 +36,7 @@ pub fn Problem.sentence(self) -> error.Sentence {
     :bad_cell(row, column, :too_long) => "row {row}: {column} is over {max_label_bytes} bytes"
     :bad_cell(row, column, :unprintable) => "row {row}: {column} has a control character"
     :swallowed_row(row) => "row {row}: a quote takes in what looks like another row"
+    :second_header(row) => "row {row}: it's a second header"
     :repeated_id(row, first_row) => "row {row}: sample_id is the same as in row {first_row}"
     :no_samples => "has no samples"
     :too_many_samples => "has more than {max_samples} samples"
@@ -104,6 +106,7 @@ fn read_rows(text: Str) -> List<Sample> {
 
     row = reader.row_number
     if swallows_a_row(reader.row, separator) { fail Problem.swallowed_row(row) }
+    if is_a_header(reader.row) { fail Problem.second_header(row) }
 
     id = read_label(reader.row[header.id_at], row, :sample_id)
     if row_by_id.get(id) is some(first_row) { fail Problem.repeated_id(row, first_row) }
@@ -135,7 +138,7 @@ fn read_header(edit reader: csv.Reader) -> Header {
   reader.max_cells = max_columns
   if not next_row(edit reader) { fail Problem.missing_column(:sample_id) }
 
-  names = reader.row.map(name => key_of(name).replace(" ", "_"))
+  names = reader.row.map(cell => as_heading(cell))
   var seen = Set<Text>()
   for name in names {
     if not name.is_empty() and not seen.add(name) {
@@ -148,6 +151,15 @@ fn read_header(edit reader: csv.Reader) -> Header {
     id_at: position_of(names, :sample_id),
     group_at: position_of(names, :group),
   }
+}
+
+fn as_heading(cell: Str) -> Text { key_of(cell).replace(" ", "_") }
+
+// When two manifests are joined, the second may have its columns in another order.
+fn is_a_header(cells: [Text]) -> Bool {
+  Column.all.all(column => {
+    cells.any(cell => cell.size >= column.name.size and as_heading(cell) == column.name)
+  })
 }
 
 // Reads the next row that has anything in it, and returns whether there was one.

@@ -221,13 +221,11 @@ fn exported(sample: Sample, separator: Str, edit rng: random.Rng) -> Text {
   "\u{feff}{headings}\r\n{columns.map(column => copy column.1).join(separator)}\r\n"
 }
 
-test "manifests that are joined give just their own samples, or else are refused" (seed: u64) {
+test "two manifests that are read apart are refused when joined" (seed: u64) {
   var rng = random.new(seed)
   separator = each(",", ";", "\t", "|")
   (one, other) = (Sample { id: "S1", group: "a" }, Sample { id: "S2", group: "b" })
   (first, second) = (exported(one, separator, edit rng), exported(other, separator, edit rng))
   expect read_samples(first) == [one] and read_samples(second) == [other]
-
-  joined = read_samples("{first}{second}") catch _ { return }
-  expect joined == [one, other]
+  expect read_samples("{first}{second}") fails :second_header(3)
 }
