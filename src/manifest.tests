@@ -22,6 +22,10 @@ test "an empty row is ignored, wherever it is and however many cells it has" {
   expect outcome(",\n{header}S1,a\n \nS1,b") == "row 5: sample_id is the same as in row 3"
 }
 
+test "other columns may share a heading" {
+  expect outcome("sample_id,group,mass,unit,volume,Unit\nS1,a,5,mg,2,ml") == "S1:a"
+}
+
 test "another column's punctuation isn't taken for the separator" {
   expect outcome("sample_id;group;name (last, first, middle, title)\nS1;a;Doe, J, K, Dr") == "S1:a"
   expect outcome("sample_id,group,1|2|3|4\nS1,a,y|n|n|y") == "S1:a"
