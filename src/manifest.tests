@@ -233,3 +233,20 @@ test "two manifests that are read apart are refused when joined" (seed: u64) {
   expect read_samples(first) == [one] and read_samples(second) == [other]
   expect read_samples("{first}{second}") fails :second_header(3)
 }
+
+type Heading = sample_id | group | unit | note | untitled
+
+test "a header is good just when it has one sample_id and one group" (
+  others: List<Heading>,
+  seed: u64,
+) {
+  var rng = random.new(seed), headings = others + [:sample_id, :group]
+  rng.shuffle(edit headings)
+  names = headings.map(heading => if heading is :untitled { "" } else { heading.name })
+  text = "{names.join(",")}\n{names.map(name => "the {name}").join(",")}"
+  if others.any(heading => heading is :sample_id | :group) {
+    expect outcome(text) == "line 1: two columns have the same name"
+  } else {
+    expect outcome(text) == "the sample_id:the group"
+  }
+}
