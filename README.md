@@ -35,7 +35,7 @@ In another terminal, sign up, upload a manifest, and download the results:
 | `GET /protocols` | Each protocol's control wells |
 | `POST /join`, `/login`, `/logout`, `DELETE /me` | Accounts. Deleting one deletes its runs |
 
-A manifest is a UTF-8 CSV file with the columns `sample_id` and `group`, and any others.
+A manifest is a UTF-8 CSV file with one `sample_id` column, one `group` column, and any others.
 
 | Protocol | Standards | Blanks | Samples on a plate |
 |-|-|-|-|

@@ -139,11 +139,8 @@ fn read_header(edit reader: csv.Reader) -> Header {
   if not next_row(edit reader) { fail Problem.missing_column(:sample_id) }
 
   names = reader.row.map(cell => as_heading(cell))
-  var seen = Set<Text>()
-  for name in names {
-    if not name.is_empty() and not seen.add(name) {
-      fail csv.ParseError { line: reader.line, kind: :duplicate_column }
-    }
+  if Column.all.any(column => names.count(name => name == column.name) > 1) {
+    fail csv.ParseError { line: reader.line, kind: :duplicate_column }
   }
 
   Header {
