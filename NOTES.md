@@ -8,8 +8,17 @@
   wants other columns needs another download.
 - **How many plates does a run have?** As few as hold every sample, unless the upload sets
   `max_plates`. So a sample is only ever unplaced when the technician limits the plates.
+- **Are `AA`, `Aa` and `aa` one group?** For now they are, and the downloads call them all `AA`.
+  That suits `Donor 1` and `donor 1`, but mislabels genotypes, and can cost a plate or leave samples
+  out. If case counted, a slip of the shift key could put one group side by side.
+- **Should a plate map be safe to open in a spreadsheet?** For now it's exact, for the robot, so an
+  id such as `=1+1` would run as a formula there. The alternative is to refuse such labels, which
+  would also refuse groups such as `+LPS`.
+- **Should an upload with an unknown field be refused?** For now the field is ignored, so a mistyped
+  `max-plates` means no limit, and the reply has `"max_plates": null`.
 - **Should colleagues see each other's runs?** Manifests can name donors, so for now they can't.
-  Anyone who can reach the server may sign up.
+- **Who may sign up?** For now, anyone who can reach the server. The quotas are for each account,
+  and a full one can hold over 300 MB of memory, so keep the server on a trusted network.
 
 ## Rules that must always hold
 1. The blanks and standards are where my protocol puts them, and no sample is ever in their wells.
@@ -24,7 +33,8 @@
 ## Other rules
 - A run's name is 1 to 64 ASCII letters, digits, `-` or `_`, and case counts.
 - Sending the same manifest, protocol and `max_plates` to the same name again gets 200 and the saved
-  run. Anything else under that name gets 409, until the run is deleted.
+  run, unless this version refuses that manifest. Any other valid upload under that name gets 409,
+  until the run is deleted.
 - The same samples, protocol and `max_plates` always get the same layout from one version of the
   service. A saved run keeps its layout, controls and reasons included, even if a protocol or the
   service is changed later.
@@ -39,7 +49,8 @@
 - Ids are compared exactly, so replicates need ids of their own.
 - Groups that differ only in case, in how an accent was typed, in the kind or number of spaces
   between words, or by invisible characters are one group. The downloads show its first spelling.
-  Headings are compared in the same way, and a cell with nothing visible in it is empty.
+  Headings are compared in the same way, and a cell with nothing visible in it is empty. Other
+  look-alikes, such as a hyphen and a dash, make different groups.
 - Wells that only share a corner may hold one group, though that's avoided where there's room.
 - Plates are filled evenly, and not one after another. Each has all of the protocol's controls.
 - When plates run short, the groups take turns in the manifest's order, so the largest groups lose
