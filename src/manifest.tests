@@ -68,6 +68,7 @@ test "a second header isn't taken for a sample" {
   refusal = "row 3: it's a second header"
   expect outcome("{header}S1,a\n{header}S2,b\n") == refusal
   expect outcome("\u{feff}{header}S1,a\n\u{feff}Group,Sample ID\nb,S2\n") == refusal
+  expect outcome("box,group,sample_id\n1,a,S1\ngroup,sample_id,rack\nb,S2,2\n") == refusal
   expect outcome("{header}sample_id,a\nS2,group\n") == "sample_id:a S2:group"
 }
 
@@ -107,30 +108,37 @@ test "every row that's written is read back, whatever punctuation it has" (label
   expect read_samples(sheet.take_text()) == written
 }
 
+// A first cell with a line of three parts can't be told from a row that begins with a stray quote.
+fn holds_a_row(first_cell: Str, separator: csv.Separator) -> Bool {
+  (lines, last_line) = first_cell.cut_last('\n')
+  last_line is not none and lines.split('\n').any(line => line.split(separator).count() >= 3)
+}
+
 test "a manifest is read whatever its separator, its empty rows and its other columns" (
   rows: List<(u8, Text)>,
   heading: Text,
 ) {
   separator: csv.Separator = each(',', ';', '\t', '|')
   var sheet = csv.Writer.for_programs(separator), written = List<Sample>()
+  var problems = List<Problem>(), row = 1
   sheet.write_row(["<{heading}>", "group", "sample_id"])
+  if holds_a_row(heading, separator) { problems.push(:swallowed_row(row)) }
   for number, (choice, note) in rows + [(0, ",;\t|")] {
     label = awkward_labels[choice % (awkward_labels.size - 1)]  // The last is too long to add to.
-    if choice % 3 == 1 { sheet.write_row(List.filled(choice % 4 + 1, Text(" "))) }
+    if choice % 3 == 1 {
+      sheet.write_row(List.filled(choice % 4 + 1, Text(" ")))
+      row += 1
+    }
+
     written.push(Sample { id: "{label}:{number}", group: label })
     sheet.write_row([note, label, "{label}:{number}"])
+    row += 1
+    if holds_a_row(note, separator) { problems.push(:swallowed_row(row)) }
+    if label == "sample_id" and key_of(note) == "group" { problems.push(:second_header(row)) }
   }
 
-  // A first cell with a line of three parts can't be told from a row that begins with a stray
-  // quote.
-  first_cells = rows.map(row => copy row.1) + [heading]
-  is_ambiguous = first_cells.any(cell => {
-    (lines, last_line) = cell.cut_last('\n')
-    last_line is not none and lines.split('\n').any(line => line.split(separator).count() >= 3)
-  })
-
-  if is_ambiguous {
-    expect read_samples(sheet.take_text()) fails :swallowed_row(_)
+  if problems.first() is some(problem) {
+    expect outcome(sheet.take_text()) == "{problem.sentence()}"
   } else {
     expect read_samples(sheet.take_text()) == written
   }
