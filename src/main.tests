@@ -237,6 +237,36 @@ test "a bad manifest is refused with its row, and nothing is saved" {
   })
 }
 
+// Checks that an upload to `name` was refused with this code, and left no run. Returns the message.
+fn refusal(client: TestClient, name: Str, reply: Reply, code: Str) -> Text {
+  expect reply.status() == 400 and reply.text_at("error") == code
+  expect client.get("/runs/{name}").status() == 404
+  reply.text_at("message")
+}
+
+fn manifest_refusal(client: TestClient, name: Str, manifest: Str) -> Text {
+  refusal(client, name, upload(client, name, manifest), "bad_manifest")
+}
+
+test "ditto marks in a short row can't lose a sample or make up a group" {
+  with_server(() => {
+    manifest = "sample_id,group,note\nS1,donor 1,\nS2,\"\nS3,\",thawed\nS4,donor 2,\n"
+    expect manifest_refusal(sign_up("ann"), "a", manifest)
+      == "manifest: row 3: group has a line break"
+  })
+}
+
+test "a note may have a line break, but a group may not" {
+  with_server(() => {
+    ann = sign_up("ann")
+    manifest = "sample_id,group,note\nS1,a,\"thawed\nspun, split\"\nS2,b,\n"
+    accepted = upload(ann, "a", manifest)
+    expect accepted.status() == 201 and accepted.int_at("samples") == 2
+    expect manifest_refusal(ann, "b", manifest.replace("S1,a,", "S1,\"a\n\","))
+      == "manifest: row 2: group has a line break"
+  })
+}
+
 test "when two uploads want the same name at once, only one gets it" {
   with_server(() => {
     ann = sign_up("ann")
