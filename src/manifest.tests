@@ -179,6 +179,56 @@ test "each line that's typed is a sample, or else the manifest is refused" (colu
   expect samples == List.filled_by(column.size, at => Sample { id: "S{at + 1}", group: "g" })
 }
 
+// Every way of typing two rows, where a row may also leave off its note.
+test "no quote in an id or a group can lose a sample or make one up" {
+  separator = each(",", ";", "\t", "|")
+  (id_at, group_at) = each((0, 1), (1, 0))
+  typed_at = each(id_at, group_at)
+  rows = List.filled_by(2, _ => (each(Typing.all), each(2, 3)))
+
+  var headings: List<Text> = ["", "", "note"]
+  (headings[id_at], headings[group_at]) = ("sample_id", "group")
+  var text = headings.join(separator)
+  for at, (typing, cell_count) in rows {
+    var cells: List<Text> = ["", "", "thawed"]
+    (cells[id_at], cells[group_at]) = ("S{at}", "g")
+    cells[typed_at] = typing.applied_to(cells[typed_at])
+    text.add("\n{cells[..cell_count].join(separator)}")
+  }
+
+  if rows.all(((typing, cell_count)) => typing is :plain | :in_quotes and cell_count == 3) {
+    expect outcome(text) == "S0:g S1:g"
+  } else {
+    expect read_samples(text) fails _
+  }
+}
+
+const line_breaks: List<Text> = [
+  "\n",
+  "\r\n",
+  "\r",
+  "\u{b}",
+  "\u{c}",
+  "\u{85}",
+  "\u{2028}",
+  "\u{2029}",
+]
+
+test "an id or a group is on one line, whatever is around it" {
+  (line_break, padding) = (each(line_breaks), each("", " ", "\t", "\u{a0}"))
+  (before, after) = each(("", "ab"), ("a", "b"), ("ab", ""), ("", ""))
+  cell = "\"{padding}{before}{line_break}{after}{padding}\""
+  expect outcome("{header}S1,a\n{cell},b") == "row 3: sample_id has a line break"
+  expect outcome("{header}S1,a\nS2,{cell}") == "row 3: group has a line break"
+
+  // That goes for a row that has nothing else in it too.
+  expect outcome("{header}S1,a\n{cell},") == "row 3: sample_id has a line break"
+  expect outcome("{header}S1,a\n,{cell}") == "row 3: sample_id is empty"
+
+  // Spaces are still trimmed, and other columns may have line breaks.
+  expect outcome("sample_id,group,note\n{padding}S1{padding},{padding}a{padding},{cell}") == "S1:a"
+}
+
 type Word = donor | day | one | ten
 type Name = List<Word> where 1 <= it.size <= 3
 
