@@ -44,8 +44,11 @@
 - One bad row refuses the whole manifest, and the reply names it: an empty id or group, a repeated
   id, a control character, the wrong number of cells, or a second header, as when two files are
   joined. So does a manifest with no samples.
-- A cell in quotes may have several lines. But a row is bad if two of its lines each have enough
-  separators to be a row, since stray quotes or ditto marks may have joined them.
+- A row is bad if its id or group has a line break anywhere, even if the row is otherwise empty.
+  That's LF, CR, a vertical tab, a form feed, U+0085, U+2028 or U+2029.
+- A heading, or a cell of another column, may have several lines if it's in quotes. But a row is bad
+  if two of its lines each have enough separators to be a row, since stray quotes or ditto marks may
+  have joined them.
 - Ids are compared exactly, so replicates need ids of their own.
 - Groups that differ only in case, in how an accent was typed, in the kind or number of spaces
   between words, or by invisible characters are one group. The downloads show its first spelling.

@@ -37,6 +37,11 @@ In another terminal, sign up, upload a manifest, and download the results:
 
 A manifest is a UTF-8 CSV file with one `sample_id` column, one `group` column, and any others.
 
+An id or a group can't have a line break, but another column may have a note of several lines, in
+quotes. Stray quotes or ditto marks in such a column can't always be told from a note, and the rows
+that they take in are then neither placed nor listed. So **compare the reply's `samples` with your
+tubes.**
+
 | Protocol | Standards | Blanks | Samples on a plate |
 |-|-|-|-|
 | `elisa` | 7 in duplicate, A1 to G2 | H1, H2 | 80 |

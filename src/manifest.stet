@@ -25,13 +25,14 @@ pub type Problem =
   | no_samples
   | too_many_samples
 
-pub type CellFault = empty | too_long | unprintable
+pub type CellFault = line_break | empty | too_long | unprintable
 
 pub fn Problem.sentence(self) -> error.Sentence {
   match self {
     :not_utf8 => "isn't UTF-8 text, so save it as CSV UTF-8"
     :bad_csv(cause) => "line {cause.line}: {cause.kind.message()}"
     :missing_column(column) => "has no {column} column"
+    :bad_cell(row, column, :line_break) => "row {row}: {column} has a line break"
     :bad_cell(row, column, :empty) => "row {row}: {column} is empty"
     :bad_cell(row, column, :too_long) => "row {row}: {column} is over {max_label_bytes} bytes"
     :bad_cell(row, column, :unprintable) => "row {row}: {column} has a control character"
@@ -87,7 +88,7 @@ fn read_rows(text: Str) -> List<Sample> {
   if swallows_a_row(reader.row, separator) { fail Problem.swallowed_row(reader.row_number) }
 
   var samples = List<Sample>(), row_by_id = Map<Text, Int>(), spellings = Map<Text, Text>()
-  while next_row(edit reader) {
+  while next_row(edit reader, labels_at: [header.id_at, header.group_at]) {
     invariant samples.size <= max_samples and have_distinct_ids(samples)
     invariant every sample in samples { row_by_id.has(sample.id) }
     invariant every key, spelling in spellings {
@@ -159,10 +160,14 @@ fn is_a_header(cells: [Text]) -> Bool {
   })
 }
 
-// Reads the next row that has anything in it, and returns whether there was one.
-fn next_row(edit reader: csv.Reader) -> Bool {
+// Reads the next row that has anything in it, and returns whether there was one. In the columns at
+// `labels_at`, even a line break counts.
+fn next_row(edit reader: csv.Reader, labels_at: [Size] = []) -> Bool {
   while reader.next() {
     if not reader.row.all(cell => looks_empty(cell)) { return true }
+    if labels_at.any(at => reader.row.get(at) is some(cell) and has_line_break(cell)) {
+      return true
+    }
   }
 
   false
@@ -183,9 +188,17 @@ fn position_of(names: [Text], column: Column) -> Size {
 }
 
 fn read_label(cell: Str, row: Int, column: Column) -> Text {
+  // Trimming would hide a line break at either end, which may be all that shows a stray quote.
+  if has_line_break(cell) { fail Problem.bad_cell(row, column, :line_break) }
+
   label = unicode.trim(cell)
   if fault_in(label) is some(fault) { fail Problem.bad_cell(row, column, fault) }
   label
+}
+
+// These are the characters that always end a line in Unicode.
+fn has_line_break(cell: Str) -> Bool {
+  cell.chars.any(c => c is '\n' | '\u{b}' | '\u{c}' | '\r' | '\u{85}' | '\u{2028}' | '\u{2029}')
 }
 
 fn fault_in(label: Str) -> CellFault? {

@@ -43,7 +43,8 @@ test "a bad row is refused by its number" {
   expect outcome("{header},a") == "row 2: sample_id is empty"
   expect outcome("{header}S1,\u{200b}") == "row 2: group is empty"
   expect outcome("{header}\u{feff} \u{200b},a") == "row 2: sample_id is empty"
-  expect outcome("{header}\"S\n1\",a") == "row 2: sample_id has a control character"
+  expect outcome("{header}\"S\n1\",a") == "row 2: sample_id has a line break"
+  expect outcome("{header}S\t1,a") == "row 2: sample_id has a control character"
   expect outcome("{header}S1,{"g".repeat(200)}") == "S1:{"g".repeat(200)}"
   expect outcome("{header}S1,{"g".repeat(201)}") == "row 2: group is over 200 bytes"
   expect outcome("{header}S1,\"a") == "line 2: a quote isn't closed"
