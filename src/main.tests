@@ -267,6 +267,50 @@ test "a note may have a line break, but a group may not" {
   })
 }
 
+test "genotypes aren't relabelled, and are laid out once they have names of their own" {
+  with_server(() => {
+    ann = sign_up("ann")
+    names = ["AA", "Aa", "aa"]
+    clashing = List.filled_by(72, at => Sample { id: "S{at}", group: names[at / 24] })
+    reply = upload(ann, "a", manifest_of(clashing), max_plates: "1")
+    expect refusal(ann, "a", reply, "bad_manifest")
+      == `manifest: row 26: group "Aa" is spelled "AA" in row 2`
+
+    new_names = ["AA hom", "Aa het", "aa null"]
+    renamed = List.filled_by(72, at => Sample { id: "S{at}", group: new_names[at / 24] })
+    expect upload_and_check(ann, "a", manifest_of(renamed), renamed, "elisa", 1)
+      == robot.Counts { plates: 1, unplaced: 0 }
+  })
+}
+
+test "the first clash of capitals is reported, with the row where its group first appeared" {
+  with_server(() => {
+    manifest = "sample_id,group\nS1,AA\nS2,bb\nS3,AA\nS4,Aa\nS5,BB\n"
+    expect manifest_refusal(sign_up("ann"), "a", manifest)
+      == `manifest: row 5: group "Aa" is spelled "AA" in row 2`
+  })
+}
+
+test "a no-break space doesn't hide a clash of capitals, or make one" {
+  with_server(() => {
+    ann = sign_up("ann")
+    manifest = "sample_id,group\nS1,Donor 1\nS2,donor\u{a0}1\n"
+    expect manifest_refusal(ann, "a", manifest)
+      == "manifest: row 3: group \"donor\u{a0}1\" is spelled \"Donor 1\" in row 2"
+
+    shown = [Sample { id: "S1", group: "Donor 1" }, Sample { id: "S2", group: "Donor 1" }]
+    _ = upload_and_check(ann, "a", manifest.replace("donor", "Donor"), shown, "elisa", none)
+  })
+}
+
+test "the micro sign and mu are one group, headings ignore case, and ids don't" {
+  with_server(() => {
+    manifest = "Sample ID,GROUP\nS1,10 \u{b5}M\ns1,10 \u{3bc}M\n"
+    shown = [Sample { id: "S1", group: "10 \u{b5}M" }, Sample { id: "s1", group: "10 \u{b5}M" }]
+    _ = upload_and_check(sign_up("ann"), "a", manifest, shown, "elisa", none)
+  })
+}
+
 test "when two uploads want the same name at once, only one gets it" {
   with_server(() => {
     ann = sign_up("ann")
