@@ -230,19 +230,28 @@ test "an id or a group is on one line, whatever is around it" {
   expect outcome("sample_id,group,note\n{padding}S1{padding},{padding}a{padding},{cell}") == "S1:a"
 }
 
-type Word = donor | day | one | ten
-type Name = List<Word> where 1 <= it.size <= 3
-
 // How a name may come out when it's typed, or pasted from a page or a document.
 const gaps = [" ", "  ", "\u{a0}", "\u{202f}", "\u{3000}", " \u{200b} "]
 const unseen = ["", "\u{200b}", "\u{feff}", "\u{ad}", "\u{2060}", "\u{200d}", "\u{fe0f}"]
 
-fn pasted(words: [Str], edit rng: random.Rng) -> Text {
+table twin_of(letter: Char) -> Str? {
+  '\u{e9}' => "e\u{301}"
+  '\u{c9}' => "E\u{301}"
+  '\u{b5}' => "\u{3bc}"
+  else     => none
+}
+
+fn pasted(words: [Text], edit rng: random.Rng) -> Text {
   var text = Text("")
   for word in words {
     if not text.is_empty() or rng.below(2) == 0 { text.add(gaps[rng.below(gaps.size)]) }
     for letter in word.chars {
-      text.push_char(if rng.below(2) == 0 { letter } else { unicode.upper_char(letter) })
+      if twin_of(letter) is some(twin) and rng.below(2) == 0 {
+        text.add(twin)
+      } else {
+        text.push_char(letter)
+      }
+
       text.add(unseen[rng.below(unseen.size)])
     }
   }
@@ -250,31 +259,96 @@ fn pasted(words: [Str], edit rng: random.Rng) -> Text {
   text
 }
 
+fn pasted_in_any_case(words: [Str], edit rng: random.Rng) -> Text {
+  cased = words.map(word => {
+    word.char_list()
+      .map(c => "{if rng.below(2) == 0 { c } else { unicode.upper_char(c) }}")
+      .join("")
+  })
+
+  pasted(cased, edit rng)
+}
+
+table Word | usual: Str  | other_case: Str {
+  donor    | "donor"     | "Donor"
+  genotype | "AA"        | "Aa"
+  rene     | "Ren\u{e9}" | "REN\u{c9}"
+  unit     | "\u{b5}M"   | "\u{b5}m"
+}
+
+type Name = List<Word> where 1 <= it.size <= 3
+
+// A manifest with a sample for each group, whose id is its row.
+fn with_groups(groups: [Text]) -> Text {
+  "{header}{List.filled_by(groups.size, at => "{at + 2},{groups[at]}\n").join("")}"
+}
+
 test "samples are in one group just when their groups read the same" (
   names: List<Name>,
   seed: u64,
 ) {
-  var rng = random.new(seed), text: Text = header
+  var rng = random.new(seed)
   meant = names + names + [[:donor]]
+  typed = meant.map(name => pasted(name.map(word => Text(word.usual)), edit rng))
+  groups = read_samples(with_groups(typed)).map(sample => copy sample.group)
+  expect groups.map(group => groups.find(group)) == meant.map(name => meant.find(name))
+}
+
+test "each sample keeps its own row's capitals, or else the first clash is reported" (
+  names: List<Name>,
+  seed: u64,
+) {
+  var rng = random.new(seed)
+  meant = names + names + [[:donor]]
+  cased = meant.map(name => {
+    name.map(word => Text(if rng.below(4) == 0 { word.other_case } else { word.usual }))
+  })
+
+  typed = cased.map(words => pasted(words, edit rng))
+  got = outcome(with_groups(typed))
+  var expected = List<Text>()
   for at, name in meant {
-    text.add("S{at},{pasted(name.map(word => word.name), edit rng)}\n")
+    first = meant.find(name) else panic("it's in the list")
+    (spelling, first_spelling) = (unicode.trim(typed[at]), unicode.trim(typed[first]))
+    if cased[at] != cased[first] {
+      expect got
+        == "row {at + 2}: group \"{spelling}\" is spelled \"{first_spelling}\" in row {first + 2}"
+      return
+    }
+
+    expected.push("{at + 2}:{first_spelling}")
   }
 
-  groups = read_samples(text).map(sample => copy sample.group)
-  expect groups.map(group => groups.find(group)) == meant.map(name => meant.find(name))
+  expect got == expected.join(" ")
+}
+
+test "no letter of any alphabet is shown in place of its other case" {
+  for pair in unicode.case_pairs().chunks(2) {
+    letters = pair.map(code => "{Char.of(u32(code)) else panic("it's a character")}")
+    (one, other) = (letters[0], letters[1])
+
+    // The Kelvin sign, for one, is just another way to type a K.
+    if unicode.nfc(one) == unicode.nfc(other) or pair.sorted() == [0xb5, 0x3bc] {
+      expect outcome(with_groups(letters)) == "2:{one} 3:{one}"
+    } else {
+      expect outcome(with_groups(letters))
+        == "row 3: group \"{other}\" is spelled \"{one}\" in row 2"
+    }
+  }
 }
 
 test "a heading or an empty row is known by how it reads" (seed: u64) {
   var rng = random.new(seed)
-  headings = "{pasted(["sample", "id"], edit rng)},{pasted(["group"], edit rng)}"
-  expect outcome("{headings}\n{each(gaps)}{each(unseen)}\nS1,a") == "S1:a"
+  id = pasted_in_any_case(["sample", "id"], edit rng)
+  group = pasted_in_any_case(["group"], edit rng)
+  expect outcome("{id},{group}\n{each(gaps)}{each(unseen)}\nS1,a") == "S1:a"
 }
 
 // A manifest of one sample, with its headings spelled and its columns ordered at random.
 fn exported(sample: Sample, separator: Str, edit rng: random.Rng) -> Text {
   var columns: List<(Text, Text)> = [
-    (pasted(["sample", "id"], edit rng), sample.id),
-    (pasted(["group"], edit rng), sample.group),
+    (pasted_in_any_case(["sample", "id"], edit rng), sample.id),
+    (pasted_in_any_case(["group"], edit rng), sample.group),
     ("box", "box {sample.id}"),
     ("rack", "rack {sample.id}"),
   ]
