@@ -8,9 +8,6 @@
   wants other columns needs another download.
 - **How many plates does a run have?** As few as hold every sample, unless the upload sets
   `max_plates`. So a sample is only ever unplaced when the technician limits the plates.
-- **Are `AA`, `Aa` and `aa` one group?** For now they are, and the downloads call them all `AA`.
-  That suits `Donor 1` and `donor 1`, but mislabels genotypes, and can cost a plate or leave samples
-  out. If case counted, a slip of the shift key could put one group side by side.
 - **Should a plate map be safe to open in a spreadsheet?** For now it's exact, for the robot, so an
   id such as `=1+1` would run as a formula there. The alternative is to refuse such labels, which
   would also refuse groups such as `+LPS`.
@@ -29,6 +26,7 @@
 6. A saved run never changes, and I can get back the very manifest that it was made from.
 7. Nobody else can see or change my runs.
 8. The reason that I'm given for an unplaced sample is true of my plates.
+9. In a new run, each sample's group in the downloads reads as its own row had it, capitals included.
 
 ## Other rules
 - A run's name is 1 to 64 ASCII letters, digits, `-` or `_`, and case counts.
@@ -50,10 +48,13 @@
   if two of its lines each have enough separators to be a row, since stray quotes or ditto marks may
   have joined them.
 - Ids are compared exactly, so replicates need ids of their own.
-- Groups that differ only in case, in how an accent was typed, in the kind or number of spaces
-  between words, or by invisible characters are one group. The downloads show its first spelling.
-  Headings are compared in the same way, and a cell with nothing visible in it is empty. Other
-  look-alikes, such as a hyphen and a dash, make different groups.
+- Groups that differ only in how an accent was typed, in the kind or number of spaces between words,
+  by invisible characters, or in the micro sign against mu are one group. The downloads show its
+  first spelling. Headings are compared in the same way but ignore case, and a cell with nothing
+  visible in it is empty. Other look-alikes, such as a hyphen and a dash, make different groups.
+- A manifest is refused if two groups would be one but for their case. As in Unicode's case folding,
+  that includes `ß` against `ss` and `ﬁ` against `fi`. The reply names the first row that clashes, the
+  row where its group first appeared, and both spellings, which are never logged.
 - Wells that only share a corner may hold one group, though that's avoided where there's room.
 - Plates are filled evenly, and not one after another. Each has all of the protocol's controls.
 - When plates run short, the groups take turns in the manifest's order, so the largest groups lose

@@ -42,6 +42,10 @@ quotes. Stray quotes or ditto marks in such a column can't always be told from a
 that they take in are then neither placed nor listed. So **compare the reply's `samples` with your
 tubes.**
 
+A manifest is refused if two group names differ only in case. Make the spellings the same if they're
+one group, as `WT` and `wt` may be. Rename groups that really differ, such as `AA` and `Aa` to
+`AA hom` and `Aa het`.
+
 | Protocol | Standards | Blanks | Samples on a plate |
 |-|-|-|-|
 | `elisa` | 7 in duplicate, A1 to G2 | H1, H2 | 80 |
@@ -67,8 +71,8 @@ its group already has half of them. If both are true, it may be either.
 **Proved** of the layout that's made from a manifest:
 - The samples that were read have different ids, and each is in exactly one well or once on the
   unplaced list, and never both. No other sample is in the layout.
-- Group names that differ only in case, or in how an accent was typed, are one group. That trusts
-  the library's `unicode.name_key`.
+- No two of its groups have names that differ only in case, or in how an accent was typed. That
+  trusts the library's `unicode.name_key`.
 - No layout that keeps the controls, the spacing and `max_plates` places more samples, or as many on
   fewer plates.
 - A sample is left out only if the run has all the plates that it may, and its reason is true.
@@ -88,7 +92,7 @@ nothing of runs that an earlier version saved.
 - Reading the manifest: that every row becomes a sample with that row's id and group, and which
   files are refused. The proofs start from the samples that were read.
 - That odd spaces and invisible characters don't split a group, and that different groups aren't
-  merged.
+  merged: a sample's group reads as its own row had it, capitals included.
 - That the routes join the proved parts rightly: a run has the protocol and `max_plates` that were
   sent, keeps the manifest that its layout was made from, and sends that layout's files. The tests
   check the downloads against rules 1 to 4 in NOTES.md, and each reason, with a reader of their own.

@@ -7,7 +7,8 @@ import tasks
 import server/access_test { Customer }
 import server/request_search
 import server/scenarios {
-  Reply, TestClient, anonymous, as_user, count_files_containing, day, kill, power_loss, start, wait,
+  Reply, TestClient, anonymous, as_user, checkpoint, count_files_containing, day, kill, power_loss,
+  start, wait,
 }
 import server/two_worlds
 import ./helpers { awkward_labels, manifest_of, samples_in_groups }
@@ -163,7 +164,7 @@ test "commas, quotes, formulas and accents get from a manifest to the downloads 
 
 test "a group is kept apart on the plate map, however its name was typed" {
   with_server(() => {
-    spellings = ["Ren\u{e9}, 1", "RENE\u{301}, 1", " ren\u{e9}, 1\u{a0}"]
+    spellings = ["Ren\u{e9}, 1", "Rene\u{301}, 1", " Ren\u{e9}, 1\u{a0}"]
     typed = List.filled_by(45, at => Sample { id: "S{at}", group: spellings[at % 3] })
     meant = typed.map(sample => Sample { ..sample, group: spellings[0] })
     counts = upload_and_check(sign_up("ann"), "a", manifest_of(typed), meant, "elisa", 1)
@@ -288,6 +289,20 @@ test "the first clash of capitals is reported, with the row where its group firs
     manifest = "sample_id,group\nS1,AA\nS2,bb\nS3,AA\nS4,Aa\nS5,BB\n"
     expect manifest_refusal(sign_up("ann"), "a", manifest)
       == `manifest: row 5: group "Aa" is spelled "AA" in row 2`
+  })
+}
+
+test "clashing groups are quoted whole in the reply, and never logged" {
+  with_server(() => {
+    (ann, since) = (sign_up("ann"), checkpoint())
+    names = ["Smith", "SMITH"].map(name => "{name} \"\{message}\" \\ ".pad_end(200, '.'))
+    reply = upload(ann, "a", manifest_of(names.map(name => Sample { id: name, group: name })))
+    expect refusal(ann, "a", reply, "bad_manifest")
+      == "manifest: row 3: group \"{names[1]}\" is spelled \"{names[0]}\" in row 2"
+    expect reply.text_at("field") == "manifest"
+
+    wait(day)
+    expect since.places_reached("Smith") == [] and since.places_reached("SMITH") == []
   })
 }
 

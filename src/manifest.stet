@@ -22,11 +22,16 @@ pub type Problem =
   | swallowed_row(row: Int)
   | second_header(row: Int)
   | repeated_id(row: Int, first_row: Int)
+  | case_clash(Spelling, first: Spelling)
   | no_samples
   | too_many_samples
 
 pub type CellFault = line_break | empty | too_long | unprintable
 
+// A group's name, as one row has it.
+pub data Spelling { text: Text, row: Int }
+
+// This is safe to log, since it has nothing from the manifest's cells.
 pub fn Problem.sentence(self) -> error.Sentence {
   match self {
     :not_utf8 => "isn't UTF-8 text, so save it as CSV UTF-8"
@@ -39,9 +44,16 @@ pub fn Problem.sentence(self) -> error.Sentence {
     :swallowed_row(row) => "row {row}: a quote takes in what looks like another row"
     :second_header(row) => "row {row}: it's a second header"
     :repeated_id(row, first_row) => "row {row}: sample_id is the same as in row {first_row}"
+    :case_clash(this, first) => "row {this.row}: group has other capitals in row {first.row}"
     :no_samples => "has no samples"
     :too_many_samples => "has more than {max_samples} samples"
   }
+}
+
+// What the technician is told, which may quote their cells.
+pub fn Problem.message(self) -> Text {
+  :case_clash(this, first) = self else return "{@sentence()}"
+  "row {this.row}: group \"{this.text}\" is spelled \"{first.text}\" in row {first.row}"
 }
 
 pub spec fn have_distinct_ids(samples: [Sample]) -> Bool {
@@ -87,16 +99,16 @@ fn read_rows(text: Str) -> List<Sample> {
   header = read_header(edit reader)
   if swallows_a_row(reader.row, separator) { fail Problem.swallowed_row(reader.row_number) }
 
-  var samples = List<Sample>(), row_by_id = Map<Text, Int>(), spellings = Map<Text, Text>()
+  var samples = List<Sample>(), row_by_id = Map<Text, Int>(), spellings = Map<Text, Spelling>()
   while next_row(edit reader, labels_at: [header.id_at, header.group_at]) {
     invariant samples.size <= max_samples and have_distinct_ids(samples)
     invariant every sample in samples { row_by_id.has(sample.id) }
     invariant every key, spelling in spellings {
-      key_of(spelling) returns _ and key_of(spelling) == key
+      key_of(spelling.text) returns _ and key_of(spelling.text) == key
     }
 
     invariant every sample in samples {
-      key_of(sample.group) returns _ and spellings.get(key_of(sample.group)) == sample.group
+      key_of(sample.group) returns _ and spellings.get(key_of(sample.group))?.text == sample.group
     }
 
     if reader.row.size != header.size {
@@ -113,9 +125,12 @@ fn read_rows(text: Str) -> List<Sample> {
     if row_by_id.get(id) is some(first_row) { fail Problem.repeated_id(row, first_row) }
     row_by_id[id] = row
 
-    // "Donor 1" and "donor 1" have to be kept apart too, so a group keeps its first spelling.
-    typed = read_label(reader.row[header.group_at], row, :group)
-    samples.push(Sample { id, group: spellings.get_or_insert(key_of(typed), typed) })
+    // A group is shown by its first spelling, so that has to read as this row's does. If only
+    // their case differs, they may be one group, as WT and wt are, or two, as AA and Aa are.
+    typed = Spelling { text: read_label(reader.row[header.group_at], row, :group), row }
+    first = spellings.get_or_insert(key_of(typed.text), typed)
+    if not read_the_same(typed.text, first.text) { fail Problem.case_clash(typed, first) }
+    samples.push(Sample { id, group: first.text })
   }
 
   samples
@@ -208,9 +223,17 @@ fn fault_in(label: Str) -> CellFault? {
   none
 }
 
-// Names that read the same have the same key. Text that's pasted from a page or a document often
-// has no-break spaces or invisible characters, which a technician can't see to mend.
+// Names that read the same, apart from case, have the same key. Text that's pasted from a page or a
+// document often has no-break spaces or invisible characters, which a technician can't see to mend.
 fn key_of(name: Str) -> Text { as_seen(unicode.name_key(name)) }
+
+fn read_the_same(one: Str, other: Str) -> Bool {
+  one == other or reading_of(one) == reading_of(other)
+}
+
+// The micro sign is read as the Greek letter mu. NFKD would do that too, but also drop differences
+// that can be seen.
+fn reading_of(name: Str) -> Text { unicode.nfd(as_seen(name)).replace("\u{b5}", "\u{3bc}") }
 
 fn as_seen(text: Str) -> Text {
   var visible = Text("")

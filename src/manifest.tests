@@ -1,9 +1,9 @@
 import random
-import ./helpers { awkward_labels }
+import ./helpers { awkward_labels, manifest_of }
 
 // Shows each sample as id:group, or else what the technician is told.
 fn outcome(file: [u8]) -> Text {
-  samples = read_samples(file) catch problem { return "{problem.sentence()}" }
+  samples = read_samples(file) catch problem { return problem.message() }
   samples.map(sample => "{sample.id}:{sample.group}").join(" ")
 }
 
@@ -31,10 +31,24 @@ test "another column's punctuation isn't taken for the separator" {
   expect outcome("sample_id,group,1|2|3|4\nS1,a,y|n|n|y") == "S1:a"
 }
 
-test "groups that differ only in case, outer spaces or how an accent was typed are one group" {
-  expect outcome("{header}1,Donor A\n2, donor a\u{a0}\n3,Donor B")
+test "groups that differ only in outer spaces or how an accent was typed are one group" {
+  expect outcome("{header}1,Donor A\n2, Donor A\u{a0}\n3,Donor B")
     == "1:Donor A 2:Donor A 3:Donor B"
-  expect outcome("{header}1,Ren\u{e9}\n2,RENE\u{301}\n3,Rene") == "1:Ren\u{e9} 2:Ren\u{e9} 3:Rene"
+  expect outcome("{header}1,Ren\u{e9}\n2,Rene\u{301}\n3,Rene") == "1:Ren\u{e9} 2:Ren\u{e9} 3:Rene"
+}
+
+test "groups that would be one but for their case are refused" {
+  (first, second) = each(
+    ("Donor A", "donor a"),
+    ("Ren\u{e9}", "RENE\u{301}"),
+    ("10 \u{b5}M", "10 \u{39c}M"),
+    ("Stra\u{df}e", "STRASSE"),
+    ("Stra\u{df}e", "Strasse"),
+    ("\u{fb01}x", "fix"),
+  )
+  manifest =
+    manifest_of([Sample { id: "1", group: first }, Sample { id: "2", group: " {second}\u{a0}" }])
+  expect outcome("\n{manifest}") == "row 4: group \"{second}\" is spelled \"{first}\" in row 3"
 }
 
 test "a bad row is refused by its number" {
@@ -139,7 +153,7 @@ test "a manifest is read whatever its separator, its empty rows and its other co
   }
 
   if problems.first() is some(problem) {
-    expect outcome(sheet.take_text()) == "{problem.sentence()}"
+    expect outcome(sheet.take_text()) == problem.message()
   } else {
     expect read_samples(sheet.take_text()) == written
   }
