@@ -326,6 +326,31 @@ test "the micro sign and mu are one group, headings ignore case, and ids don't" 
   })
 }
 
+test "a limit on plates that's sent the wrong way is refused, and so is a second file" {
+  with_server(() => {
+    ann = sign_up("ann")
+    manifest = manifest_of(samples_in_groups([50, 50, 50, 50]))
+    usual: List<multipart.Part> = [
+      :file("manifest", "samples.csv", "text/csv", manifest),
+      :field("protocol", "elisa"),
+    ]
+    refused = [
+      ("max-plates", send_form(ann, "a", usual + [:field("max-plates", "1")])),
+      ("manifest2", send_form(ann, "a", usual + [:file("manifest2", "more.csv", "", one_donor)])),
+      ("max_plates", send_form(ann, "a", usual + [:file("max_plates", "limit.txt", "", "1")])),
+      ("max_plates", send_form(ann, "a?max_plates=1", usual)),
+    ]
+
+    for (field, reply) in refused {
+      _ = refusal(ann, "a", reply, "bad_request")
+      expect reply.text_at("field") == field
+    }
+
+    run = send_form(ann, "a", usual + [:field("max_plates", "1")])
+    expect run.status() == 201 and run.int_at("plates") == 1 and run.int_at("unplaced") == 120
+  })
+}
+
 test "when two uploads want the same name at once, only one gets it" {
   with_server(() => {
     ann = sign_up("ann")
