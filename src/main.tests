@@ -4,6 +4,7 @@ import json
 import multipart
 import sha256
 import tasks
+import url
 import server/access_test { Customer }
 import server/request_search
 import server/scenarios {
@@ -348,6 +349,73 @@ test "a limit on plates that's sent the wrong way is refused, and so is a second
 
     run = send_form(ann, "a", usual + [:field("max_plates", "1")])
     expect run.status() == 201 and run.int_at("plates") == 1 and run.int_at("unplaced") == 120
+  })
+}
+
+type SentAs = text | file | query
+data Input { name: Text, sent_as: SentAs }
+
+// Each value would be good under its own name.
+fn Input.value(self) -> Text {
+  match @name {
+    "manifest" => two_donors
+    "protocol" => "bca"
+    "_charset_" => "utf-8"
+    else => "7"
+  }
+}
+
+fn send_inputs(client: TestClient, name: Str, inputs: [Input]) -> Reply {
+  values = inputs.map(input => input.value())
+  var parts = List<multipart.Part>(), query = Text("")
+  for at, input in inputs {
+    match input.sent_as {
+      :text => parts.push(:field(input.name, values[at]))
+      :file => parts.push(:file(input.name, "a.csv", "text/csv", values[at]))
+      :query => url.add_param(edit query, input.name, values[at])
+    }
+  }
+
+  send_form(client, if query.is_empty() { name } else { "{name}?{query}" }, parts)
+}
+
+// To a good upload, with or without a limit, this adds each name in each way, at either end.
+test "whatever an upload is sent with is either used or refused by name" {
+  set_time_limit(120s)
+  with_server(() => {
+    ann = sign_up("ann")
+    limit = Input { name: "max_plates", sent_as: :text }
+    needed: List<Input> = [
+      Input { name: "manifest", sent_as: :file },
+      Input { name: "protocol", sent_as: :text },
+    ]
+    names = [
+      "manifest",
+      "protocol",
+      "max_plates",
+      "Manifest",
+      "max_plates ",
+      "max_plates[]",
+      "name",
+      "_charset_",
+      "\u{e9} \"&=",
+    ]
+
+    for good in [needed, needed + [limit]] {
+      for extra in names.flat_map(name => SentAs.all.map(sent_as => Input { name, sent_as })) {
+        for inputs in [[extra] + good, good + [extra]] {
+          reply = send_inputs(ann, "a", inputs)
+          if extra == limit and not good.has(limit) {
+            expect reply.status() == 201 and reply.int_at("samples") == 3
+            expect reply.text_at("protocol") == "bca" and reply.int_at("max_plates") == 7
+            expect ann.delete("/runs/a").status() == 204
+          } else {
+            _ = refusal(ann, "a", reply, "bad_request")
+            expect reply.text_at("field") == extra.name
+          }
+        }
+      }
+    }
   })
 }
 
