@@ -11,8 +11,6 @@
 - **Should a plate map be safe to open in a spreadsheet?** For now it's exact, for the robot, so an
   id such as `=1+1` would run as a formula there. The alternative is to refuse such labels, which
   would also refuse groups such as `+LPS`.
-- **Should an upload with an unknown field be refused?** For now the field is ignored, so a mistyped
-  `max-plates` means no limit, and the reply has `"max_plates": null`.
 - **Should colleagues see each other's runs?** Manifests can name donors, so for now they can't.
 - **Who may sign up?** For now, anyone who can reach the server. The quotas are for each account,
   and a full one can hold over 300 MB of memory, so keep the server on a trusted network.
@@ -27,9 +25,12 @@
 7. Nobody else can see or change my runs.
 8. The reason that I'm given for an unplaced sample is true of my plates.
 9. In a new run, each sample's group in the downloads reads as its own row had it, capitals included.
+10. Every field and file of an upload is either used or refused.
 
 ## Other rules
 - A run's name is 1 to 64 ASCII letters, digits, `-` or `_`, and case counts.
+- A refused upload saves nothing. If it has several faults, any one of them may be reported. A
+  browser's file input that was left empty is no file, so it isn't refused.
 - Sending the same manifest, protocol and `max_plates` to the same name again gets 200 and the saved
   run, unless this version refuses that manifest. Any other valid upload under that name gets 409,
   until the run is deleted.

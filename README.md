@@ -35,6 +35,10 @@ In another terminal, sign up, upload a manifest, and download the results:
 | `GET /protocols` | Each protocol's control wells |
 | `POST /join`, `/login`, `/logout`, `DELETE /me` | Accounts. Deleting one deletes its runs |
 
+An upload takes the file `manifest` and the text fields `protocol` and `max_plates`, once each. A
+blank `max_plates` means no limit. Any other field or file, and any query parameter, gets 400
+`bad_request`, with its name in `field`.
+
 A manifest is a UTF-8 CSV file with one `sample_id` column, one `group` column, and any others.
 
 An id or a group can't have a line break, but another column may have a note of several lines, in
@@ -97,6 +101,7 @@ nothing of runs that an earlier version saved.
   sent, keeps the manifest that its layout was made from, and sends that layout's files. The tests
   check the downloads against rules 1 to 4 in NOTES.md, and each reason, with a reader of their own.
   They use ids and groups with commas, quotes, formulas and accents, and generated ones.
+- That every field, file and query parameter of an upload is used or refused.
 - The downloads' headers, and that the unplaced list's cells can't run as formulas.
 - That the protocols' controls are where the table above says.
 - That groups are shared evenly among the plates. Spreading them within a plate and evening out the

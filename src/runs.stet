@@ -3,6 +3,7 @@ import error
 import json { Json }
 import multipart
 import streams
+import url
 import server/attachments
 import server/http { Request, Response, SignedIn }
 import server/private_rows { Private }
@@ -68,6 +69,7 @@ fn create(caller: SignedIn<Text>, request: Request, name: Str, form: multipart.F
   upload = error.check_field("manifest", form.file("manifest"), "is needed, as a file")
   protocol = chosen_protocol(form)
   max_plates = chosen_plate_limit(form)
+  refuse_other_inputs(request, form)
   plan = request.compute(() => plan_for(upload.content, protocol, max_plates))
 
   var sent: Size = 0
@@ -108,6 +110,30 @@ fn chosen_plate_limit(form: multipart.Form) -> PlateLimit? {
 
   limit = if typed.to_int() is some(number) { PlateLimit.of(number) } else { none }
   error.check_field("max_plates", limit, "must be a whole number, at least 1")
+}
+
+// Ignoring one could lose a limit or a file. `form` itself refuses a part that's sent twice, as
+// that's read.
+fn refuse_other_inputs(request: Request, form: multipart.Form) {
+  (_, query) = request.target().cut('?')
+  if url.parse_query(query else "").first() is some(parameter) {
+    fail bad_input(parameter.name, "can't be sent in the address")
+  }
+
+  for (name, _) in form.fields.all {
+    if name is not "protocol" | "max_plates" {
+      fail bad_input(name, "isn't a text field that an upload takes")
+    }
+  }
+
+  for file in form.files {
+    name = file.header.field_name
+    if name != "manifest" { fail bad_input(name, "isn't a file that an upload takes") }
+  }
+}
+
+fn bad_input(name: Str, reason: error.Sentence) -> error.Error {
+  error.with_field(error.bad_request(reason), name)
 }
 
 fn plan_for(file: [u8], protocol: Protocol, max_plates: PlateLimit?) -> Plan {
