@@ -3,18 +3,23 @@ import codec
 import json
 import multipart
 import sha256
+import streams
 import tasks
 import url
 import server/access_test { Customer }
+import server/attachments
 import server/request_search
+import server/rules
 import server/scenarios {
   Reply, TestClient, anonymous, as_user, checkpoint, count_files_containing, day, kill, power_loss,
   start, wait,
 }
 import server/two_worlds
 import ./helpers { awkward_labels, manifest_of, samples_in_groups }
+import ./layout { lay_out }
 import ./manifest { Sample }
 import ./robot
+import ./state { Run }
 
 with scenarios
 
@@ -416,6 +421,70 @@ test "whatever an upload is sent with is either used or refused by name" {
         }
       }
     }
+  })
+}
+
+const genotypes = "sample_id,group\nS1,AA\nS2,Aa\n"
+
+// Saves `genotypes` as the service did when it took AA and Aa for one group.
+fn save_as_before(caller: http.SignedIn<Text>, name: Str) -> http.Response {
+  samples = [Sample { id: "S1", group: "AA" }, Sample { id: "S2", group: "AA" }]
+  var sent: Size = 0
+  attachments.create(
+    rules.caller(caller),
+    caller.id,
+    database.upload_folder(),
+    genotypes.size,
+    () => streams.next_from(genotypes, edit sent),
+    database,
+    (state, tx, file) => {
+      run = Run {
+        created_at: tx.now,
+        manifest: file,
+        protocol: :elisa,
+        max_plates: none,
+        sample_count: samples.size,
+        layout: Frozen.of(lay_out(samples, :elisa, none)),
+      }
+
+      state.runs.insert((tx.user_id, name), private_rows.Private(tx.user_id, run))
+      http.empty(204)
+    },
+  )
+}
+
+fn old_main() {
+  with saved_state.Store = database.open() {
+    http.serve("127.0.0.1", scenarios.port, http.Config {}, sign_in, http.coded_errors, router => {
+      accounts.add_routes(edit router)
+      router.write("PUT /runs/:name", save_as_before)
+    }, store: database.upkeep())
+  }
+}
+
+fn old_or_new_main() -> u8 {
+  if Env.get("VERSION") != "old" { return main() }
+
+  old_main() catch _ { return 1 }
+  0
+}
+
+test "a saved run keeps its downloads, even if its manifest would now be refused" {
+  scenarios.run(old_or_new_main, settings: ["VERSION=old"], () => {
+    ann = sign_up("ann")
+    expect ann.put("/runs/a", "").status() == 204
+
+    start(["VERSION=new"])
+    again = upload(ann, "a", genotypes)
+    expect again.status() == 400 and again.text_at("error") == "bad_manifest"
+
+    // The hashes are of the files that the old build sent for this run.
+    hashes = ["plate-map", "unplaced"].map(
+      file => codec.hex(sha256.sha256(ann.get("/runs/a/{file}.csv").bytes()))
+    )
+    expect ann.get("/runs/a/manifest.csv").body == genotypes
+    expect hashes[0] == "ef2795f3bed7a456e95560e4b276fafa7263ae3e40225648390cc9197943f1b5"
+    expect hashes[1] == "31fdcec84d7bac68c1b30f6257bede7a567a5f54b02917fdd440c008ace672ac"
   })
 }
 
