@@ -1,19 +1,9 @@
 # Notes
 
 ## Open questions
-- **Which protocols does the lab use?** The spec names none, and says only that a protocol fixes the
-  blanks and standards. Four common layouts are built in (README.md). Check them against the lab's
-  own before a robot runs one.
-- **What does the robot read?** The plate map is a plain CSV with a row for each well. A robot that
-  wants other columns needs another download.
-- **How many plates does a run have?** As few as hold every sample, unless the upload sets
-  `max_plates`. So a sample is only ever unplaced when the technician limits the plates.
-- **Should a plate map be safe to open in a spreadsheet?** For now it's exact, for the robot, so an
-  id such as `=1+1` would run as a formula there. The alternative is to refuse such labels, which
-  would also refuse groups such as `+LPS`.
-- **Should colleagues see each other's runs?** Manifests can name donors, so for now they can't.
-- **Who may sign up?** For now, anyone who can reach the server. The quotas are for each account,
-  and a full one can hold over 300 MB of memory, so keep the server on a trusted network.
+- **Should an invisible character between a letter and its accent be ignored?** For now it isn't:
+  `e`, a zero-width space and a combining accent make another group than `é`, so the two may be side
+  by side. Making them one would change the layout of an upload that's still accepted.
 
 ## Rules that must always hold
 1. The blanks and standards are where my protocol puts them, and no sample is ever in their wells.
@@ -36,7 +26,7 @@
   until the run is deleted.
 - The same samples, protocol and `max_plates` always get the same layout from one version of the
   service. A saved run keeps its layout, controls and reasons included, even if a protocol or the
-  service is changed later.
+  service is changed later, or its manifest would now be refused.
 - A manifest may be separated by commas, semicolons, tabs or bars. The heading `Sample ID` is
   `sample_id`. Spaces around a cell and empty rows are ignored, even above the header. A cell that's
   in quotes can't have spaces outside them, and one that isn't can't have a quote.
@@ -57,6 +47,8 @@
   that includes `ß` against `ss` and `ﬁ` against `fi`. The reply names the first row that clashes, the
   row where its group first appeared, and both spellings, which are never logged.
 - Wells that only share a corner may hold one group, though that's avoided where there's room.
+- A run has as few plates as hold every sample, unless the upload sets `max_plates`. So a sample is
+  only ever unplaced when the plates are limited.
 - Plates are filled evenly, and not one after another. Each has all of the protocol's controls.
 - When plates run short, the groups take turns in the manifest's order, so the largest groups lose
   their last samples first.

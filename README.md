@@ -13,6 +13,9 @@ saved with the manifest that it came from.
 It listens on 127.0.0.1:8080 and keeps its data in data/. `HOST`, `PORT` and `DATA` change those, and
 `HOSTS` lists the names that it answers to on a network.
 
+Anyone who can reach the server may sign up, so **keep it on a trusted network.** The quotas are for
+each account, and a full one can hold over 300 MB of memory. A technician's runs are private.
+
 In another terminal, sign up, upload a manifest, and download the results:
 
     TOKEN=$(curl -s 127.0.0.1:8080/join --json '{"name": "ann", "password": "a long password"}' |
@@ -49,6 +52,11 @@ tubes.**
 A manifest is refused if two group names differ only in case. Make the spellings the same if they're
 one group, as `WT` and `wt` may be. Rename groups that really differ, such as `AA` and `Aa` to
 `AA hom` and `Aa het`.
+
+The robot reads the plate map as it is, so its cells are exact. To open it in a spreadsheet, **import
+it as text.** Otherwise an id such as `=1+1` runs as a formula, and `007` becomes 7.
+
+The lab's four protocols are built in:
 
 | Protocol | Standards | Blanks | Samples on a plate |
 |-|-|-|-|
