@@ -112,8 +112,8 @@ fn chosen_plate_limit(form: multipart.Form) -> PlateLimit? {
   error.check_field("max_plates", limit, "must be a whole number, at least 1")
 }
 
-// Ignoring one could lose a limit or a file. `form` itself refuses a part that's sent twice, as
-// that's read.
+// An input that's ignored could be a limit or a second manifest. A known one that's sent twice is
+// refused by `form.file` or `form.fields.get`.
 fn refuse_other_inputs(request: Request, form: multipart.Form) {
   (_, query) = request.target().cut('?')
   if url.parse_query(query else "").first() is some(parameter) {
