@@ -1,30 +1,38 @@
 # Notes
 
 ## Open questions
-- **Should an invisible character between a letter and its accent be ignored?** For now it isn't:
-  `e`, a zero-width space and a combining accent make another group than `é`, so the two may be side
-  by side. Making them one would change the layout of an upload that's still accepted.
+None.
 
 ## Rules that must always hold
-1. The blanks and standards are where my protocol puts them, and no sample is ever in their wells.
+1. The blanks, standards and controls are where my protocol puts them, and no sample is ever in
+   their wells or in an unused one.
 2. No well holds more than one sample.
 3. Two samples of one group are never in wells that share an edge.
 4. Every sample in my manifest is placed exactly once or listed as unplaced, and never both.
-5. No sample is left out if my plates could have held one more, and no plate is wasted.
+5. No plate has more of one group than `max_of_one_group`. Within that limit, no sample is left out
+   if my plates could have held one more, and no plate is wasted.
 6. A saved run never changes, and I can get back the very manifest that it was made from.
-7. Nobody else can see or change my runs.
+7. Nobody else can see or change my runs, or see, use or change my protocols.
 8. The reason that I'm given for an unplaced sample is true of my plates.
 9. In a new run, each sample's group in the downloads reads as its own row had it, capitals included.
 10. Every field and file of an upload is either used or refused.
+11. A run follows one version of its protocol on all of its plates, and shows that version for good,
+    whatever I do to the protocol during or after the upload.
+12. On any shape, samples within `samples_per_plate` and `max_of_one_group` fit on one plate, in
+    sample wells alone, with no two of a group sharing an edge.
 
 ## Other rules
-- A run's name is 1 to 64 ASCII letters, digits, `-` or `_`, and case counts.
+- A run's name, a protocol's name and a control's label are 1 to 64 ASCII letters, digits, `-` or
+  `_`, and case counts. So `ELISA` can't be saved or deleted, but it doesn't find `elisa` either.
+- My protocols are listed in ASCII order, so capitals come first.
+- A refused protocol changes nothing. If it has several faults, any one of them may be reported.
+- A technician can keep 100 protocols. One more gets 409, as a run over its quota does.
 - A refused upload saves nothing. If it has several faults, any one of them may be reported. A
   browser's file input that was left empty is no file, so it isn't refused.
 - Sending the same manifest, protocol and `max_plates` to the same name again gets 200 and the saved
-  run, unless this version refuses that manifest. Any other valid upload under that name gets 409,
-  until the run is deleted.
-- The same samples, protocol and `max_plates` always get the same layout from one version of the
+  run, unless this version refuses that manifest. The same protocol means the same name, wells,
+  standards and labels. Any other valid upload under that name gets 409, until the run is deleted.
+- The same samples, sample wells and `max_plates` always get the same layout from one version of the
   service. A saved run keeps its layout, controls and reasons included, even if a protocol or the
   service is changed later, or its manifest would now be refused.
 - A manifest may be separated by commas, semicolons, tabs or bars. The heading `Sample ID` is
@@ -40,9 +48,10 @@
   have joined them.
 - Ids are compared exactly, so replicates need ids of their own.
 - Groups that differ only in how an accent was typed, in the kind or number of spaces between words,
-  by invisible characters, or in the micro sign against mu are one group. The downloads show its
-  first spelling. Headings are compared in the same way but ignore case, and a cell with nothing
-  visible in it is empty. Other look-alikes, such as a hyphen and a dash, make different groups.
+  by invisible characters, even between a letter and its accent, or in the micro sign against mu are
+  one group. The downloads show its first spelling. Headings are compared in the same way but ignore
+  case, and a cell with nothing visible in it is empty. Other look-alikes, such as a hyphen and a
+  dash, make different groups.
 - A manifest is refused if two groups would be one but for their case. As in Unicode's case folding,
   that includes `ß` against `ss` and `ﬁ` against `fi`. The reply names the first row that clashes, the
   row where its group first appeared, and both spellings, which are never logged.
