@@ -188,6 +188,16 @@ test "a group is kept apart when its name was pasted with characters that can't 
   })
 }
 
+test "a group is kept apart when an invisible character is between a letter and its accent" {
+  with_server(() => {
+    spellings = ["\u{e9}", "e\u{200b}\u{301}"]
+    typed = List.filled_by(45, at => Sample { id: "S{at}", group: spellings[at % 2] })
+    meant = typed.map(sample => Sample { ..sample, group: spellings[0] })
+    counts = upload_and_check(sign_up("ann"), "a", manifest_of(typed), meant, "elisa", none)
+    expect counts.plates == 2
+  })
+}
+
 test "the manifest comes back byte for byte, with the hash that the run shows" {
   with_server(() => {
     ann = sign_up("ann")

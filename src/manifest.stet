@@ -78,11 +78,14 @@ pub fn read_samples(file: [u8]) -> List<Sample> {
     }
   }
 
-  // Whatever else `key_of` does, it has to ignore case and how an accent was typed.
+  // Whatever else `key_of` does, it has to ignore invisible characters, case and how an accent was
+  // typed.
   claim if succeeds {
     every one in result {
       every other in result {
-        if unicode.name_key(one.group) == unicode.name_key(other.group) { one.group == other.group }
+        if unicode.name_key(visible(one.group)) == unicode.name_key(visible(other.group)) {
+          one.group == other.group
+        }
       }
     }
   }
@@ -225,7 +228,8 @@ fn fault_in(label: Str) -> CellFault? {
 
 // Names that read the same, apart from case, have the same key. Text that's pasted from a page or a
 // document often has no-break spaces or invisible characters, which a technician can't see to mend.
-fn key_of(name: Str) -> Text { as_seen(unicode.name_key(name)) }
+// The invisible ones go first, since one may be keeping an accent from its letter.
+fn key_of(name: Str) -> Text { single_spaced(unicode.name_key(visible(name))) }
 
 fn read_the_same(one: Str, other: Str) -> Bool {
   one == other or reading_of(one) == reading_of(other)
@@ -233,16 +237,20 @@ fn read_the_same(one: Str, other: Str) -> Bool {
 
 // The micro sign is read as the Greek letter mu. NFKD would do that too, but also drop differences
 // that can be seen.
-fn reading_of(name: Str) -> Text { unicode.nfd(as_seen(name)).replace("\u{b5}", "\u{3bc}") }
+fn reading_of(name: Str) -> Text {
+  unicode.nfd(single_spaced(visible(name))).replace("\u{b5}", "\u{3bc}")
+}
 
-fn as_seen(text: Str) -> Text {
-  var visible = Text("")
+fn visible(text: Str) -> Text {
+  var kept = Text("")
   for c in text.chars {
-    if not unicode.is_default_ignorable(c) { visible.push_char(c) }
+    if not unicode.is_default_ignorable(c) { kept.push_char(c) }
   }
 
-  unicode.words(visible).join(" ")
+  kept
 }
+
+fn single_spaced(text: Str) -> Text { unicode.words(text).join(" ") }
 
 fn looks_empty(cell: Str) -> Bool {
   cell.chars.all(c => c.is_space() or unicode.is_default_ignorable(c))

@@ -351,6 +351,21 @@ test "no letter of any alphabet is shown in place of its other case" {
   }
 }
 
+test "an invisible character doesn't part an accent from its letter" {
+  // The last two have several marks, whose order and case folding an invisible character can upset.
+  (whole, letter, accent) = each(
+    ("\u{e9}", "e", "\u{301}"),
+    ("\u{d55c}", "\u{d558}", "\u{11ab}"),
+    ("\u{1ec7}", "\u{ea}", "\u{323}"),
+    ("\u{1fb4}", "\u{1fb3}", "\u{301}"),
+  )
+  parted = "{letter}{each(unseen)}{accent}"
+  expect outcome(with_groups([whole, parted, letter])) == "2:{whole} 3:{whole} 4:{letter}"
+  expect outcome(with_groups([parted, whole])) == "2:{parted} 3:{parted}"
+}
+
+expect read_samples(with_groups(["\u{c9}", "e\u{200b}\u{301}"])) fails :case_clash(_, _)
+
 test "a heading or an empty row is known by how it reads" (seed: u64) {
   var rng = random.new(seed)
   id = pasted_in_any_case(["sample", "id"], edit rng)
