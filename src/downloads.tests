@@ -1,3 +1,5 @@
+import codec
+import sha256
 import ./helpers { awkward_labels, samples_in_groups }
 import ./layout { lay_out }
 import ./manifest { Sample }
@@ -58,4 +60,29 @@ test "the downloads keep the rules, whatever the ids and groups are" (
   }
 
   _ = check_downloads_of(samples, protocol, max_plates)
+}
+
+// The hashes are of the plate maps from before a technician could save a protocol.
+test "the built-in protocols keep their layouts" {
+  (protocol, hash) = each(
+    (Protocol.elisa, "97f33439964120cbf9a155fb3f283042"),
+    (Protocol.qpcr, "bdb1e7650d7352ec2c1c8eab7eddee83"),
+    (Protocol.bca, "2046bc6a961bc4d45aab6a360cc83847"),
+    (Protocol.viability, "42547cb84e2752274a111f4cc7ceb5fd"),
+  )
+  room = protocol.sample_wells().size
+  designs: List<List<Int>> = [
+    [50, 50, 50, 50],
+    [room / 3, room / 3, room - 2 * (room / 3)],
+    [room / 2 - 5, room / 2 - 6, 9],
+    List.filled(7, 7),
+  ]
+
+  var maps = Text("")
+  for sizes in designs {
+    var map = plate_map(lay_out(samples_in_groups(sizes), protocol, none))
+    maps.add(map.take_text())
+  }
+
+  expect codec.hex(sha256.sha256(maps)).starts_with(hash)
 }
