@@ -1,9 +1,9 @@
 import codec
 import sha256
-import ./helpers { awkward_labels, samples_in_groups }
+import ./helpers { awkward_labels, bca, elisa, qpcr, samples_in_groups, viability }
 import ./layout { lay_out }
 import ./manifest { Sample }
-import ./protocols { Protocol }
+import ./protocols { BuiltIn }
 import ./robot
 
 fn lines_of(take sheet: csv.Writer) -> List<Text> {
@@ -13,7 +13,7 @@ fn lines_of(take sheet: csv.Writer) -> List<Text> {
 const formula = Sample { id: "=1+1", group: "g0" }
 
 test "the plate map has every well, and a sample's exact id" {
-  lines = lines_of(plate_map(lay_out([formula], :qpcr, none)))
+  lines = lines_of(plate_map(lay_out([formula], qpcr, none)))
   expect lines.size == 97
   expect lines[..2] == ["plate,well,type,sample_id,group,standard", "1,A1,standard,,,1"]
   expect lines[8] == "1,H1,blank,,,"
@@ -22,15 +22,15 @@ test "the plate map has every well, and a sample's exact id" {
 }
 
 test "the unplaced list gives a reason, and a spreadsheet can't run its cells" {
-  layout = lay_out(samples_in_groups([40]) + [formula], :elisa, 1)
+  layout = lay_out(samples_in_groups([40]) + [formula], elisa, 1)
   expect lines_of(unplaced_list(layout))
     == ["sample_id,group,reason", `"'=1+1","g0","group_too_large"`]
 }
 
-fn check_downloads_of(samples: [Sample], protocol: Protocol, max_plates: Int?) -> robot.Counts {
-  layout = lay_out(samples, protocol, max_plates)
+fn check_downloads_of(samples: [Sample], built_in: BuiltIn, max_plates: Int?) -> robot.Counts {
+  layout = lay_out(samples, built_in.protocol(), max_plates)
   var map = plate_map(layout), list = unplaced_list(layout)
-  robot.check_downloads(map.take_text(), list.take_text(), samples, protocol.name, max_plates)
+  robot.check_downloads(map.take_text(), list.take_text(), samples, built_in.name, max_plates)
 }
 
 test "an awkward id or group is exact in both downloads" {
@@ -47,7 +47,7 @@ type FewPlates = Int where 1 <= it <= 3
 
 test "the downloads keep the rules, whatever the ids and groups are" (
   groups: Groups,
-  protocol: Protocol,
+  built_in: BuiltIn,
   max_plates: FewPlates?,
 ) {
   set_time_limit(120s)
@@ -59,16 +59,16 @@ test "the downloads keep the rules, whatever the ids and groups are" (
     }
   }
 
-  _ = check_downloads_of(samples, protocol, max_plates)
+  _ = check_downloads_of(samples, built_in, max_plates)
 }
 
 // The hashes are of the plate maps from before a technician could save a protocol.
 test "the built-in protocols keep their layouts" {
   (protocol, hash) = each(
-    (Protocol.elisa, "97f33439964120cbf9a155fb3f283042"),
-    (Protocol.qpcr, "bdb1e7650d7352ec2c1c8eab7eddee83"),
-    (Protocol.bca, "2046bc6a961bc4d45aab6a360cc83847"),
-    (Protocol.viability, "42547cb84e2752274a111f4cc7ceb5fd"),
+    (elisa, "97f33439964120cbf9a155fb3f283042"),
+    (qpcr, "bdb1e7650d7352ec2c1c8eab7eddee83"),
+    (bca, "2046bc6a961bc4d45aab6a360cc83847"),
+    (viability, "42547cb84e2752274a111f4cc7ceb5fd"),
   )
   room = protocol.sample_wells().size
   designs: List<List<Int>> = [

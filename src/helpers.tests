@@ -1,4 +1,11 @@
 import ./manifest { Sample }
+import ./protocols { BuiltIn, Protocol }
+
+pub const elisa = BuiltIn.elisa.protocol()
+pub const qpcr = BuiltIn.qpcr.protocol()
+pub const bca = BuiltIn.bca.protocol()
+pub const viability = BuiltIn.viability.protocol()
+pub const built_ins: List<Protocol> = [elisa, qpcr, bca, viability]
 
 // Returns groups of these sizes, one after another. The groups are g0, g1 and so on, and g0's
 // samples are g0-0, g0-1 and so on.

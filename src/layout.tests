@@ -1,4 +1,5 @@
-import ./helpers { samples_in_groups }
+import ./helpers { elisa, samples_in_groups, viability }
+import ./protocols { BuiltIn }
 
 fn samples_on(plate: Plate) -> List<Sample> {
   plate.wells.filter_map(content => if content is :sample(sample) { some(sample) } else { none })
@@ -11,29 +12,29 @@ fn left_out(layout: Layout) -> List<Text> {
 }
 
 test "a run takes as few plates as hold its samples, and fills them evenly" {
-  expect plate_sizes(lay_out([], :elisa, none)) == []
-  expect plate_sizes(lay_out(samples_in_groups([40, 40]), :elisa, 5)) == [80]
-  expect plate_sizes(lay_out(samples_in_groups([40, 40, 1]), :elisa, none)) == [41, 40]
-  expect plate_sizes(lay_out(samples_in_groups([41]), :elisa, none)) == [21, 20]
+  expect plate_sizes(lay_out([], elisa, none)) == []
+  expect plate_sizes(lay_out(samples_in_groups([40, 40]), elisa, 5)) == [80]
+  expect plate_sizes(lay_out(samples_in_groups([40, 40, 1]), elisa, none)) == [41, 40]
+  expect plate_sizes(lay_out(samples_in_groups([41]), elisa, none)) == [21, 20]
 }
 
 test "with too few plates, the largest groups lose their last samples" {
-  expect left_out(lay_out(samples_in_groups([39, 39, 5]), :elisa, 1))
+  expect left_out(lay_out(samples_in_groups([39, 39, 5]), elisa, 1))
     == ["g0-38 plates_full", "g1-37 plates_full", "g1-38 plates_full"]
-  expect left_out(lay_out(samples_in_groups([42, 3]), :elisa, 1))
+  expect left_out(lay_out(samples_in_groups([42, 3]), elisa, 1))
     == ["g0-40 group_too_large", "g0-41 group_too_large"]
 }
 
 test "a group is only called too large if it has half of the wells" {
-  expect left_out(lay_out(samples_in_groups([1, 27, 28]), :viability, 1))
+  expect left_out(lay_out(samples_in_groups([1, 27, 28]), viability, 1))
     == ["g2-26 plates_full", "g2-27 plates_full"]
-  expect left_out(lay_out(samples_in_groups([28, 27]), :viability, 1)) == ["g0-27 group_too_large"]
+  expect left_out(lay_out(samples_in_groups([28, 27]), viability, 1)) == ["g0-27 group_too_large"]
 }
 
 test "a manifest's order doesn't decide which plate a sample is on" {
   for sizes in [List.filled(2, 80), List.filled(80, 2), List.filled(160, 1)] {
     samples = samples_in_groups(sizes)
-    first_plate = samples_on(lay_out(samples, :elisa, none).plates[0])
+    first_plate = samples_on(lay_out(samples, elisa, none).plates[0])
     expect 25 <= samples.chunks(2).list().count(pair => first_plate.has(pair[0])) <= 55
     expect 25 <= samples[..80].count(sample => first_plate.has(sample)) <= 55
   }
@@ -52,9 +53,10 @@ type GroupSizes = List<GroupSize> where it.size <= 12
 
 test "no layout places more samples or takes fewer plates, and each group is shared evenly" (
   groups: GroupSizes,
-  protocol: Protocol,
+  built_in: BuiltIn,
   limit: FewPlates?,
 ) {
+  protocol = built_in.protocol()
   sizes = groups.map(size => Int(size))
   layout = lay_out(samples_in_groups(sizes), protocol, limit)
   placed = plate_sizes(layout).sum()

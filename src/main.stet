@@ -15,7 +15,7 @@ import server/saved_state
 import server/verbs { Verbs }
 import ./access
 import ./accounts
-import ./protocols { Protocol }
+import ./protocols { BuiltIn }
 import ./runs
 import ./state { database }
 
@@ -36,7 +36,7 @@ fn add_routes(edit router: http.Router<Text>) {
 data ProtocolList is Json { protocols: List<protocols.Description> }
 
 fn list_protocols(_: http.Anyone) -> ProtocolList {
-  ProtocolList { protocols: Protocol.all.map(protocol => protocol.description()) }
+  ProtocolList { protocols: BuiltIn.all.map(each => each.protocol().description(each.name)) }
 }
 
 fn sign_in(request: http.SignInRequest) -> auth.SignIn<Text> {

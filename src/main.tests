@@ -14,12 +14,13 @@ import server/scenarios {
   Reply, TestClient, anonymous, as_user, checkpoint, count_files_containing, day, kill, power_loss,
   start, wait,
 }
+import server/store
 import server/two_worlds
-import ./helpers { awkward_labels, manifest_of, samples_in_groups }
+import ./helpers { awkward_labels, elisa, manifest_of, samples_in_groups }
 import ./layout { lay_out }
 import ./manifest { Sample }
 import ./robot
-import ./state { Run }
+import ./state { RunV1 }
 
 with scenarios
 
@@ -436,6 +437,17 @@ test "whatever an upload is sent with is either used or refused by name" {
 
 const genotypes = "sample_id,group\nS1,AA\nS2,Aa\n"
 
+type OldState { runs: store.Table<(Text, Text), private_rows.Private<RunV1>> = store.Table() }
+OldState is store.Tables
+
+OldState is saved_state.Stored {
+  keeps_members = true
+  keeps_files = true
+  fn rules(_before: OldState, _after: OldState, edit _tx: saved_state.Tx) {}
+}
+
+const old_database = saved_state.Database<OldState>.new()
+
 // Saves `genotypes` as the service did when it took AA and Aa for one group.
 fn save_as_before(caller: http.SignedIn<Text>, name: Str) -> http.Response {
   samples = [Sample { id: "S1", group: "AA" }, Sample { id: "S2", group: "AA" }]
@@ -443,18 +455,18 @@ fn save_as_before(caller: http.SignedIn<Text>, name: Str) -> http.Response {
   attachments.create(
     rules.caller(caller),
     caller.id,
-    database.upload_folder(),
+    old_database.upload_folder(),
     genotypes.size,
     () => streams.next_from(genotypes, edit sent),
-    database,
+    old_database,
     (state, tx, file) => {
-      run = Run {
+      run = RunV1 {
         created_at: tx.now,
         manifest: file,
         protocol: :elisa,
         max_plates: none,
         sample_count: samples.size,
-        layout: Frozen.of(lay_out(samples, :elisa, none)),
+        layout: Frozen.of(lay_out(samples, elisa, none)),
       }
 
       state.runs.insert((tx.user_id, name), private_rows.Private(tx.user_id, run))
@@ -464,12 +476,24 @@ fn save_as_before(caller: http.SignedIn<Text>, name: Str) -> http.Response {
 }
 
 fn old_main() {
-  with saved_state.Store = database.open() {
-    http.serve("127.0.0.1", scenarios.port, http.Config {}, sign_in, http.coded_errors, router => {
-      accounts.add_routes(edit router)
-      router.write("PUT /runs/:name", save_as_before)
-    }, store: database.upkeep())
+  with saved_state.Store = old_database.open() {
+    http.serve(
+      "127.0.0.1",
+      scenarios.port,
+      http.Config {},
+      request => members.identify_caller(request, old_database.members()),
+      http.coded_errors,
+      router => {
+        router.with(members.slow, group => group.write("POST /join", join_as_before))
+        router.write("PUT /runs/:name", save_as_before)
+      },
+      store: old_database.upkeep(),
+    )
   }
+}
+
+fn join_as_before(_: http.Anyone<http.NoLimit>, request: http.Request) -> http.Response {
+  members.sign_up_by_name(request, old_database)
 }
 
 fn old_or_new_main() -> u8 {
@@ -515,7 +539,7 @@ test "when two uploads want the same name at once, only one gets it" {
 
 type Technician = ann | bo
 type Name = monday | friday
-data Upload { is_large: Bool, protocol: Protocol, is_limited: Bool }
+data Upload { is_large: Bool, protocol: BuiltIn, is_limited: Bool }
 
 type Action =
   | save(Technician, Name, Upload)

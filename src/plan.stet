@@ -5,8 +5,8 @@ import ./manifest { read_samples }
 import ./protocols { Protocol }
 import ./seating { capacity_of }
 
-// These claims aren't on the saved Run, because they'd be tested as it's read, and a change to a
-// protocol would then make its old runs unreadable.
+// These claims aren't on the saved Run, because they'd be tested each time that it's read from
+// disk.
 pub type Plan {
   pub readonly protocol: Protocol,
   pub readonly max_plates: PlateLimit?,

@@ -1,4 +1,5 @@
 // One plate. This is the only module that can put a sample in a well.
+import arrays
 import server/store
 import ./manifest { Sample }
 import ./protocols { Control, Protocol }
@@ -31,6 +32,15 @@ pub fn Plate.follows(self, protocol: Protocol) -> Bool {
       none => @wells[well] is not :control(_)
     }
   }
+}
+
+// The protocol that has this plate's controls. Returns none if every well has one.
+pub fn Plate.protocol(self) -> Protocol? {
+  Protocol.with_controls(arrays.map(@wells, content => if content is :control(control) {
+    some(copy control)
+  } else {
+    none
+  }))
 }
 
 // The number of wells that hold this sample.

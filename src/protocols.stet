@@ -1,15 +1,44 @@
-// The protocols that a run can follow, and where each one fixes its controls.
+// Where a protocol fixes its controls, and the four protocols that are built in.
 import json { Json }
+import server/store
 import ./wells { Well, column_of, row_of, well_count, well_name }
-
-pub type Protocol = elisa | qpcr | bca | viability
-pub Protocol is Json
 
 // A standard's number is its point on the standard curve, counting from 1.
 pub type Control = blank | standard(Int)
 
+// A protocol doesn't hold its name, so that can't affect a layout.
+pub type Protocol { controls: [Control?; well_count] }
+  claim any well in 0..well_count { @controls[well] is none }
+
+pub Protocol is store.Row
+pub Protocol is Equal
+
+// Returns none if that would leave no well for samples.
+pub fn Protocol.with_controls(take controls: [Control?; well_count]) -> Protocol? {
+  if controls.any(control => control is none) { Protocol { controls } } else { none }
+}
+
 // Returns none for a well that's left for samples.
-pub fn Protocol.control_at(self, well: Well) -> Control? {
+pub fn Protocol.control_at(self, well: Well) -> read Control? { @controls[well] }
+
+pub fn Protocol.sample_wells(self) -> List<Well> {
+  var found = List<Well>()
+  for well in 0..well_count {
+    if @control_at(well) is none { found.push(well) }
+  }
+
+  found
+}
+
+pub type BuiltIn = elisa | qpcr | bca | viability
+
+pub fn BuiltIn.protocol(self) -> Protocol {
+  var controls: [Control?; well_count] = [none; well_count]
+  for well in 0..well_count { controls[well] = @control_at(well) }
+  Protocol { controls }
+}
+
+fn BuiltIn.control_at(self, well: Well) -> Control? {
   (row, column) = (row_of(well), column_of(well))
   match self {
     :elisa => if column < 2 { standard_or_blank(row, standards: 7) } else { none }
@@ -28,26 +57,17 @@ fn standard_or_blank(row: Int, standards: Int) -> Control {
   if row < standards { :standard(row + 1) } else { :blank }
 }
 
-pub fn Protocol.sample_wells(self) -> List<Well> {
-  var found = List<Well>()
-  for well in 0..well_count {
-    if @control_at(well) is none { found.push(well) }
-  }
-
-  found
-}
-
 pub data StandardWell is Json { well: Text, standard: Int }
 
 pub data Description is Json {
-  name: Protocol,
+  name: Text,
   samples_per_plate: Int,
   blanks: List<Text> = [],
   standards: List<StandardWell> = [],
 }
 
-pub fn Protocol.description(self) -> Description {
-  var description = Description { name: self, samples_per_plate: @sample_wells().size }
+pub fn Protocol.description(self, name: Str) -> Description {
+  var description = Description { name, samples_per_plate: @sample_wells().size }
   for well in 0..well_count {
     match @control_at(well) else continue {
       :blank => description.blanks.push(well_name(well))

@@ -1,8 +1,8 @@
 // Draws a plate, with b for a blank, a standard's number, and a dot for a sample's well.
-fn picture(protocol: Protocol) -> Text {
+fn picture(built_in: BuiltIn) -> Text {
   var rows = List.filled(8, Text(""))
   for well in 0..well_count {
-    rows[row_of(well)].add(match protocol.control_at(well) {
+    rows[row_of(well)].add(match built_in.protocol().control_at(well) {
       none => "."
       some(:blank) => "b"
       some(:standard(number)) => "{number}"
@@ -56,4 +56,4 @@ expect picture(:viability) == """
   bbbbbbbbbbbb
   """
 
-expect Protocol.all.map(protocol => protocol.sample_wells().size) == [80, 88, 72, 54]
+expect BuiltIn.all.map(built_in => built_in.protocol().sample_wells().size) == [80, 88, 72, 54]

@@ -60,7 +60,7 @@ pub fn check_listed_controls(listed: protocols.Description) {
   for letter in "ABCDEFGH".bytes {
     for column in 1..=12 {
       well = "{Char(letter)}{column}"
-      (kind, standard) = control_in(listed.name.name, letter, column) else ("", "")
+      (kind, standard) = control_in(listed.name, letter, column) else ("", "")
       expect listed.blanks.has(well) == (kind == "blank")
       expect listed.standards.filter(it => it.well == well).map(it => "{it.standard}").join(" ")
         == standard

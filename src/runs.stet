@@ -14,7 +14,7 @@ import ./access
 import ./allotment { PlateLimit }
 import ./downloads
 import ./plan { Plan }
-import ./protocols { Protocol }
+import ./protocols { BuiltIn, Protocol }
 import ./state { database, Run }
 
 const max_upload_bytes = 4 << 20
@@ -40,7 +40,7 @@ data RunResponse {
   name: Text,
   created_at: Moment,
   manifest_sha256: Text,
-  protocol: Protocol,
+  protocol: Text,
   max_plates: Int?,
   samples: Int,
   plates: Int,
@@ -54,7 +54,7 @@ fn describe(name: Str, run: Run) -> RunResponse {
     name,
     created_at: run.created_at,
     manifest_sha256: run.manifest.sha256,
-    protocol: run.protocol,
+    protocol: run.protocol_name,
     max_plates: run.max_plates,
     samples: run.sample_count,
     plates: run.layout.plates.size,
@@ -67,7 +67,8 @@ fn describe(name: Str, run: Run) -> RunResponse {
 fn create(caller: SignedIn<Text>, request: Request, name: Str, form: multipart.Form) -> Response {
   _ = error.check_field("name", RunName.of(name), "must be 1 to 64 letters, digits, - or _")
   upload = error.check_field("manifest", form.file("manifest"), "is needed, as a file")
-  protocol = chosen_protocol(form)
+  protocol_name = form.fields.get("protocol") else ""
+  protocol = chosen_protocol(protocol_name)
   max_plates = chosen_plate_limit(form)
   refuse_other_inputs(request, form)
   plan = request.compute(() => plan_for(upload.content, protocol, max_plates))
@@ -82,7 +83,7 @@ fn create(caller: SignedIn<Text>, request: Request, name: Str, form: multipart.F
     database,
     (state, tx, file) => {
       viewer = access.writer_for(tx)
-      run = run_from(plan, file, tx.now)
+      run = run_from(plan, protocol_name, file, tx.now)
       if access.find_run(state, viewer, name) is some(saved) {
         if not is_same_upload(saved, run) {
           fail error.conflict("you have a different run with that name", code: "name_taken")
@@ -98,8 +99,8 @@ fn create(caller: SignedIn<Text>, request: Request, name: Str, form: multipart.F
   )
 }
 
-fn chosen_protocol(form: multipart.Form) -> Protocol {
-  protocol = Protocol.from_name(form.fields.get("protocol") else "")
+fn chosen_protocol(name: Str) -> Protocol {
+  protocol = BuiltIn.from_name(name).map(built_in => built_in.protocol())
   error.check_field("protocol", protocol, "must be one that GET /protocols lists")
 }
 
@@ -158,14 +159,15 @@ fn explain_bad_manifest(_: Request, failure: error.Error) -> Response {
 }
 
 // The claims are what the proof of `State.rules` needs to know of a new run.
-fn run_from(plan: Plan, file: attachments.File, now: Moment) -> Run {
+fn run_from(plan: Plan, protocol_name: Str, file: attachments.File, now: Moment) -> Run {
   claim result.layout.follows(result.protocol) and result.layout.is_within(result.max_plates)
   claim result.layout.accounts_for(result.sample_count)
 
   Run {
     created_at: now,
     manifest: file,
-    protocol: plan.protocol,
+    protocol_name,
+    protocol: Frozen.of(plan.protocol),
     max_plates: plan.max_plates,
     sample_count: plan.sample_count,
     layout: plan.layout,
@@ -174,6 +176,7 @@ fn run_from(plan: Plan, file: attachments.File, now: Moment) -> Run {
 
 fn is_same_upload(a: Run, b: Run) -> Bool {
   a.manifest.sha256 == b.manifest.sha256
+    and a.protocol_name == b.protocol_name
     and a.protocol == b.protocol
     and a.max_plates == b.max_plates
 }

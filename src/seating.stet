@@ -47,11 +47,9 @@ pub proof fn capacity_is_the_most(plate: Plate, protocol: Protocol) {
   }
 }
 
-// The build works these out, so the proofs are about each protocol's real wells.
-const seating_orders: List<List<Well>> =
-  Protocol.all.map(protocol => protocol.sample_wells().sorted_by(well => is_light(well)))
-
-fn dark_then_light(protocol: Protocol) -> [Well] { seating_orders[Int(protocol)] }
+fn dark_then_light(protocol: Protocol) -> List<Well> {
+  protocol.sample_wells().sorted_by(well => is_light(well))
+}
 
 fn is_light(well: Well) -> Bool { (row_of(well) + column_of(well)) % 2 == 1 }
 

@@ -1,4 +1,5 @@
-import ./helpers { samples_in_groups }
+import ./helpers { built_ins, elisa, qpcr, samples_in_groups }
+import ./protocols { BuiltIn }
 import ./wells { share_an_edge }
 
 fn seats_them_all(protocol: Protocol, sizes: [Int]) -> Bool {
@@ -9,7 +10,7 @@ fn seats_them_all(protocol: Protocol, sizes: [Int]) -> Bool {
 // A group can have only one well of each pair, so `of_one_group` is the most that any layout
 // allows. A new protocol has to pass this test and the next.
 test "a protocol's sample wells can be split into pairs that share an edge" {
-  protocol = each(Protocol.all)
+  protocol = each(built_ins)
   wells = protocol.sample_wells()
   expect wells.size == 2 * capacity_of(protocol).of_one_group
   expect wells.chunks(2).all(pair => share_an_edge(pair[0], pair[1]))
@@ -17,7 +18,7 @@ test "a protocol's sample wells can be split into pairs that share an edge" {
 
 // Three groups are the hardest case, since the one that's on both colors is then at its largest.
 test "any three groups that fill a plate are seated" {
-  protocol = each(Protocol.all)
+  protocol = each(built_ins)
   Capacity { samples, of_one_group } = capacity_of(protocol)
   for first in 0..=of_one_group {
     for second in 0..=first {
@@ -27,7 +28,8 @@ test "any three groups that fill a plate are seated" {
   }
 }
 
-test "any groups within a plate's capacity are seated" (protocol: Protocol, wanted: List<u8>) {
+test "any groups within a plate's capacity are seated" (built_in: BuiltIn, wanted: List<u8>) {
+  protocol = built_in.protocol()
   capacity = capacity_of(protocol)
   var sizes = List<Int>()
   for size in wanted {
@@ -37,5 +39,5 @@ test "any groups within a plate's capacity are seated" (protocol: Protocol, want
   expect seats_them_all(protocol, sizes)
 }
 
-expect seats_them_all(:elisa, [])
-expect seats_them_all(:qpcr, List.filled(88, 1))
+expect seats_them_all(elisa, [])
+expect seats_them_all(qpcr, List.filled(88, 1))

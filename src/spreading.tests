@@ -1,5 +1,6 @@
-import ./helpers { samples_in_groups }
+import ./helpers { bca, built_ins, elisa, samples_in_groups }
 import ./layout { Layout, lay_out }
+import ./protocols { BuiltIn }
 import ./wells { well_name }
 
 // The wells that hold a group's samples, on all of the plates.
@@ -19,10 +20,10 @@ fn is_outermost(well: Well) -> Bool {
   name[0] is 'A' | 'H' or name[1..] is "1" | "12"
 }
 
-table Rim | protocol: Protocol | wells: Int | of: Int {
-  elisa   | :elisa             | 26         | 80
-  qpcr    | :qpcr              | 28         | 88
-  bca     | :bca               | 24         | 72
+table Rim | built_in: BuiltIn | wells: Int | of: Int {
+  elisa   | :elisa            | 26         | 80
+  qpcr    | :qpcr             | 28         | 88
+  bca     | :bca              | 24         | 72
 }
 
 const designs: List<List<Int>> = [
@@ -37,7 +38,7 @@ const designs: List<List<Int>> = [
 
 test "each group has its share of the rim, to within one sample" {
   (rim, sizes) = (each(Rim.all), each(designs))
-  layout = lay_out(samples_in_groups(sizes), rim.protocol, none)
+  layout = lay_out(samples_in_groups(sizes), rim.built_in.protocol(), none)
   for group, size in sizes {
     on_rim = wells_of(layout, group).count(well => is_outermost(well))
     expect (on_rim * rim.of - size * rim.wells).abs() <= rim.of
@@ -46,7 +47,7 @@ test "each group has its share of the rim, to within one sample" {
 
 test "where there's room, a group's samples don't even share a corner" {
   sizes = each([[6, 6, 6], List.filled(10, 5)])
-  layout = lay_out(samples_in_groups(sizes), each(Protocol.all), none)
+  layout = lay_out(samples_in_groups(sizes), each(built_ins), none)
   for group in 0..sizes.size {
     wells = wells_of(layout, group)
     expect wells.all(
@@ -56,11 +57,11 @@ test "where there's room, a group's samples don't even share a corner" {
 }
 
 test "a group doesn't get the same well of every plate" {
-  layout = lay_out(samples_in_groups(List.filled(80, 10)), :elisa, none)
+  layout = lay_out(samples_in_groups(List.filled(80, 10)), elisa, none)
   for group in 0..80 { expect Set.of(wells_of(layout, group)).size >= 6 }
 }
 
 test "a layout can be made again from its samples" {
   samples = samples_in_groups([50, 30, 20])
-  expect lay_out(samples, :bca, none) == lay_out(samples, :bca, none)
+  expect lay_out(samples, bca, none) == lay_out(samples, bca, none)
 }

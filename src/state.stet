@@ -7,7 +7,7 @@ import server/store
 import ./access
 import ./allotment { PlateLimit }
 import ./layout { Layout }
-import ./protocols { Protocol }
+import ./protocols { BuiltIn, Protocol }
 
 const max_runs_per_technician = 10_000
 const max_samples_per_technician = 1_000_000
@@ -15,11 +15,42 @@ const max_samples_per_technician = 1_000_000
 pub data Run {
   created_at: Moment,
   manifest: attachments.File,
-  protocol: Protocol,
+  protocol_name: Text,
+  protocol: Frozen<Protocol>,  // The run's own copy, as it was when the run was laid out.
   max_plates: PlateLimit?,
   sample_count: Size,
   layout: Frozen<Layout>,  // Frozen, so that reading a run doesn't copy its plates.
 }
+
+pub Run is store.Row {
+  version = 2
+
+  fn upgrade(take old: RunV1) -> Run {
+    // Its plates show the controls that it was laid out by, even if the built-in has changed since.
+    shown = if old.layout.plates.first() is some(plate) { plate.protocol() } else { none }
+    Run {
+      created_at: old.created_at,
+      manifest: old.manifest,
+      protocol_name: old.protocol.name,
+      protocol: Frozen.of(shown else old.protocol.protocol()),
+      max_plates: old.max_plates,
+      sample_count: old.sample_count,
+      layout: old.layout,
+    }
+  }
+}
+
+// A run as it was saved when every protocol was built in.
+pub data RunV1 {
+  created_at: Moment,
+  manifest: attachments.File,
+  protocol: BuiltIn,
+  max_plates: PlateLimit?,
+  sample_count: Size,
+  layout: Frozen<Layout>,
+}
+
+pub RunV1 is store.Row
 
 // A run's key is its owner and its name. Only access.stet can look inside a `Private` row, so a
 // handler that finds the wrong run can't show it.
@@ -83,7 +114,7 @@ pub State is saved_state.Stored {
     kept_never_edited = tx.keeps_rule("a saved run never changes", never_edited)
     proved require kept_never_edited
 
-    // These look only at new runs, so a change to a protocol leaves its old runs as they were.
+    // These look only at new runs, so they can't stand in the way of keeping or deleting old ones.
     follows_protocol = all_new_runs(before, after, tx, run => run.layout.follows(run.protocol))
     kept_follows_protocol = tx.keeps_rule("a run has its protocol's controls", follows_protocol)
     proved require kept_follows_protocol

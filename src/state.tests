@@ -1,6 +1,6 @@
 // These tests break each rule in `State.rules` on purpose. The routes never do, so nothing else
 // would notice if a rule were weakened or removed.
-import ./helpers { samples_in_groups }
+import ./helpers { bca, elisa, samples_in_groups }
 import ./layout { lay_out }
 import ./manifest { Sample }
 
@@ -23,10 +23,11 @@ fn run_from(manifest_text: Str, samples: [Sample] = [], max_plates: PlateLimit? 
   Run {
     created_at: Moment.epoch(),
     manifest: attachments.fake_file(manifest_text),
-    protocol: :elisa,
+    protocol_name: "elisa",
+    protocol: Frozen.of(elisa),
     max_plates,
     sample_count: samples.size,
-    layout: Frozen.of(lay_out(samples, :elisa, max_plates)),
+    layout: Frozen.of(lay_out(samples, elisa, max_plates)),
   }
 }
 
@@ -59,7 +60,8 @@ fn rule_broken_by(run: Run) -> Text? {
 test "a new run has its own protocol's controls, and keeps to its own limit and count" {
   run = run_from("first", samples_in_groups([81]), max_plates: 2)
   expect rule_broken_by(run) is none
-  expect rule_broken_by(Run { ..run, protocol: :bca }) == "a run has its protocol's controls"
+  expect rule_broken_by(Run { ..run, protocol: Frozen.of(bca) })
+    == "a run has its protocol's controls"
   expect rule_broken_by(Run { ..run, max_plates: 1 }) == "a run is within its max_plates"
   expect rule_broken_by(Run { ..run, sample_count: each(80, 82) })
     == "a run has each of its samples once"
@@ -72,7 +74,7 @@ test "a new run can't have an id twice, whether in a well or on the unplaced lis
 }
 
 test "a run whose protocol has changed since can be kept or deleted" {
-  outdated = Run { ..run_from("first", samples_in_groups([1])), protocol: :bca }
+  outdated = Run { ..run_from("first", samples_in_groups([1])), protocol: Frozen.of(bca) }
   var before = State {}
   before.runs.put(("ann", "old"), Private("ann", outdated))
   var after = copy before, tx = saved_state.fake_tx("ann", Moment.epoch())

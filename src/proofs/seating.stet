@@ -2,18 +2,6 @@
 // `wells_are_in_order` and `halves_pair_up`.
 part of seating
 
-// For each protocol, where each well is in its seating order, or 0 if it isn't there.
-const spots: List<List<Int>> = seating_orders.map(
-  wells => List.filled_by(well_count, well => wells.find_where(each => each == well) else 0)
-)
-
-proof fn sample_well_has_a_spot(protocol: Protocol, well: Well) {
-  require protocol.control_at(well) is none
-  claim dark_then_light(protocol).has(well)
-
-  prove dark_then_light(protocol).get(spots[Int(protocol)][well]) == some(well)
-}
-
 // Whether two spots in the order have different wells, and if those share an edge, are in different
 // halves of the order, and at least a third of it apart.
 spec fn are_apart(wells: [Well], first: Int, last: Int) -> Bool {
@@ -32,8 +20,6 @@ proof fn wells_are_in_order(protocol: Protocol) {
   claim every well in wells { protocol.control_at(well) is none }
   claim every well in 0..well_count {
     if protocol.control_at(well) is none { wells.has(well) }
-  } by {
-    sample_well_has_a_spot(protocol, well)
   }
 
   claim every last in 0..wells.size {
