@@ -26,7 +26,9 @@ pub spec fn describes(row: [List<u8>], plate_number: Int, well: Well, content: C
         row[2] == "sample" and row[3] == sample.id and row[4] == sample.group and row[5] == ""
       :control(:standard(number)) =>
         row[2] == "standard" and row[3] == "" and row[4] == "" and row[5] == signed_decimal(number)
-      else => row[2] == (if content is :empty { "empty" } else { "blank" })
+      :control(:labelled(label)) =>
+        row[2] == "control" and row[3] == "" and row[4] == "" and row[5] == label
+      else => row[2] == (if content is :control(:blank) { "blank" } else { "empty" })
         and row[3] == ""
         and row[4] == ""
         and row[5] == ""
@@ -68,9 +70,10 @@ fn well_row(plate_number: Int, well: Well, content: Content) -> [Text; 6] {
 
   (plate, name) = ("{plate_number}", well_name(well))
   match content {
-    :empty => [plate, name, "empty", "", "", ""]
+    :empty | :control(:unused) => [plate, name, "empty", "", "", ""]
     :control(:blank) => [plate, name, "blank", "", "", ""]
     :control(:standard(number)) => [plate, name, "standard", "", "", "{number}"]
+    :control(:labelled(label)) => [plate, name, "control", "", "", label]
     :sample(sample) => [plate, name, "sample", sample.id, sample.group, ""]
   }
 }

@@ -3,7 +3,7 @@ import sha256
 import ./helpers { awkward_labels, bca, elisa, qpcr, samples_in_groups, viability }
 import ./layout { lay_out }
 import ./manifest { Sample }
-import ./protocols { BuiltIn }
+import ./protocols { BuiltIn, Control, Protocol }
 import ./robot
 
 fn lines_of(take sheet: csv.Writer) -> List<Text> {
@@ -19,6 +19,15 @@ test "the plate map has every well, and a sample's exact id" {
   expect lines[8] == "1,H1,blank,,,"
   expect lines.count(line => line.ends_with(",sample,=1+1,g0,")) == 1
   expect lines.count(line => line.ends_with(",empty,,,")) == 87
+}
+
+test "a labelled control shows its label, and an unused well is empty" {
+  var controls: [Control?; well_count] = [some(:unused); well_count]
+  (controls[0], controls[1], controls[2]) = (some(:labelled("-RT")), none, none)
+  protocol = Protocol.with_controls(controls) else panic("it has sample wells")
+  lines = lines_of(plate_map(lay_out([formula], protocol, none)))
+  expect lines[1] == "1,A1,control,,,-RT"
+  expect lines[4..].all(line => line.ends_with(",empty,,,"))
 }
 
 test "the unplaced list gives a reason, and a spreadsheet can't run its cells" {

@@ -1,11 +1,19 @@
 import ./manifest { Sample }
-import ./protocols { BuiltIn, Protocol }
+import ./protocols { BuiltIn, Control, Protocol }
+import ./wells { Well, well_count }
 
 pub const elisa = BuiltIn.elisa.protocol()
 pub const qpcr = BuiltIn.qpcr.protocol()
 pub const bca = BuiltIn.bca.protocol()
 pub const viability = BuiltIn.viability.protocol()
 pub const built_ins: List<Protocol> = [elisa, qpcr, bca, viability]
+
+// Returns a protocol with these sample wells, whose other wells are unused.
+pub fn shaped(sample_wells: [Well]) -> Protocol {
+  var controls: [Control?; well_count] = [some(:unused); well_count]
+  for well in sample_wells { controls[well] = none }
+  Protocol.with_controls(controls) else panic("a protocol has a sample well")
+}
 
 // Returns groups of these sizes, one after another. The groups are g0, g1 and so on, and g0's
 // samples are g0-0, g0-1 and so on.

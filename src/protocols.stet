@@ -3,8 +3,9 @@ import json { Json }
 import server/store
 import ./wells { Well, column_of, row_of, well_count, well_name }
 
-// A standard's number is its point on the standard curve, counting from 1.
-pub type Control = blank | standard(Int)
+// A standard's number is its point on the standard curve, counting from 1. An unused well is listed
+// here since it's closed to samples, just as a control's is.
+pub type Control = blank | standard(Int) | labelled(Text) | unused
 
 // A protocol doesn't hold its name, so that can't affect a layout.
 pub type Protocol { controls: [Control?; well_count] }
@@ -58,12 +59,15 @@ fn standard_or_blank(row: Int, standards: Int) -> Control {
 }
 
 pub data StandardWell is Json { well: Text, standard: Int }
+pub data ControlWell is Json { well: Text, label: Text }
 
 pub data Description is Json {
   name: Text,
   samples_per_plate: Int,
   blanks: List<Text> = [],
   standards: List<StandardWell> = [],
+  controls: List<ControlWell> = [],
+  unused: List<Text> = [],
 }
 
 pub fn Protocol.description(self, name: Str) -> Description {
@@ -73,6 +77,8 @@ pub fn Protocol.description(self, name: Str) -> Description {
       :blank => description.blanks.push(well_name(well))
       :standard(standard) =>
         description.standards.push(StandardWell { well: well_name(well), standard })
+      :labelled(label) => description.controls.push(ControlWell { well: well_name(well), label })
+      :unused => description.unused.push(well_name(well))
     }
   }
 

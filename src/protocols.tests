@@ -5,6 +5,7 @@ fn picture(built_in: BuiltIn) -> Text {
     rows[row_of(well)].add(match built_in.protocol().control_at(well) {
       none => "."
       some(:blank) => "b"
+      some(:labelled(_) | :unused) => "?"
       some(:standard(number)) => "{number}"
     })
   }
