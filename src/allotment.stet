@@ -8,8 +8,8 @@ import ./seating { Capacity }
 
 pub type PlateLimit = Int where it >= 1
 
-// Why a sample is unplaced. `:group_too_large` means that its group already has half of the sample
-// wells, so that any more would touch.
+// Why a sample is unplaced. `:group_too_large` means that every plate already has as many of its
+// group as it may.
 pub type Reason = plates_full | group_too_large
 
 // A plate's index counts from 0.

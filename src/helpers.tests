@@ -1,3 +1,4 @@
+import random
 import ./manifest { Sample }
 import ./protocols { BuiltIn, Control, Protocol }
 import ./wells { Well, well_count }
@@ -13,6 +14,18 @@ pub fn shaped(sample_wells: [Well]) -> Protocol {
   var controls: [Control?; well_count] = [some(:unused); well_count]
   for well in sample_wells { controls[well] = none }
   Protocol.with_controls(controls) else panic("a protocol has a sample well")
+}
+
+// Returns a protocol whose sample wells are scattered over some rows and columns, thinly or
+// thickly.
+pub fn any_shape(edit rng: random.Rng) -> Protocol {
+  (height, width, tenths) = (1 + rng.below(8), 1 + rng.below(12), 3 + rng.below(8))
+  var wells: List<Well> = [rng.below(well_count)]
+  for well in 0..well_count {
+    if well % 8 < height and well / 8 < width and rng.below(10) < tenths { wells.push(well) }
+  }
+
+  shaped(wells)
 }
 
 // Returns groups of these sizes, one after another. The groups are g0, g1 and so on, and g0's

@@ -1,4 +1,4 @@
-import ./helpers { elisa, samples_in_groups, viability }
+import ./helpers { any_shape, elisa, samples_in_groups, viability }
 import ./protocols { BuiltIn }
 
 fn samples_on(plate: Plate) -> List<Sample> {
@@ -40,36 +40,76 @@ test "a manifest's order doesn't decide which plate a sample is on" {
   }
 }
 
-// The most that any layout could place. seating.tests shows that a group can't have over half of a
-// plate's sample wells.
-fn most_that_fit(sizes: [Int], protocol: Protocol, plates: Int) -> Int {
-  wells = plates * protocol.sample_wells().size
-  min(wells, sizes.sum(size => min(size, wells / 2)))
+// README.md's rule for `max_of_one_group`, worked out without seating.stet.
+fn limit_for_one_group(protocol: Protocol) -> Int {
+  cells = protocol.sample_wells().map(well => (well % 8, well / 8))
+  var counts = [0, 0]
+  for (row, column) in cells {
+    beside = [(row - 1, column), (row + 1, column), (row, column - 1), (row, column + 1)]
+    for color in 0..2 {
+      if (row + column) % 2 == color or not beside.any(cell => cells.has(cell)) {
+        counts[color] += 1
+      }
+    }
+  }
+
+  min(counts[0], counts[1])
 }
 
 type GroupSize = Int where 0 <= it <= 130
 type FewPlates = Int where 1 <= it <= 4
 type GroupSizes = List<GroupSize> where it.size <= 12
 
+// `of_one_group` is the most of one group that a plate may have.
+fn check_is_best_and_even(sizes: [Int], protocol: Protocol, of_one_group: Int, limit: Int?) {
+  layout = lay_out(samples_in_groups(sizes), protocol, limit)
+  (placed, room) = (plate_sizes(layout).sum(), protocol.sample_wells().size)
+  expect placed
+    == if limit is some(plates) {
+      most_that_fit(sizes, room, of_one_group, plates)
+    } else {
+      sizes.sum()
+    }
+
+  expect layout.unplaced.size == sizes.sum() - placed
+  if placed > 0 {
+    expect most_that_fit(sizes, room, of_one_group, layout.plates.size - 1) < placed
+  }
+
+  for group in 0..sizes.size {
+    shares =
+      layout.plates.map(plate => samples_on(plate).count(sample => sample.group == "g{group}"))
+    most = shares.max() else 0
+    expect most <= of_one_group and shares.all(share => most - share <= 1)
+  }
+}
+
+fn most_that_fit(sizes: [Int], room: Int, of_one_group: Int, plates: Int) -> Int {
+  min(plates * room, sizes.sum(size => min(size, plates * of_one_group)))
+}
+
+// seating.tests shows that a group can't have over half of a built-in protocol's sample wells.
 test "no layout places more samples or takes fewer plates, and each group is shared evenly" (
   groups: GroupSizes,
   built_in: BuiltIn,
   limit: FewPlates?,
 ) {
   protocol = built_in.protocol()
-  sizes = groups.map(size => Int(size))
-  layout = lay_out(samples_in_groups(sizes), protocol, limit)
-  placed = plate_sizes(layout).sum()
-  expect placed
-    == if limit is some(plates) { most_that_fit(sizes, protocol, plates) } else { sizes.sum() }
-  expect layout.unplaced.size == sizes.sum() - placed
-  if placed > 0 {
-    expect most_that_fit(sizes, protocol, layout.plates.size - 1) < placed
-  }
+  half = protocol.sample_wells().size / 2
+  check_is_best_and_even(groups.map(size => Int(size)), protocol, half, limit)
+}
 
-  for group in 0..sizes.size {
-    shares =
-      layout.plates.map(plate => samples_on(plate).count(sample => sample.group == "g{group}"))
-    expect shares.all(a => shares.all(b => a - b <= 1))
-  }
+test "the same goes for any shape, within its limit for one group" (
+  groups: GroupSizes,
+  seed: u64,
+  limit: FewPlates?,
+) {
+  var rng = random.new(seed)
+  protocol = any_shape(edit rng)
+  check_is_best_and_even(
+    groups.map(size => Int(size)),
+    protocol,
+    limit_for_one_group(protocol),
+    limit,
+  )
 }
