@@ -15,6 +15,7 @@ import server/saved_state
 import server/verbs { Verbs }
 import ./access
 import ./accounts
+import ./descriptions { Description }
 import ./protocols { BuiltIn }
 import ./runs
 import ./state { database }
@@ -33,10 +34,10 @@ fn add_routes(edit router: http.Router<Text>) {
   router.health("/healthz", () => true)
 }
 
-data ProtocolList is Json { protocols: List<protocols.Description> }
+data ProtocolList is Json { protocols: List<Description> }
 
 fn list_protocols(_: http.Anyone) -> ProtocolList {
-  ProtocolList { protocols: BuiltIn.all.map(each => each.protocol().description(each.name)) }
+  ProtocolList { protocols: BuiltIn.all.map(each => Description(each.name, each.protocol())) }
 }
 
 fn sign_in(request: http.SignInRequest) -> auth.SignIn<Text> {

@@ -64,6 +64,9 @@ test "anyone can see where each protocol puts its controls" {
     expect listed.int_at("protocols.size") == 4
     expect listed.text_at("protocols.0.name") == "elisa"
     expect listed.int_at("protocols.0.samples_per_plate") == 80
+    expect listed.int_at("protocols.0.max_of_one_group") == 40
+    expect listed.json_at("protocols.0.controls") == "[]"
+      and listed.json_at("protocols.0.unused") == "[]"
     expect listed.json_at("protocols.0.blanks") == `["H1","H2"]`
     expect listed.json_at("protocols.0.standards.8") == `{"well":"B2","standard":2}`
     for protocol in json.decode<ProtocolList>(listed.body).protocols {
@@ -230,7 +233,7 @@ test "a deleted run is gone with its manifest, and another run of the same file 
     for name in ["a", "b"] { expect upload(ann, name, one_donor).status() == 201 }
     expect ann.delete("/runs/a").status() == 204
     expect ann.delete("/runs/a").status() == 404
-    for part in ["", "/manifest.csv", "/plate-map.csv", "/unplaced.csv"] {
+    for part in ["", "/manifest.csv", "/plate-map.csv", "/unplaced.csv", "/protocol"] {
       expect ann.get("/runs/a{part}").status() == 404
     }
 
@@ -448,16 +451,17 @@ OldState is saved_state.Stored {
 
 const old_database = saved_state.Database<OldState>.new()
 
-// Saves `genotypes` as the service did when it took AA and Aa for one group.
-fn save_as_before(caller: http.SignedIn<Text>, name: Str) -> http.Response {
+// Saves a manifest of S1 and S2 as the service did when every protocol was built in, and it took AA
+// and Aa for one group.
+fn save_as_before(caller: http.SignedIn<Text>, name: Str, manifest: http.Body) -> http.Response {
   samples = [Sample { id: "S1", group: "AA" }, Sample { id: "S2", group: "AA" }]
   var sent: Size = 0
   attachments.create(
     rules.caller(caller),
     caller.id,
     old_database.upload_folder(),
-    genotypes.size,
-    () => streams.next_from(genotypes, edit sent),
+    manifest.bytes.size,
+    () => streams.next_from(manifest.bytes, edit sent),
     old_database,
     (state, tx, file) => {
       run = RunV1 {
@@ -506,7 +510,7 @@ fn old_or_new_main() -> u8 {
 test "a saved run keeps its downloads, even if its manifest would now be refused" {
   scenarios.run(old_or_new_main, settings: ["VERSION=old"], () => {
     ann = sign_up("ann")
-    expect ann.put("/runs/a", "").status() == 204
+    expect ann.put("/runs/a", genotypes, :text).status() == 204
 
     start(["VERSION=new"])
     again = upload(ann, "a", genotypes)
@@ -519,6 +523,18 @@ test "a saved run keeps its downloads, even if its manifest would now be refused
     expect ann.get("/runs/a/manifest.csv").body == genotypes
     expect hashes[0] == "ef2795f3bed7a456e95560e4b276fafa7263ae3e40225648390cc9197943f1b5"
     expect hashes[1] == "31fdcec84d7bac68c1b30f6257bede7a567a5f54b02917fdd440c008ace672ac"
+  })
+}
+
+test "a run that an earlier version saved shows its protocol, and can be sent again" {
+  scenarios.run(old_or_new_main, settings: ["VERSION=old"], () => {
+    (ann, manifest) = (sign_up("ann"), genotypes.replace("Aa", "AA"))
+    expect ann.put("/runs/a", manifest, :text).status() == 204
+
+    start(["VERSION=new"])
+    expect ann.get("/runs/a/protocol").body == ann.get("/protocols").json_at("protocols.0")
+    expect upload(ann, "a", manifest).status() == 200
+    expect upload(ann, "a", manifest, "bca").status() == 409
   })
 }
 
@@ -557,7 +573,7 @@ fn Upload.manifest(self, owner: Technician) -> Text {
 
 // All that can be read of a run, with its manifest first.
 fn files_of(client: TestClient, name: Name) -> List<Text> {
-  parts = ["/manifest.csv", "/plate-map.csv", "/unplaced.csv", ""]
+  parts = ["/manifest.csv", "/plate-map.csv", "/unplaced.csv", "/protocol", ""]
   parts.map(part => client.get("/runs/{name}{part}").body)
 }
 

@@ -1,7 +1,6 @@
 // Where a protocol fixes its controls, and the four protocols that are built in.
-import json { Json }
 import server/store
-import ./wells { Well, column_of, row_of, well_count, well_name }
+import ./wells { Well, column_of, row_of, well_count }
 
 // A standard's number is its point on the standard curve, counting from 1. An unused well is listed
 // here since it's closed to samples, just as a control's is.
@@ -56,31 +55,4 @@ fn BuiltIn.control_at(self, well: Well) -> Control? {
 // A column of controls has the standards from the top down, and blanks below them.
 fn standard_or_blank(row: Int, standards: Int) -> Control {
   if row < standards { :standard(row + 1) } else { :blank }
-}
-
-pub data StandardWell is Json { well: Text, standard: Int }
-pub data ControlWell is Json { well: Text, label: Text }
-
-pub data Description is Json {
-  name: Text,
-  samples_per_plate: Int,
-  blanks: List<Text> = [],
-  standards: List<StandardWell> = [],
-  controls: List<ControlWell> = [],
-  unused: List<Text> = [],
-}
-
-pub fn Protocol.description(self, name: Str) -> Description {
-  var description = Description { name, samples_per_plate: @sample_wells().size }
-  for well in 0..well_count {
-    match @control_at(well) else continue {
-      :blank => description.blanks.push(well_name(well))
-      :standard(standard) =>
-        description.standards.push(StandardWell { well: well_name(well), standard })
-      :labelled(label) => description.controls.push(ControlWell { well: well_name(well), label })
-      :unused => description.unused.push(well_name(well))
-    }
-  }
-
-  description
 }

@@ -1,8 +1,8 @@
 // Reads the downloads as a robot would, and checks them against the rules in NOTES.md. It uses none
 // of the server's code, nor the library that wrote them, so it can't share their mistakes.
 import csv
+import ./descriptions { Description }
 import ./manifest { Sample }
-import ./protocols
 
 // Reads CSV strictly by RFC 4180, and leaves out the header, which has to be this one.
 fn rows_under(header: Str, text: Str) -> List<List<Text>> {
@@ -56,7 +56,7 @@ fn control_in(protocol: Str, letter: u8, column: Int) -> (Text, Text)? {
 }
 
 // Checks that GET /protocols lists the controls that a plate map has to have.
-pub fn check_listed_controls(listed: protocols.Description) {
+pub fn check_listed_controls(listed: Description) {
   for letter in "ABCDEFGH".bytes {
     for column in 1..=12 {
       well = "{Char(letter)}{column}"

@@ -12,6 +12,7 @@ import server/sheets
 import server/verbs { Verbs }
 import ./access
 import ./allotment { PlateLimit }
+import ./descriptions { Description }
 import ./downloads
 import ./plan { Plan }
 import ./protocols { BuiltIn, Protocol }
@@ -26,6 +27,7 @@ pub fn add_routes(edit router: http.Router<Text>) {
 
   router.read("GET /runs", list)
   router.read("GET /runs/:name", show)
+  router.read("GET /runs/:name/protocol", show_protocol)
   router.write("DELETE /runs/:name", delete)
   router.stream("GET /runs/:name/manifest.csv", send_manifest)
   router.read("GET /runs/:name/plate-map.csv", send_plate_map)
@@ -204,6 +206,13 @@ fn show(caller: SignedIn<Text>, request: Request, name: Str) -> RunResponse {
     request,
     state => describe(name, access.run(state, access.viewer_for(caller), name)),
   )
+}
+
+fn show_protocol(caller: SignedIn<Text>, request: Request, name: Str) -> Description {
+  database.read(request, state => {
+    run = access.run(state, access.viewer_for(caller), name)
+    Description(run.protocol_name, run.protocol)
+  })
 }
 
 // The store frees the manifest's file along with the run.

@@ -83,6 +83,21 @@ test "a run whose protocol has changed since can be kept or deleted" {
   expect tx.broken_rule is none
 }
 
+test "an upgraded run has the controls that its plates show, even if its built-in has changed" {
+  Run { created_at, manifest, layout, .. } = run_from("first", samples_in_groups([1]))
+  old_run = RunV1 {
+    created_at,
+    manifest,
+    protocol: :bca,
+    max_plates: none,
+    sample_count: 1,
+    layout,
+  }
+
+  run = Run.upgrade(old_run)
+  expect run.protocol_name == "bca" and run.protocol == Frozen.of(elisa)
+}
+
 test "a technician has at most 10,000 runs" {
   expect is_allowed("ann", state => for i in 1..10_000 { add_run(edit state, "ann", i) })
   expect not is_allowed("ann", state => for i in 1..10_001 { add_run(edit state, "ann", i) })
