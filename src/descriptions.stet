@@ -1,8 +1,9 @@
-// A protocol as JSON.
+// A protocol as JSON: what a technician sends to save one, and what they're shown of it.
 import json { Json }
-import ./protocols { Protocol }
+import ./names { Name }
+import ./protocols { Control, Protocol }
 import ./seating { capacity_of }
-import ./wells { well_count, well_name }
+import ./wells { well_count, well_name, well_named }
 
 pub data StandardWell is Json { well: Text, standard: Int }
 pub data ControlWell is Json { well: Text, label: Text }
@@ -37,4 +38,42 @@ pub fn Description.new(name: Str, protocol: Protocol) -> Description {
   }
 
   description
+}
+
+pub type StandardNumber = Int where 1 <= it <= 96
+pub data NewStandard is Json { well: Text, standard: StandardNumber }
+pub data NewControl is Json { well: Text, label: Name }
+
+// Every well that isn't listed is a sample well.
+pub data Definition is Json {
+  blanks: List<Text> = [],
+  standards: List<NewStandard> = [],
+  controls: List<NewControl> = [],
+  unused: List<Text> = [],
+}
+
+// A well as it was typed, with its path in the JSON.
+pub data Listed { well: Text, field: Text }
+
+pub type Problem = no_such_well(Listed) | listed_twice(Listed) | no_sample_well
+
+pub fn Definition.protocol(self) -> Protocol {
+  var controls: [Control?; well_count] = [none; well_count]
+  for at, well in @blanks { reserve(edit controls, well, "blanks[{at}]", :blank) }
+  for at, entry in @standards {
+    reserve(edit controls, entry.well, "standards[{at}].well", :standard(entry.standard))
+  }
+
+  for at, entry in @controls {
+    reserve(edit controls, entry.well, "controls[{at}].well", :labelled(entry.label))
+  }
+
+  for at, well in @unused { reserve(edit controls, well, "unused[{at}]", :unused) }
+  Protocol.with_controls(controls) else fail Problem.no_sample_well
+}
+
+fn reserve(edit controls: [Control?; well_count], name: Str, field: Str, take control: Control) {
+  well = well_named(name) else fail Problem.no_such_well(Listed { well: name, field })
+  if controls[well] is not none { fail Problem.listed_twice(Listed { well: name, field }) }
+  controls[well] = control
 }

@@ -14,6 +14,7 @@ import ./access
 import ./allotment { PlateLimit }
 import ./descriptions { Description }
 import ./downloads
+import ./names { check_name }
 import ./plan { Plan }
 import ./protocols { BuiltIn, Protocol }
 import ./state { database, Run }
@@ -33,10 +34,6 @@ pub fn add_routes(edit router: http.Router<Text>) {
   router.read("GET /runs/:name/plate-map.csv", send_plate_map)
   router.read("GET /runs/:name/unplaced.csv", send_unplaced)
 }
-
-// A run's name goes in URLs and in the names of its downloads, so it's kept plain.
-const name_characters = ascii_set_where(c => c.is_letter() or c.is_digit() or c is '-' | '_')
-type RunName = Text where 1 <= it.size <= 64 and it.bytes.all(c => name_characters.has(c))
 
 data RunResponse {
   name: Text,
@@ -67,7 +64,7 @@ fn describe(name: Str, run: Run) -> RunResponse {
 // The technician names the run, so an upload that's sent again finds the first one's run, and
 // doesn't save a second.
 fn create(caller: SignedIn<Text>, request: Request, name: Str, form: multipart.Form) -> Response {
-  _ = error.check_field("name", RunName.of(name), "must be 1 to 64 letters, digits, - or _")
+  check_name(name)
   upload = error.check_field("manifest", form.file("manifest"), "is needed, as a file")
   protocol_name = form.fields.get("protocol") else ""
   protocol = chosen_protocol(protocol_name)

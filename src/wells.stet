@@ -21,6 +21,15 @@ pub fn well_name(well: Well) -> Text {
   "{Char("ABCDEFGH"[row_of(well)])}{column_of(well) + 1}"
 }
 
+// Only takes a name exactly as `well_name` writes it.
+pub fn well_named(name: Str) -> Well? {
+  for well in 0..well_count {
+    if well_name(well) == name { return well }
+  }
+
+  none
+}
+
 pub fn share_an_edge(a: Well, b: Well) -> Bool {
   (row_of(a) - row_of(b)).abs() + (column_of(a) - column_of(b)).abs() == 1
 }
