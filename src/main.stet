@@ -1,9 +1,8 @@
-// Well Plate Mapper lays out a manifest's samples on 96-well plates. accounts.stet and runs.stet
-// have the routes, state.stet has the data, and access.stet says who may do what. NOTES.md lists
-// the rules that must always hold.
+// Well Plate Mapper lays out a manifest's samples on 96-well plates. accounts.stet, runs.stet and
+// protocol_routes.stet have the routes, state.stet has the data, and access.stet says who may do
+// what. NOTES.md lists the rules that must always hold.
 
 import cores
-import json { Json }
 import settings
 import system
 import server/auth
@@ -15,29 +14,26 @@ import server/saved_state
 import server/verbs { Verbs }
 import ./access
 import ./accounts
-import ./descriptions { Description }
-import ./protocols { BuiltIn }
+import ./protocol_routes
 import ./runs
 import ./state { database }
 
-// A saved run can only be read for its owner, once they've signed in or in a change that's made
-// for them. That takes this claim and the three in src/access.stet.
+// A saved run or protocol can only be read for its owner, once they've signed in or in a change
+// that's made for them. That takes this claim and those in src/access.stet.
 // - It trusts sign-in, and doesn't cover another program that opens the same data.
-// - It doesn't follow a run once it's been read. Nor does it hide keys, counts or what's
+// - It doesn't follow a row once it's been read. Nor does it hide keys, counts or what's
 //   in an index, and `==` can confirm an exact guess.
-claim never uses private_rows.read_as except [access.viewer_for, access.writer_for]
+claim never uses private_rows.read_as except [
+  access.viewer_for,
+  access.public_viewer_for,
+  access.writer_for,
+]
 
 fn add_routes(edit router: http.Router<Text>) {
   accounts.add_routes(edit router)
   runs.add_routes(edit router)
-  router.read("GET /protocols", list_protocols)
+  protocol_routes.add_routes(edit router)
   router.health("/healthz", () => true)
-}
-
-data ProtocolList is Json { protocols: List<Description> }
-
-fn list_protocols(_: http.Anyone) -> ProtocolList {
-  ProtocolList { protocols: BuiltIn.all.map(each => Description(each.name, each.protocol())) }
 }
 
 fn sign_in(request: http.SignInRequest) -> auth.SignIn<Text> {

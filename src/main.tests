@@ -19,6 +19,8 @@ import server/two_worlds
 import ./helpers { awkward_labels, elisa, manifest_of, samples_in_groups }
 import ./layout { lay_out }
 import ./manifest { Sample }
+import ./protocol_routes { ProtocolList }
+import ./protocols { BuiltIn }
 import ./robot
 import ./state { RunV1 }
 
@@ -553,6 +555,160 @@ test "when two uploads want the same name at once, only one gets it" {
   })
 }
 
+const pcr = `{"controls":[{"well":"H12","label":"NTC"},{"well":"A1","label":"POS"}]}`
+
+const pcr_description = `{"name":"pcr","samples_per_plate":94,"max_of_one_group":46,"blanks":[],`
+  + `"standards":[],"controls":[{"well":"A1","label":"POS"},{"well":"H12","label":"NTC"}],`
+  + `"unused":[]}`
+
+// The names of the wells that pass a test of their row's letter and their column, as a JSON list.
+fn wells_where(is_wanted: fn(u8, Int) -> Bool) -> Text {
+  var names = List<Text>()
+  for letter in "ABCDEFGH".bytes {
+    for column in 1..=12 {
+      if is_wanted(letter, column) { names.push("{Char(letter)}{column}") }
+    }
+  }
+
+  json.encode(names)
+}
+
+fn with_unused(is_unused: fn(u8, Int) -> Bool) -> Text { "\{\"unused\":{wells_where(is_unused)}}" }
+
+fn strips() -> Text {
+  standards =
+    List.filled_by(7, row => "\{\"well\":\"{Char("ABCDEFG"[row])}1\",\"standard\":{row + 1}}")
+  `{"blanks":["H1"],"controls":[{"well":"H4","label":"QC"}],`
+    + "\"standards\":[{standards.join(",")}],\"unused\":{wells_where((_, column) => column > 4)}}"
+}
+
+fn protocol_names(client: TestClient) -> List<Text> {
+  json.decode<ProtocolList>(client.get("/protocols").body).protocols.map(it => copy it.name)
+}
+
+const built_in_names: List<Text> = ["elisa", "qpcr", "bca", "viability"]
+
+test "a protocol is saved, listed by name after the built-in ones, replaced and deleted" {
+  with_server(() => {
+    ann = sign_up("ann")
+    saved = ann.put("/protocols/pcr", pcr)
+    expect saved.status() == 201 and saved.body == pcr_description
+    expect ann.get("/protocols").json_at("protocols.4") == pcr_description
+    expect ann.get("/protocols/elisa").body == ann.get("/protocols").json_at("protocols.0")
+
+    for name in ["a", "PCR"] { expect ann.put("/protocols/{name}", "\{}").status() == 201 }
+    power_loss()
+    start([])
+    expect protocol_names(ann) == built_in_names + ["PCR", "a", "pcr"]
+    expect ann.get("/protocols/pcr").body == pcr_description
+
+    replaced = ann.put("/protocols/pcr", pcr.replace("H12", "G12"))
+    expect replaced.status() == 200 and replaced.int_at("max_of_one_group") == 47
+    expect ann.get("/protocols/pcr").body == replaced.body
+
+    expect ann.delete("/protocols/pcr").status() == 204
+    for name in ["pcr", "A", "a%20b"] {
+      expect ann.get("/protocols/{name}").status() == 404
+      expect ann.delete("/protocols/{name}").status() == 404
+    }
+  })
+}
+
+test "a bad protocol is refused with its fault, and changes nothing" {
+  with_server(() => {
+    ann = sign_up("ann")
+    saved = ann.put("/protocols/strips", strips()).body
+    faults: List<(Text, Text)> = [
+      (`{"blanks":["A1"],"unused":["A1"]}`, `unused[0]: "A1" is listed twice`),
+      (`{"blanks":["A1","A1"]}`, `blanks[1]: "A1" is listed twice`),
+      (`{"blanks":["I1"]}`, `blanks[0]: "I1" isn't a well from A1 to H12`),
+      (`{"blanks":["A13"]}`, `blanks[0]: "A13" isn't a well from A1 to H12`),
+      (`{"blanks":["A01"]}`, `blanks[0]: "A01" isn't a well from A1 to H12`),
+      (`{"blanks":["a1"]}`, `blanks[0]: "a1" isn't a well from A1 to H12`),
+      (`{"standards":[{"well":"A1","standard":0}]}`, "standards[0].standard: must be 1 to 96"),
+      (`{"standards":[{"well":"A1","standard":97}]}`, "standards[0].standard: must be 1 to 96"),
+      (`{"standards":[{"well":"A1","standard":1.5}]}`, "standards[0].standard: must be a whole"),
+      (`{"standards":[{"well":"A1"}]}`, "standards[0].standard: is needed"),
+      (`{"controls":[{"well":"A1","label":"no template"}]}`, "controls[0].label: must be 1 to 64"),
+      (`{"controls":[{"well":"A1","label":""}]}`, "controls[0].label: must be 1 to 64"),
+      (
+        `{"controls":[{"well":"A1","label":"QC","standard":1}]}`,
+        "controls[0].standard: isn't a known field",
+      ),
+      (`{"controls":[{"well":"A1","well":"A2","label":"QC"}]}`, "controls[0].well: "),
+      (`{"blank":["A1"]}`, "blank: isn't a known field"),
+      (`{"blanks":["A1"],"blanks":["A2"]}`, "blanks: "),
+      (`{"blanks":null}`, "blanks: "),
+      (with_unused((_, _) => true), "the protocol has no sample well"),
+    ]
+
+    for (body, fault) in faults {
+      reply = ann.put("/protocols/strips", body)
+      code = if fault.ends_with("known field") { "unknown_name" } else { "bad_request" }
+      expect reply.status() == 400 and reply.text_at("error") == code
+      expect reply.text_at("message").first_bytes(fault.size) == fault
+      expect ann.get("/protocols/strips").body == saved
+    }
+
+    for name in ["a%20b", "a.b", "a".repeat(65)] {
+      expect ann.put("/protocols/{name}", pcr).text_at("field") == "name"
+    }
+
+    for name in ["elisa", "ELISA", "qPCR", "Bca", "viability"] {
+      for reply in [ann.put("/protocols/{name}", pcr), ann.delete("/protocols/{name}")] {
+        expect reply.status() == 409 and reply.text_at("error") == "built_in"
+      }
+    }
+
+    expect ann.get("/protocols/ELISA").status() == 404
+    expect protocol_names(ann) == built_in_names + ["strips"]
+  })
+}
+
+test "a technician can keep 100 protocols, and can still replace one" {
+  with_server(() => {
+    ann = sign_up("ann")
+    for number in 0..99 {
+      expect ann.put("/protocols/p{number}", "\{}").status() == 201
+    }
+
+    statuses = tasks.map_index(3, at => ann.put("/protocols/last{at}", "\{}").status())
+    expect statuses.sorted() == [201, 409, 409] and protocol_names(ann).size == 104
+
+    expect ann.put("/protocols/p0", pcr).status() == 200
+    expect sign_up("bo").put("/protocols/pcr", pcr).status() == 201
+    expect ann.delete("/protocols/p0").status() == 204
+    expect ann.put("/protocols/pcr", pcr).status() == 201
+  })
+}
+
+test "nobody else can see, use or change a technician's protocols" {
+  with_server(() => {
+    (ann, bo) = (sign_up("ann"), sign_up("bo"))
+    saved = ann.put("/protocols/strips", strips()).body
+    for other in [bo, anonymous(), anonymous().with_header("authorization", "Bearer expired")] {
+      expect protocol_names(other) == built_in_names
+    }
+
+    for method in ["GET", "PUT", "DELETE"] {
+      for name in ["strips", "elisa"] {
+        expect anonymous().call(method, "/protocols/{name}", "").status() == 401
+      }
+    }
+
+    expect bo.get("/protocols/strips").status() == 404
+    expect bo.delete("/protocols/strips").status() == 404
+    refused = upload(bo, "a", one_donor, "strips")
+    expect refused.status() == 400 and refused.body == upload(bo, "a", one_donor, "nosuch").body
+    expect bo.put("/protocols/strips", pcr).status() == 201
+    expect ann.get("/protocols/strips").body == saved
+
+    expect ann.call("DELETE", "/me", `{"password":"ann password"}`).status() == 204
+    expect protocol_names(sign_up("ann")) == built_in_names
+    expect protocol_names(bo) == built_in_names + ["strips"]
+  })
+}
+
 type Technician = ann | bo
 type Name = monday | friday
 data Upload { is_large: Bool, protocol: BuiltIn, is_limited: Bool }
@@ -648,10 +804,13 @@ test "whatever fails, an acknowledged run is kept, and an upload can be sent aga
   })
 }
 
-// The next three tests find each route by themselves, but can't make up a form with a file, so
+// The next four tests find each route by themselves, but can't make up a form with a file, so
 // this sends one.
 fn set_up_customer(name: Str) -> Customer {
   (owner, spare) = (sign_up(name), log_in(name))
+  kit = `{"blanks":["B1"],"standards":[{"well":"C1","standard":1},{"well":"D1","standard":2}],`
+    + pcr[1..].replace("NTC", "{name}-label")
+  expect owner.put("/protocols/{name}-kit", kit).status() == 201
   expect upload(owner, "{name}-run", "sample_id,group\n{name}-sample,{name}-donor\n").status()
     == 201
   Customer { people: [owner], leavers: [(spare, spare.new_request("POST", "/logout", ""))] }
@@ -674,6 +833,17 @@ test "nobody else can tell that Ann has a run" {
       owner: ann,
       outsiders: [bo, anonymous()],
       () => upload(ann, "secret", two_donors),
+    )
+  })
+}
+
+test "nobody else can tell that Ann has a protocol" {
+  two_worlds.run(with_server, worlds => {
+    (ann, bo) = (set_up_customer("ann").people[0], set_up_customer("bo").people[0])
+    _ = worlds.secretly(
+      owner: ann,
+      outsiders: [bo, anonymous()],
+      () => ann.put("/protocols/secret", pcr),
     )
   })
 }

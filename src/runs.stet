@@ -17,13 +17,14 @@ import ./downloads
 import ./names { check_name }
 import ./plan { Plan }
 import ./protocols { BuiltIn, Protocol }
+import ./refusals
 import ./state { database, Run }
 
 const max_upload_bytes = 4 << 20
 
 pub fn add_routes(edit router: http.Router<Text>) {
   router.with(http.Options { max_body: max_upload_bytes }, group => {
-    group.with_errors(explain_bad_manifest, inner => inner.write("PUT /runs/:name", create))
+    group.with_errors(refusals.explain, inner => inner.write("PUT /runs/:name", create))
   })
 
   router.read("GET /runs", list)
@@ -139,22 +140,8 @@ fn bad_input(name: Str, reason: error.Sentence) -> error.Error {
 fn plan_for(file: [u8], protocol: Protocol, max_plates: PlateLimit?) -> Plan {
   Plan(file, protocol, max_plates) catch problem {
     refusal = error.bad_request(problem.sentence(), code: "bad_manifest")
-    fail error.with_sentence(error.with_field(refusal, "manifest"), `{message}`, [
-      ("message", problem.message()),
-    ])
+    fail refusals.quoting(refusal, "manifest", problem.message())
   }
-}
-
-data ErrorResponse is Json { error: Text, message: Text, field: Text }
-
-// An error's own message may be logged, and a group can name a donor. So `plan_for` passes the one
-// for the technician beside it, and this sends that in the shape of `http.coded_errors`.
-fn explain_bad_manifest(_: Request, failure: error.Error) -> Response {
-  if failure.client_code() != "bad_manifest" { fail failure }
-
-  some((_, [(_, message)])) = failure.sentence() else fail failure
-  body = ErrorResponse { error: "bad_manifest", message: "manifest: {message}", field: "manifest" }
-  http.json(failure.status, json.encode(body))
 }
 
 // The claims are what the proof of `State.rules` needs to know of a new run.

@@ -11,6 +11,7 @@ import ./protocols { BuiltIn, Protocol }
 
 const max_runs_per_technician = 10_000
 const max_samples_per_technician = 1_000_000
+const max_protocols_per_technician = 100
 
 pub data Run {
   created_at: Moment,
@@ -52,10 +53,11 @@ pub data RunV1 {
 
 pub RunV1 is store.Row
 
-// A run's key is its owner and its name. Only access.stet can look inside a `Private` row, so a
-// handler that finds the wrong run can't show it.
+// A row's key is its owner and its name. Only access.stet can look inside a `Private` row, so a
+// handler that finds the wrong one can't show it.
 pub type State {
   pub runs: store.Table<(Text, Text), Private<Run>, store.InMemory, RunIndexes> = store.Table(),
+  pub protocols: store.Table<(Text, Text), Private<Protocol>> = store.Table(),
 }
 
 pub State is store.Tables
@@ -87,10 +89,11 @@ inline fn all_new_runs(before: State, after: State, tx: Tx, rule: fn(Run) -> Boo
 
 pub const database = saved_state.Database<State>.new()
 
-// Deletes a removed member's runs. The library calls it as that member.
+// Deletes a removed member's runs and protocols. The library calls it as that member.
 pub fn State.remove_member(edit self, edit tx: Tx, _member_id: Str) {
-  State { runs: _ } = self  // A new table won't compile until it's listed here.
+  State { runs: _, protocols: _ } = self  // A new table won't compile until it's listed here.
   _ = @runs.remove_range(:under(tx.user_id))
+  _ = @protocols.remove_range(:under(tx.user_id))
 }
 
 pub State is saved_state.Stored {
@@ -99,7 +102,7 @@ pub State is saved_state.Stored {
 
   // This runs after every change, whichever route made it. If a rule is broken, nothing is saved.
   fn rules(before: State, after: State, edit tx: Tx) {
-    State { runs } = after  // A new table won't compile until it's listed here.
+    State { runs, protocols } = after  // A new table won't compile until it's listed here.
 
     only_own_runs = runs.all_changes(before.runs, ((owner, _), _, _) => owner == tx.user_id)
     kept_only_own_runs =
@@ -133,6 +136,25 @@ pub State is saved_state.Stored {
       "a technician's runs are within their quota",
       adds_nothing or after.is_within_quota(tx.user_id),
       message: "You have too many runs or samples. Delete some runs first.",
+    )
+
+    only_own_protocols =
+      protocols.all_changes(before.protocols, ((owner, _), _, _) => owner == tx.user_id)
+    kept_only_own_protocols =
+      tx.keeps_rule("a technician can change only their own protocols", only_own_protocols)
+    proved require kept_only_own_protocols
+
+    true_author =
+      protocols.all_new_values(before.protocols, row => row.owner, id => id == tx.user_id)
+    kept_true_author =
+      tx.keeps_rule("a protocol belongs to the technician who saved it", true_author)
+    proved require kept_true_author
+
+    adds_no_protocol = protocols.all_changes(before.protocols, (_, was, _) => was is not none)
+    tx.guard_rule(
+      "a technician's protocols are within their quota",
+      adds_no_protocol or protocols.count_under(tx.user_id) <= max_protocols_per_technician,
+      message: "You have too many protocols. Delete one first.",
     )
   }
 }

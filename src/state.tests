@@ -114,9 +114,34 @@ test "a technician has at most 1,000,000 samples in all" {
   expect is_saved == (extra == 0)
 }
 
-test "a removed member's runs are deleted, and nobody else's are" {
+test "a technician can add, replace or remove only their own protocols" {
+  var before = State {}
+  before.protocols.put(("ann", "p"), Private("ann", elisa))
+  user_id = each("ann", "bo")
+  var after = copy before, tx = saved_state.fake_tx(user_id, Moment.epoch())
+  match each("add", "replace", "remove") {
+    "add" => after.protocols.put(("ann", "q"), Private(user_id, bca))
+    "replace" => after.protocols.put(("ann", "p"), Private(user_id, bca))
+    else => after.protocols.remove(("ann", "p"))
+  }
+
+  saved_state.run_rules(before, after, edit tx)
+  expect (tx.broken_rule is none) == (user_id == "ann")
+}
+
+test "a protocol belongs to the technician who saved it" {
+  expect broken_rule("bo", state => state.protocols.put(("bo", "p"), Private("ann", elisa)))
+    == "a protocol belongs to the technician who saved it"
+}
+
+test "a removed member's runs and protocols are deleted, and nobody else's are" {
   var state = State {}, tx = saved_state.fake_tx("ann", Moment.epoch())
-  for owner in ["ann", "bo"] { add_run(edit state, owner, 0) }
+  for owner in ["ann", "bo"] {
+    add_run(edit state, owner, 0)
+    state.protocols.put((owner, "p"), Private(owner, elisa))
+  }
+
   state.remove_member(edit tx, "ann")
   expect state.runs.size() == 1 and state.runs.has(("bo", "0"))
+  expect state.protocols.size() == 1 and state.protocols.has(("bo", "p"))
 }
