@@ -39,7 +39,13 @@ test "the unplaced list gives a reason, and a spreadsheet can't run its cells" {
 fn check_downloads_of(samples: [Sample], built_in: BuiltIn, max_plates: Int?) -> robot.Counts {
   layout = lay_out(samples, built_in.protocol(), max_plates)
   var map = plate_map(layout), list = unplaced_list(layout)
-  robot.check_downloads(map.take_text(), list.take_text(), samples, built_in.name, max_plates)
+  robot.check_downloads(
+    map.take_text(),
+    list.take_text(),
+    samples,
+    robot.built_in_rules(built_in.name),
+    max_plates,
+  )
 }
 
 test "an awkward id or group is exact in both downloads" {

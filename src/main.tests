@@ -1,5 +1,6 @@
 // These tests run the real server on a simulated network, disk and clock.
 import codec
+import csv
 import json
 import multipart
 import sha256
@@ -16,6 +17,7 @@ import server/scenarios {
 }
 import server/store
 import server/two_worlds
+import ./descriptions { Description }
 import ./helpers { awkward_labels, elisa, manifest_of, samples_in_groups }
 import ./layout { lay_out }
 import ./manifest { Sample }
@@ -104,7 +106,7 @@ test "an upload needs a plain name, a manifest, a protocol and someone who is si
     }
 
     expect send_form(ann, "a", [:field("manifest", one_donor)]).text_at("field") == "manifest"
-    for protocol in ["", "western"] {
+    for protocol in ["", "western", "ELISA", "p".repeat(10_000)] {
       expect upload(ann, "a", one_donor, protocol).text_at("field") == "protocol"
     }
 
@@ -126,11 +128,17 @@ fn upload_and_check(
   max_plates: Int?,
 ) -> robot.Counts {
   run = upload(client, name, manifest, protocol, max_plates.map(limit => "{limit}") else "")
+  expected = if built_in_names.has(protocol) {
+    robot.built_in_rules(protocol)
+  } else {
+    robot.described_rules(json.decode<Description>(client.get("/protocols/{protocol}").body))
+  }
+
   counts = robot.check_downloads(
     client.get("/runs/{name}/plate-map.csv").body,
     client.get("/runs/{name}/unplaced.csv").body,
     samples,
-    protocol,
+    expected,
     max_plates,
   )
   expect run.int_at("samples") == samples.size
@@ -709,6 +717,171 @@ test "nobody else can see, use or change a technician's protocols" {
   })
 }
 
+// Uploads groups of these sizes, and checks the rules on the downloads.
+fn upload_groups(
+  client: TestClient,
+  name: Str,
+  sizes: [Int],
+  protocol: Str,
+  max_plates: Int? = none,
+) -> robot.Counts {
+  samples = samples_in_groups(sizes)
+  upload_and_check(client, name, manifest_of(samples), samples, protocol, max_plates)
+}
+
+fn map_rows(client: TestClient, run: Str) -> List<List<Text>> {
+  csv.rows(client.get("/runs/{run}/plate-map.csv").body, ',')
+}
+
+// How many samples each plate has, from the fewest to the most.
+fn plate_sizes(client: TestClient, run: Str) -> List<Int> {
+  plates = map_rows(client, run).filter(row => row[2] == "sample").group_by(row => copy row[0])
+  plates.map((_, rows) => Int(rows.size)).sorted()
+}
+
+fn left_out(client: TestClient, run: Str) -> List<Text> {
+  rows = csv.rows(client.get("/runs/{run}/unplaced.csv").body, ',')
+  rows[1..].map(row => "{row[0]} {row[2]}")
+}
+
+fn capacity_in(reply: Reply) -> (Int, Int) {
+  (reply.int_at("samples_per_plate"), reply.int_at("max_of_one_group"))
+}
+
+test "a run has its protocol's labelled controls, and keeps to its limit for one group" {
+  with_server(() => {
+    ann = sign_up("ann")
+    expect ann.put("/protocols/pcr", pcr).status() == 201
+    expect upload_groups(ann, "mon", [32, 31, 31], "pcr") == robot.Counts { plates: 1, unplaced: 0 }
+    expect ann.get("/runs/mon").text_at("protocol") == "pcr"
+    lines = map_rows(ann, "mon").map(row => row.join(","))
+    expect lines.has("1,A1,control,,,POS") and lines.has("1,H12,control,,,NTC")
+
+    _ = upload_groups(ann, "two", [47, 47], "pcr")
+    expect plate_sizes(ann, "two") == [47, 47]
+    _ = upload_groups(ann, "one", [47, 47], "pcr", 1)
+    expect left_out(ann, "one") == ["g0-46 group_too_large", "g1-46 group_too_large"]
+
+    expect ann.put("/protocols/pcr", pcr.replace("H12", "G12")).status() == 200
+    expect upload_groups(ann, "moved", [47, 47], "pcr").plates == 1
+  })
+}
+
+test "unused wells stay empty, and aren't room" {
+  with_server(() => {
+    ann = sign_up("ann")
+    expect capacity_in(ann.put("/protocols/strips", strips())) == (23, 11)
+    _ = upload_groups(ann, "a", [10, 10, 10], "strips", 1)
+    expect left_out(ann, "a")
+      == ["g0-8", "g0-9", "g1-8", "g1-9", "g2-7", "g2-8", "g2-9"].map(id => "{id} plates_full")
+    expect map_rows(ann, "a")[1 + 4 * 8..].map(row => copy row[2]) == List.filled(64, Text("empty"))
+  })
+}
+
+test "a sample well with no neighbor counts as both colors" {
+  with_server(() => {
+    ann = sign_up("ann")
+    board = with_unused((letter, column) => (letter - 'A' + column) % 2 == 0)
+    expect capacity_in(ann.put("/protocols/board", board)) == (48, 48)
+    _ = upload_groups(ann, "a", [49], "board")
+    expect plate_sizes(ann, "a") == [24, 25]
+
+    cross = with_unused(
+      (letter, column) => (letter, column) is not ('A', 1) | ('D', 5..=7) | ('C' | 'E', 6)
+    )
+    expect capacity_in(ann.put("/protocols/cross", cross)) == (6, 2)
+    expect upload_groups(ann, "b", [2, 2, 2], "cross").plates == 1
+    groups = map_rows(ann, "b").filter(row => row[1] is "A1" | "D6").map(row => copy row[4])
+    expect groups[0] == groups[1]
+
+    expect capacity_in(ann.put("/protocols/whole", "\{}")) == (96, 48)
+  })
+}
+
+test "a copy of a built-in protocol gets the same plate map" {
+  with_server(() => {
+    ann = sign_up("ann")
+    original = ann.get("/protocols/elisa")
+    lists =
+      "\{\"blanks\":{original.json_at("blanks")},\"standards\":{original.json_at("standards")}}"
+    expect ann.put("/protocols/copy", lists).status() == 201
+    for name in ["elisa", "copy"] { _ = upload_groups(ann, name, [50, 50, 50, 50], name) }
+    expect map_rows(ann, "copy") == map_rows(ann, "elisa")
+
+    // It's still another protocol.
+    expect upload(ann, "elisa", manifest_of(samples_in_groups([50, 50, 50, 50])), "copy").status()
+      == 409
+  })
+}
+
+test "a run shows its own version of a protocol, and is only sent again under that version" {
+  with_server(() => {
+    (ann, manifest) = (sign_up("ann"), manifest_of(samples_in_groups([32, 31, 31])))
+    expect ann.put("/protocols/pcr", pcr).status() == 201
+    expect upload(ann, "monday", manifest, "pcr").status() == 201
+    files = files_of(ann, :monday)
+    expect ann.get("/runs/monday/protocol").body == pcr_description
+
+    versions: List<(Text?, Int, Text)> = [
+      (pcr.replace("H12", "G12"), 409, "name_taken"),
+      (pcr.replace("NTC", "ntc"), 409, "name_taken"),
+      (pcr.replace("]}", `],"unused":["B1"]}`), 409, "name_taken"),
+      (
+        `{"controls":[{"label":"POS","well":"A1"},{"well":"H12","label":"NTC"}],"blanks":[]}`,
+        200,
+        `"name":"monday"`,
+      ),
+      (none, 400, `"field":"protocol"`),
+    ]
+
+    for (version, status, words) in versions {
+      if version is some(body) {
+        expect ann.put("/protocols/pcr", body).status() == 200
+      } else {
+        expect ann.delete("/protocols/pcr").status() == 204
+      }
+
+      again = upload(ann, "monday", manifest, "pcr")
+      expect again.status() == status and again.body.contains(words)
+      expect files_of(ann, :monday) == files
+
+      kill()
+      start([])
+      expect files_of(ann, :monday) == files
+    }
+  })
+}
+
+test "a run follows one version of a protocol that's replaced or deleted during its upload" {
+  set_time_limit(120s)
+  with_server(() => {
+    (ann, samples) = (sign_up("ann"), samples_in_groups([47, 47, 9]))
+    first = ann.put("/protocols/kit", pcr).body
+    replies = simulate(only: [], () => tasks.map_index(3, task => match task {
+      0 => upload(ann, "a", manifest_of(samples), "kit")
+      1 => ann.put("/protocols/kit", strips())
+      else => ann.delete("/protocols/kit")
+    }))
+
+    if replies[0].status() != 201 {
+      _ = refusal(ann, "a", replies[0], "bad_request")
+      expect replies[0].text_at("field") == "protocol"
+      return
+    }
+
+    shown = ann.get("/runs/a/protocol").body
+    expect shown == first or shown == replies[1].body
+    counts = robot.check_downloads(
+      ann.get("/runs/a/plate-map.csv").body,
+      ann.get("/runs/a/unplaced.csv").body,
+      samples,
+      robot.described_rules(json.decode<Description>(shown)),
+      none,
+    )
+    expect counts.plates == if shown == first { 2 } else { 5 }
+  })
+}
+
 type Technician = ann | bo
 type Name = monday | friday
 data Upload { is_large: Bool, protocol: BuiltIn, is_limited: Bool }
@@ -811,8 +984,8 @@ fn set_up_customer(name: Str) -> Customer {
   kit = `{"blanks":["B1"],"standards":[{"well":"C1","standard":1},{"well":"D1","standard":2}],`
     + pcr[1..].replace("NTC", "{name}-label")
   expect owner.put("/protocols/{name}-kit", kit).status() == 201
-  expect upload(owner, "{name}-run", "sample_id,group\n{name}-sample,{name}-donor\n").status()
-    == 201
+  manifest = "sample_id,group\n{name}-sample,{name}-donor\n"
+  expect upload(owner, "{name}-run", manifest, "{name}-kit").status() == 201
   Customer { people: [owner], leavers: [(spare, spare.new_request("POST", "/logout", ""))] }
 }
 

@@ -68,11 +68,37 @@ pub fn check_listed_controls(listed: Description) {
   }
 }
 
+// What a protocol asks of every plate. `fixed` has the `type` and `standard` cells of each well
+// that isn't for samples.
+pub data Rules { fixed: Map<Text, (Text, Text)>, of_one_group: Int }
+
+pub fn built_in_rules(protocol: Str) -> Rules {
+  var fixed = Map<Text, (Text, Text)>()
+  for letter in "ABCDEFGH".bytes {
+    for column in 1..=12 {
+      if control_in(protocol, letter, column) is some(cells) {
+        fixed["{Char(letter)}{column}"] = cells
+      }
+    }
+  }
+
+  Rules { of_one_group: (96 - fixed.size) / 2, fixed }
+}
+
+pub fn described_rules(protocol: Description) -> Rules {
+  var fixed = Map<Text, (Text, Text)>()
+  for well in protocol.blanks { fixed[well] = ("blank", "") }
+  for entry in protocol.standards { fixed[entry.well] = ("standard", "{entry.standard}") }
+  for entry in protocol.controls { fixed[entry.well] = ("control", entry.label) }
+  for well in protocol.unused { fixed[well] = ("empty", "") }
+  Rules { fixed, of_one_group: protocol.max_of_one_group }
+}
+
 // What a plate map has, besides its controls. A sample's key is its plate, row letter and column.
 data PlateMap { plate_count: Int, samples: Map<(Int, u8, Int), Sample>, empty_wells: Int }
 
 // Checks that each well has one row, in the robot's order, and that the controls are in place.
-fn read_plate_map(text: Str, protocol: Str) -> PlateMap {
+fn read_plate_map(text: Str, rules: Rules) -> PlateMap {
   rows = rows_under("plate,well,type,sample_id,group,standard", text)
   expect rows.size % 96 == 0
 
@@ -81,7 +107,7 @@ fn read_plate_map(text: Str, protocol: Str) -> PlateMap {
     [plate_cell, well, kind, id, group, standard] = row else panic("a row has six cells")
     (plate, letter, column) = (at / 96 + 1, "ABCDEFGH"[at % 8], at % 96 / 8 + 1)
     expect plate_cell == "{plate}" and well == "{Char(letter)}{column}"
-    if control_in(protocol, letter, column) is some(control) {
+    if rules.fixed.get(well) is some(control) {
       expect (kind, standard) == control and id == "" and group == ""
     } else if kind == "sample" {
       expect standard == ""
@@ -102,20 +128,22 @@ pub fn check_downloads(
   plate_map: Str,
   unplaced_list: Str,
   samples: [Sample],
-  protocol: Str,
+  rules: Rules,
   max_plates: Int?,
 ) -> Counts {
-  map = read_plate_map(plate_map, protocol)
+  map = read_plate_map(plate_map, rules)
   if max_plates is some(limit) { expect map.plate_count <= limit }
 
-  var placed = Map<Text, Sample>(), placed_by_group = Map<Text, Int>()
+  var placed = Map<Text, Sample>(), group_sizes = Map<(Int, Text), Int>()
   for (plate, letter, column), sample in map.samples {
     expect map.samples.get((plate, letter + 1, column))?.group != sample.group
     expect map.samples.get((plate, letter, column + 1))?.group != sample.group
     expect not placed.has(sample.id) and samples.has(sample)
     placed[sample.id] = sample
-    placed_by_group.increment(sample.group)
+    group_sizes.increment((plate, sample.group))
   }
+
+  expect group_sizes.all((_, size) => size <= rules.of_one_group)
 
   left_out = samples.filter(sample => not placed.has(sample.id))
   listed = rows_under("sample_id,group,reason", unplaced_list.trim_prefix("\u{feff}"))
@@ -132,7 +160,9 @@ pub fn check_downloads(
       expect map.empty_wells == 0
     } else {
       expect reason == "group_too_large"
-      expect 2 * placed_by_group[left_out[at].group] == map.samples.size + map.empty_wells
+      for plate in 1..=map.plate_count {
+        expect group_sizes[(plate, left_out[at].group)] == rules.of_one_group
+      }
     }
   }
 

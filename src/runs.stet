@@ -16,7 +16,7 @@ import ./descriptions { Description }
 import ./downloads
 import ./names { check_name }
 import ./plan { Plan }
-import ./protocols { BuiltIn, Protocol }
+import ./protocols { Protocol }
 import ./refusals
 import ./state { database, Run }
 
@@ -68,7 +68,7 @@ fn create(caller: SignedIn<Text>, request: Request, name: Str, form: multipart.F
   check_name(name)
   upload = error.check_field("manifest", form.file("manifest"), "is needed, as a file")
   protocol_name = form.fields.get("protocol") else ""
-  protocol = chosen_protocol(protocol_name)
+  protocol = chosen_protocol(caller, request, protocol_name)
   max_plates = chosen_plate_limit(form)
   refuse_other_inputs(request, form)
   plan = request.compute(() => plan_for(upload.content, protocol, max_plates))
@@ -99,8 +99,10 @@ fn create(caller: SignedIn<Text>, request: Request, name: Str, form: multipart.F
   )
 }
 
-fn chosen_protocol(name: Str) -> Protocol {
-  protocol = BuiltIn.from_name(name).map(built_in => built_in.protocol())
+// An upload reads its protocol just once, so replacing or deleting that meanwhile can't affect it.
+fn chosen_protocol(caller: SignedIn<Text>, request: Request, name: Str) -> Protocol {
+  protocol =
+    database.read(request, state => access.find_protocol(state, access.viewer_for(caller), name))
   error.check_field("protocol", protocol, "must be one that GET /protocols lists")
 }
 

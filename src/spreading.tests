@@ -1,4 +1,4 @@
-import ./helpers { bca, built_ins, elisa, samples_in_groups }
+import ./helpers { bca, built_ins, elisa, samples_in_groups, shaped }
 import ./layout { Layout, lay_out }
 import ./protocols { BuiltIn }
 import ./wells { well_name }
@@ -53,6 +53,21 @@ test "where there's room, a group's samples don't even share a corner" {
     expect wells.all(
       a => wells.all(b => a == b or (a % 8 - b % 8).abs() > 1 or (a / 8 - b / 8).abs() > 1)
     )
+  }
+}
+
+test "a group is spread out over a technician's own shape too" {
+  // This is four strips, less a column of standards and a control.
+  strips = shaped(List.filled_by(23, at => 8 + at))
+  layout = lay_out(samples_in_groups([4, 4]), strips, none)
+  for group in 0..2 {
+    wells = wells_of(layout, group)
+    expect wells.all(
+      a => wells.all(b => a == b or (a % 8 - b % 8).abs() > 1 or (a / 8 - b / 8).abs() > 1)
+    )
+
+    // The rim has 5 of the 23 wells.
+    expect wells.count(well => is_outermost(well)) == 1
   }
 }
 
