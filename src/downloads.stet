@@ -4,7 +4,9 @@ part proofs/downloads
 import csv
 import system
 import ./layout { Layout, Unplaced }
-import ./plate { Content, Plate }
+import ./packed_plate { PackedPlate }
+import ./plate { Content }
+import ./protocols { Protocol }
 import ./wells { Well, well_count, well_name }
 
 pub spec fn is_valid_csv(sheet: csv.Writer) -> Bool {
@@ -37,11 +39,16 @@ pub spec fn describes(row: [List<u8>], plate_number: Int, well: Well, content: C
 
 // A row for each well of each plate. A robot reads this, so every cell is exact, even one that a
 // spreadsheet would take for a formula.
-pub fn plate_map(layout: Layout) -> csv.Writer {
+pub fn plate_map(layout: Layout, protocol: Protocol) -> csv.Writer {
   claim is_valid_csv(result) and read_back(result).size == 1 + layout.plates.size * well_count
   claim every index, plate in layout.plates {
-    every well, content in plate.wells {
-      describes(read_back(result)[1 + index * well_count + well], index + 1, well, content)
+    every well in 0..well_count {
+      describes(
+        read_back(result)[1 + index * well_count + well],
+        index + 1,
+        well,
+        plate.content_at(well, protocol),
+      )
     }
   }
 
@@ -50,12 +57,12 @@ pub fn plate_map(layout: Layout) -> csv.Writer {
   add_row(edit sheet, header, proof_only([]))
   spec var rows: List<List<Text>> = [header]
   for index, plate in layout.plates {
-    for well, content in plate.wells {
+    for well in 0..well_count {
       invariant has_rows(sheet, rows)
         and not sheet.escapes_formulas()
-        and maps_wells(rows, layout.plates, index * well_count + well)
+        and maps_wells(rows, layout.plates, protocol, index * well_count + well)
 
-      row = well_row(index + 1, well, content)
+      row = well_row(index + 1, well, plate.content_at(well, protocol))
       add_row(edit sheet, row, proof_only(rows))
       spec rows = rows + [row]
     }

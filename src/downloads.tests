@@ -13,7 +13,7 @@ fn lines_of(take sheet: csv.Writer) -> List<Text> {
 const formula = Sample { id: "=1+1", group: "g0" }
 
 test "the plate map has every well, and a sample's exact id" {
-  lines = lines_of(plate_map(lay_out([formula], qpcr, none)))
+  lines = lines_of(plate_map(lay_out([formula], qpcr, none), qpcr))
   expect lines.size == 97
   expect lines[..2] == ["plate,well,type,sample_id,group,standard", "1,A1,standard,,,1"]
   expect lines[8] == "1,H1,blank,,,"
@@ -25,7 +25,7 @@ test "a labelled control shows its label, and an unused well is empty" {
   var controls: [Control?; well_count] = [some(:unused); well_count]
   (controls[0], controls[1], controls[2]) = (some(:labelled("-RT")), none, none)
   protocol = Protocol.with_controls(controls) else panic("it has sample wells")
-  lines = lines_of(plate_map(lay_out([formula], protocol, none)))
+  lines = lines_of(plate_map(lay_out([formula], protocol, none), protocol))
   expect lines[1] == "1,A1,control,,,-RT"
   expect lines[4..].all(line => line.ends_with(",empty,,,"))
 }
@@ -38,7 +38,7 @@ test "the unplaced list gives a reason, and a spreadsheet can't run its cells" {
 
 fn check_downloads_of(samples: [Sample], built_in: BuiltIn, max_plates: Int?) -> robot.Counts {
   layout = lay_out(samples, built_in.protocol(), max_plates)
-  var map = plate_map(layout), list = unplaced_list(layout)
+  var map = plate_map(layout, built_in.protocol()), list = unplaced_list(layout)
   robot.check_downloads(
     map.take_text(),
     list.take_text(),
@@ -95,7 +95,7 @@ test "the built-in protocols keep their layouts" {
 
   var maps = Text("")
   for sizes in designs {
-    var map = plate_map(lay_out(samples_in_groups(sizes), protocol, none))
+    var map = plate_map(lay_out(samples_in_groups(sizes), protocol, none), protocol)
     maps.add(map.take_text())
   }
 

@@ -1,5 +1,7 @@
 import random
+import ./layout { Layout, LayoutV1 }
 import ./manifest { Sample }
+import ./plate { Plate }
 import ./protocols { BuiltIn, Control, Protocol }
 import ./wells { Well, well_count }
 
@@ -39,6 +41,17 @@ pub fn samples_in_groups(sizes: [Int]) -> List<Sample> {
   }
 
   samples
+}
+
+// Returns a layout as an earlier version would have saved it.
+pub fn unpacked(layout: Layout, protocol: Protocol) -> LayoutV1 {
+  plates = layout.plates.map(packed => {
+    var plate = Plate(protocol)
+    for seat in packed.seats { plate.place(seat.well, seat.sample) }
+    plate
+  })
+
+  LayoutV1 { plates, unplaced: layout.unplaced }
 }
 
 // Labels that a manifest may have, and that a careless CSV writer or reader would change, run

@@ -6,6 +6,7 @@ import sha256
 import server/store
 import ./allotment { Allotment, Destination, PlateLimit, Reason, allot, overflow }
 import ./manifest { Sample, count_in_group, have_distinct_ids }
+import ./packed_plate { PackedPlate }
 import ./plate { Plate, count_in_wells }
 import ./protocols { Protocol }
 import ./seating { Capacity, capacity_is_the_most, capacity_of, seat }
@@ -13,12 +14,20 @@ import ./spreading { Spreader }
 
 pub data Unplaced { sample: Sample, reason: Reason }
 
-// Only `lay_out` makes one, so its claims hold for every layout that's saved.
-pub type Layout { pub readonly plates: List<Plate>, pub readonly unplaced: List<Unplaced> }
+// Only `lay_out` makes a new one, so its claims hold for every layout that's saved.
+pub type Layout { pub readonly plates: List<PackedPlate>, pub readonly unplaced: List<Unplaced> }
 pub Layout is store.Row
 
+// A layout as it was saved when each plate had its own copy of the controls.
+pub data LayoutV1 { plates: List<Plate>, unplaced: List<Unplaced> }
+pub LayoutV1 is store.Row
+
+pub fn LayoutV1.packed(self) -> Layout {
+  Layout { plates: @plates.map(plate => PackedPlate(plate)), unplaced: @unplaced }
+}
+
 pub spec fn Layout.times_placed(self, sample: Sample) -> Int {
-  @plates.sum(plate => plate.copies_of(sample))
+  @plates.sum(plate => plate.samples().count(each => each == sample))
 }
 
 pub spec fn Layout.times_unplaced(self, sample: Sample) -> Int {
@@ -27,7 +36,7 @@ pub spec fn Layout.times_unplaced(self, sample: Sample) -> Int {
 
 pub spec fn samples_on(plates: [Plate]) -> [Sample] { plates.flat_map(plate => plate.samples()) }
 
-pub spec fn Layout.placed(self) -> [Sample] { samples_on(@plates) }
+pub spec fn Layout.placed(self) -> [Sample] { @plates.flat_map(plate => plate.samples()) }
 
 // The samples in the wells, and then those on the unplaced list.
 pub spec fn Layout.samples(self) -> [Sample] { @placed() + @unplaced.map(entry => entry.sample) }
@@ -48,7 +57,8 @@ pub spec fn Layout.accounts_for(self, sample_count: Int) -> Bool {
 pub fn Layout.adds_up_to(self, sample_count: Int) -> Bool {
   claim result == @accounts_for(sample_count)
 
-  samples = @plates.flat_map(plate => plate.list_samples()) + @unplaced.map(entry => entry.sample)
+  samples = @plates.flat_map(plate => plate.seats.map(seat => seat.sample))
+    + @unplaced.map(entry => entry.sample)
   var seen = Set<Text>()
   for at, sample in samples {
     invariant have_distinct_ids(samples[..at])
@@ -120,15 +130,22 @@ pub fn lay_out(samples: [Sample], protocol: Protocol, max_plates: PlateLimit?) -
   allotment = allot(samples, capacity_of(protocol), max_plates, edit rng)
   (batches, unplaced) = sort_into_batches(samples, allotment)
 
-  var plates = List<Plate>(), spreader = Spreader(protocol)
+  var plates = List<PackedPlate>(), spreader = Spreader(protocol)
   for at, batch in batches {
     invariant every sample: Sample {
-      plates.sum(each => each.copies_of(sample)) == copies_in(batches[..at], sample)
+      plates.sum(plate => plate.samples().count(each => each == sample))
+        == copies_in(batches[..at], sample)
     }
 
     var plate = seat(protocol, batch)
     spreader.spread(edit plate, edit rng)
-    plates.push(plate)
+    prove every sample: Sample {
+      plate.samples().count(each => each == sample) == plate.copies_of(sample)
+    } by {
+      copies_on_plate(plate, sample)
+    }
+
+    plates.push(PackedPlate(plate))
   }
 
   layout = Layout { plates, unplaced }

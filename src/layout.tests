@@ -1,9 +1,7 @@
 import ./helpers { any_shape, elisa, samples_in_groups, viability }
 import ./protocols { BuiltIn }
 
-fn samples_on(plate: Plate) -> List<Sample> {
-  plate.wells.filter_map(content => if content is :sample(sample) { some(sample) } else { none })
-}
+fn samples_on(plate: PackedPlate) -> List<Sample> { plate.seats.map(seat => seat.sample) }
 
 fn plate_sizes(layout: Layout) -> List<Int> { layout.plates.map(plate => samples_on(plate).size) }
 

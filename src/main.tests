@@ -18,7 +18,7 @@ import server/scenarios {
 import server/store
 import server/two_worlds
 import ./descriptions { Description }
-import ./helpers { awkward_labels, elisa, manifest_of, samples_in_groups }
+import ./helpers { awkward_labels, elisa, manifest_of, samples_in_groups, unpacked }
 import ./layout { lay_out }
 import ./manifest { Sample }
 import ./protocol_routes { ProtocolList }
@@ -480,7 +480,7 @@ fn save_as_before(caller: http.SignedIn<Text>, name: Str, manifest: http.Body) -
         protocol: :elisa,
         max_plates: none,
         sample_count: samples.size,
-        layout: Frozen.of(lay_out(samples, elisa, none)),
+        layout: Frozen.of(unpacked(lay_out(samples, elisa, none), elisa)),
       }
 
       state.runs.insert((tx.user_id, name), private_rows.Private(tx.user_id, run))

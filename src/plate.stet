@@ -60,12 +60,6 @@ pub proof fn count_in_wells(wells: [Content], is_counted: fn(Sample) -> Bool) {
     == wells.count(content => content is :sample(sample) and is_counted(sample))
 }
 
-pub fn Plate.list_samples(self) -> List<Sample> {
-  claim result == @samples()
-
-  @wells.flat_map(content => if content is :sample(sample) { [sample] } else { [] })
-}
-
 // Returns a plate with the protocol's controls, and no samples.
 pub fn Plate.new(protocol: Protocol) -> Plate {
   claim result.follows(protocol)

@@ -227,7 +227,7 @@ fn send_manifest(caller: SignedIn<Text>, edit out: http.Stream, request: Request
 fn send_plate_map(caller: SignedIn<Text>, request: Request, name: Str) -> Response {
   database.read(request, state => {
     run = access.run(state, access.viewer_for(caller), name)
-    sheets.download("{name}-plate-map.csv", downloads.plate_map(run.layout))
+    sheets.download("{name}-plate-map.csv", downloads.plate_map(run.layout, run.protocol))
   })
 }
 

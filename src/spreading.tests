@@ -7,8 +7,8 @@ import ./wells { well_name }
 fn wells_of(layout: Layout, group: Int) -> List<Well> {
   var found = List<Well>()
   for plate in layout.plates {
-    for well, content in plate.wells {
-      if content.is_in_group("g{group}") { found.push(well) }
+    for seat in plate.seats {
+      if seat.sample.group == "g{group}" { found.push(seat.well) }
     }
   }
 

@@ -6,7 +6,7 @@ import server/saved_state { Tx }
 import server/store
 import ./access
 import ./allotment { PlateLimit }
-import ./layout { Layout }
+import ./layout { Layout, LayoutV1 }
 import ./protocols { BuiltIn, Protocol }
 
 const max_runs_per_technician = 10_000
@@ -36,7 +36,7 @@ pub Run is store.Row {
       protocol: Frozen.of(shown else old.protocol.protocol()),
       max_plates: old.max_plates,
       sample_count: old.sample_count,
-      layout: old.layout,
+      layout: Frozen.of(old.layout.packed()),
     }
   }
 }
@@ -48,7 +48,7 @@ pub data RunV1 {
   protocol: BuiltIn,
   max_plates: PlateLimit?,
   sample_count: Size,
-  layout: Frozen<Layout>,
+  layout: Frozen<LayoutV1>,
 }
 
 pub RunV1 is store.Row

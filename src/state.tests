@@ -1,6 +1,6 @@
 // These tests break each rule in `State.rules` on purpose. The routes never do, so nothing else
 // would notice if a rule were weakened or removed.
-import ./helpers { bca, elisa, samples_in_groups }
+import ./helpers { bca, elisa, samples_in_groups, unpacked }
 import ./layout { lay_out }
 import ./manifest { Sample }
 
@@ -91,11 +91,11 @@ test "an upgraded run has the controls that its plates show, even if its built-i
     protocol: :bca,
     max_plates: none,
     sample_count: 1,
-    layout,
+    layout: Frozen.of(unpacked(layout, elisa)),
   }
 
   run = Run.upgrade(old_run)
-  expect run.protocol_name == "bca" and run.protocol == Frozen.of(elisa)
+  expect run.protocol_name == "bca" and run.protocol == Frozen.of(elisa) and run.layout == layout
 }
 
 test "a technician has at most 10,000 runs" {

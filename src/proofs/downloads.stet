@@ -11,11 +11,21 @@ spec fn has_rows(sheet: csv.Writer, rows: [List<Text>]) -> Bool {
 spec fn as_bytes(row: [Text]) -> [List<u8>] { row.map(cell => cell.bytes) }
 
 // Whether the rows are a header and then the first `done` wells, counting on from plate to plate.
-spec fn maps_wells(rows: [List<Text>], plates: [Plate], done: Int) -> Bool {
+spec fn maps_wells(
+  rows: [List<Text>],
+  plates: [PackedPlate],
+  protocol: Protocol,
+  done: Int,
+) -> Bool {
   rows.size == 1 + done and every index, plate in plates {
-    every well, content in plate.wells {
+    every well in 0..well_count {
       if index * well_count + well < done {
-        describes(as_bytes(rows[1 + index * well_count + well]), index + 1, well, content)
+        describes(
+          as_bytes(rows[1 + index * well_count + well]),
+          index + 1,
+          well,
+          plate.content_at(well, protocol),
+        )
       }
     }
   }

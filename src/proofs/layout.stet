@@ -1,7 +1,7 @@
 // Lemmas for layout.stet.
 part of layout
 
-proof fn count_on_plates(plates: [Plate], is_counted: fn(Sample) -> Bool) {
+proof fn count_on_plates(plates: [PackedPlate], is_counted: fn(Sample) -> Bool) {
   claim plates.flat_map(plate => plate.samples()).count(is_counted)
     == plates.sum(plate => plate.samples().count(is_counted))
 }
@@ -17,11 +17,6 @@ proof fn copies_are_counted(layout: Layout, sample: Sample) {
     == layout.times_placed(sample) + layout.times_unplaced(sample)
 
   count_on_plates(layout.plates, each => each == sample)
-  prove every plate in layout.plates {
-    plate.samples().count(each => each == sample) == plate.copies_of(sample)
-  } by {
-    copies_on_plate(plate, sample)
-  }
 }
 
 proof fn same_copies(a: [Sample], b: [Sample]) {
