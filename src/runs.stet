@@ -22,6 +22,10 @@ import ./state { database, Run }
 
 const max_upload_bytes = 4 << 20
 
+// With one sample and 95 long labels on each of 20,000 plates, a plate map is about 170 MB, and it
+// takes a few times that to write.
+const plate_map_memory = 1 << 30
+
 pub fn add_routes(edit router: http.Router<Text>) {
   router.with(http.Options { max_body: max_upload_bytes }, group => {
     group.with_errors(refusals.explain, inner => inner.write("PUT /runs/:name", create))
@@ -32,7 +36,10 @@ pub fn add_routes(edit router: http.Router<Text>) {
   router.read("GET /runs/:name/protocol", show_protocol)
   router.write("DELETE /runs/:name", delete)
   router.stream("GET /runs/:name/manifest.csv", send_manifest)
-  router.read("GET /runs/:name/plate-map.csv", send_plate_map)
+  router.with(http.Options { memory: plate_map_memory }, group => {
+    group.read("GET /runs/:name/plate-map.csv", send_plate_map)
+  })
+
   router.read("GET /runs/:name/unplaced.csv", send_unplaced)
 }
 

@@ -36,14 +36,14 @@ fn manifest_with(group_count: Int) -> Text {
   text
 }
 
-fn upload(api: web.Client, group_count: Int) -> Run {
+fn upload(api: web.Client, name: Str, group_count: Int, protocol: Str) -> Run {
   manifest = manifest_with(group_count)
   form = multipart.encode([
     :file("manifest", "m.csv", "text/csv", manifest),
-    :field("protocol", "viability"),
+    :field("protocol", protocol),
   ])
   put = web.Request { method: "PUT", body: :bytes(form.content_type, form.body) }
-  api.request("/runs/{group_count}", put).parse_json<Run>()
+  api.request("/runs/{name}", put).parse_json<Run>()
 }
 
 fn check_downloads(api: web.Client, group_count: Int) {
@@ -58,6 +58,27 @@ fn check_downloads(api: web.Client, group_count: Int) {
   }
 }
 
+// Saves the protocol that takes the most plates, with the longest label in every well but A1.
+fn save_sparsest_protocol(api: web.Client) {
+  controls = List.filled_by(95, at => {
+    well = "{Char("ABCDEFGH"[(at + 1) % 8])}{(at + 1) / 8 + 1}"
+    json.object().put("well", well).put("label", "x".repeat(64)).finish()
+  })
+
+  body = "\{\"controls\":[{controls.join(",")}]}"
+  _ = api.request("/protocols/sparse", web.Request {
+    method: "PUT",
+    body: :bytes("application/json", body),
+  })
+}
+
+fn check_sparsest_plate_map(api: web.Client) {
+  map = api.request("/runs/sparse/plate-map.csv", web.Request { max_body: 200_000_000 }).text()
+  if map.count(",A1,sample,") != sample_count or map.count(",control,,,x") != 95 * sample_count {
+    panic("a plate has lost its sample or a control")
+  }
+}
+
 fn main() {
   url = settings.url("URL") else panic("URL isn't set")
   var api = web.Client { site: web.site(url) }, server = start()
@@ -65,14 +86,23 @@ fn main() {
   api.auth = web.bearer_from_secret(copy token, url)
 
   // A viability plate holds 54 samples, and 27 of one group.
-  runs = tasks.map_index(group_counts.size, at => upload(api, group_counts[at]))
+  runs = tasks.map_index(
+    group_counts.size,
+    at => upload(api, "{group_counts[at]}", group_counts[at], "viability"),
+  )
   if runs != [741, 371, 371].map(plates => Run { plates, unplaced: 0 }) {
     panic("a run has the wrong number of plates, or left a sample out")
+  }
+
+  save_sparsest_protocol(api)
+  if upload(api, "sparse", 8, "sparse") != (Run { plates: sample_count, unplaced: 0 }) {
+    panic("a plate with one sample well doesn't have one sample")
   }
 
   _ = exec.stop(server, :kill, 0s)
   server = start()
   for group_count in group_counts { check_downloads(api, group_count) }
+  check_sparsest_plate_map(api)
 
   // On Windows, :term is a kill.
   stopped = exec.stop(server, :term, 10s)
