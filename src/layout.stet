@@ -77,7 +77,7 @@ pub spec fn Layout.gives_true_reasons(self, capacity: Capacity) -> Bool {
 }
 
 // Whether someone could have laid out some of the samples on these plates. A Plate already keeps
-// its groups apart.
+// its groups apart. On a built-in protocol, they needn't keep to its limit for one group.
 pub spec fn is_possible(
   plates: [Plate],
   samples: [Sample],
@@ -85,6 +85,8 @@ pub spec fn is_possible(
   max_plates: PlateLimit?,
 ) -> Bool {
   (every plate in plates { plate.follows(protocol) })
+    and (protocol.is_built_in()
+      or every plate in plates { capacity_of(protocol).holds(plate.samples()) })
     and (max_plates is not some(limit) or plates.size <= limit)
     and every group: Text {
       count_in_group(samples_on(plates), group) <= count_in_group(samples, group)
@@ -109,6 +111,7 @@ pub spec fn Layout.is_best(
 
 pub fn lay_out(samples: [Sample], protocol: Protocol, max_plates: PlateLimit?) -> Layout {
   claim every plate in result.plates { plate.follows(protocol) }
+  claim every plate in result.plates { capacity_of(protocol).holds(plate.samples()) }
 
   // No sample is lost, doubled or made up.
   claim every sample: Sample {
@@ -123,7 +126,8 @@ pub fn lay_out(samples: [Sample], protocol: Protocol, max_plates: PlateLimit?) -
   claim result.unplaced.is_empty() or max_plates == result.plates.size
   claim result.gives_true_reasons(capacity_of(protocol))
 
-  // Nobody could have placed one more sample, or saved a plate. This doesn't rest on `capacity_of`.
+  // Nobody could have placed one more sample, or saved a plate. On a built-in protocol, this
+  // doesn't rest on `capacity_of`.
   claim result.is_best(samples, protocol, max_plates)
 
   var rng = random.new(seed_from(samples))
@@ -132,6 +136,10 @@ pub fn lay_out(samples: [Sample], protocol: Protocol, max_plates: PlateLimit?) -
 
   var plates = List<PackedPlate>(), spreader = Spreader(protocol)
   for at, batch in batches {
+    invariant every plate in plates {
+      plate.follows(protocol) and capacity_of(protocol).holds(plate.samples())
+    }
+
     invariant every sample: Sample {
       plates.sum(plate => plate.samples().count(each => each == sample))
         == copies_in(batches[..at], sample)
@@ -143,6 +151,13 @@ pub fn lay_out(samples: [Sample], protocol: Protocol, max_plates: PlateLimit?) -
       plate.samples().count(each => each == sample) == plate.copies_of(sample)
     } by {
       copies_on_plate(plate, sample)
+    }
+
+    proof same_copies(plate.samples(), batch)
+    prove every group: Text {
+      count_in_group(plate.samples(), group) == count_in_group(batch, group)
+    } by {
+      counts_agree(plate.samples(), batch, sample => sample.group == group)
     }
 
     plates.push(PackedPlate(plate))

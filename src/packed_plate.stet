@@ -2,7 +2,7 @@
 // rest. A protocol may leave room for only one, and a run then has 20,000 plates.
 import server/store
 import ./manifest { Sample }
-import ./plate { Content, Plate }
+import ./plate { Content, Plate, samples_in }
 import ./protocols { Protocol }
 import ./wells { Well, share_an_edge }
 
@@ -38,6 +38,8 @@ pub fn PackedPlate.new(plate: Plate) -> PackedPlate {
 
   var seats = List<Seat>()
   for well, content in plate.wells {
+    invariant seats.map(seat => seat.sample) == samples_in(plate.wells[..well])
+
     if content is :sample(sample) { seats.push(Seat { well, sample }) }
   }
 

@@ -1,6 +1,6 @@
 // Where a protocol fixes its controls, and the four protocols that are built in.
 import server/store
-import ./wells { Well, column_of, row_of, well_count }
+import ./wells { Well, are_in_order, column_of, row_of, well_count }
 
 // A standard's number is its point on the standard curve, counting from 1. An unused well is listed
 // here since it's closed to samples, just as a control's is.
@@ -8,7 +8,7 @@ pub type Control = blank | standard(Int) | labelled(Text) | unused
 
 // A protocol doesn't hold its name, so that can't affect a layout.
 pub type Protocol { controls: [Control?; well_count] }
-  claim any well in 0..well_count { @controls[well] is none }
+  claim @controls.any(control => control is none)
 
 pub Protocol is store.Row
 pub Protocol is Equal
@@ -22,8 +22,19 @@ pub fn Protocol.with_controls(take controls: [Control?; well_count]) -> Protocol
 pub fn Protocol.control_at(self, well: Well) -> read Control? { @controls[well] }
 
 pub fn Protocol.sample_wells(self) -> List<Well> {
+  claim never panics
+  claim terminates
+  claim are_in_order(result) and 0 < result.size <= well_count
+  claim every well in 0..well_count { result.has(well) == (@control_at(well) is none) }
+
   var found = List<Well>()
   for well in 0..well_count {
+    invariant are_in_order(found) and found.size <= well
+    invariant every earlier in found { earlier < well and @control_at(earlier) is none }
+    invariant every earlier in 0..well {
+      if @control_at(earlier) is none { found.has(earlier) }
+    }
+
     if @control_at(well) is none { found.push(well) }
   }
 
@@ -33,12 +44,23 @@ pub fn Protocol.sample_wells(self) -> List<Well> {
 pub type BuiltIn = elisa | qpcr | bca | viability
 
 pub fn BuiltIn.protocol(self) -> Protocol {
+  claim every well in 0..well_count { result.control_at(well) == @control_at(well) }
+  claim result.is_built_in()
+
   var controls: [Control?; well_count] = [none; well_count]
   for well in 0..well_count { controls[well] = @control_at(well) }
+  prove controls[44] is none  // Each of them leaves E6 for a sample.
   Protocol { controls }
 }
 
-fn BuiltIn.control_at(self, well: Well) -> Control? {
+// Whether this has just the controls of a built-in protocol.
+pub spec fn Protocol.is_built_in(self) -> Bool {
+  any built_in: BuiltIn {
+    every well in 0..well_count { @control_at(well) == built_in.control_at(well) }
+  }
+}
+
+pub fn BuiltIn.control_at(self, well: Well) -> Control? {
   (row, column) = (row_of(well), column_of(well))
   match self {
     :elisa => if column < 2 { standard_or_blank(row, standards: 7) } else { none }

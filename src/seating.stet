@@ -3,13 +3,13 @@
 // Color the plate like a chessboard, and no two wells of one color share an edge. A sample well
 // that shares no edge with another counts as both colors. One group may have as many wells as the
 // scarcer color has, so it fits on either.
-part proofs/seating
+part proofs/capacity, proofs/seating
 
 import ./manifest { Sample, count_in_group }
 import ./plate { Content, Plate, count_in_wells }
 import ./proofs/counting { count_up_to }
-import ./protocols { Protocol }
-import ./wells { Well, column_of, row_of, share_an_edge, well_count }
+import ./protocols { BuiltIn, Protocol }
+import ./wells { Well, are_in_order, column_of, row_of, share_an_edge, well_count }
 
 // What one plate may hold. Any samples within both limits can be seated.
 pub data Capacity { samples: Size, of_one_group: Size }
@@ -18,35 +18,71 @@ pub spec fn Capacity.holds(self, samples: [Sample]) -> Bool {
   samples.size <= @samples and every group: Text { count_in_group(samples, group) <= @of_one_group }
 }
 
-// How many of the first `end` wells have no control.
-pub spec fn count_sample_wells(protocol: Protocol, end: Int) -> Int {
-  range_list(0, end).count(well => 0 <= well < well_count and protocol.control_at(well) is none)
+// Whether one of a protocol's sample `wells` counts as a color, which is 0 for dark and 1 for
+// light.
+pub spec fn counts_as(well: Well, color: Int, wells: [Well]) -> Bool {
+  (row_of(well) + column_of(well)) % 2 == color
+    or not any other in wells { share_an_edge(well, other) }
+}
+
+pub spec fn count_of_color(wells: [Well], color: Int) -> Int {
+  wells.count(well => counts_as(well, color, wells))
 }
 
 pub fn capacity_of(protocol: Protocol) -> Capacity {
-  claim result.samples == count_sample_wells(protocol, well_count)
+  spec wells = protocol.sample_wells()
+  claim never panics
+  claim terminates
+  claim result.samples == wells.size
+  claim result.of_one_group == min(count_of_color(wells, 0), count_of_color(wells, 1))
   claim result.samples > 0 and result.of_one_group > 0
 
   Colors { dark, both, light } = colors_of(protocol)
+  proof colors_are_counted(colors_of(protocol), protocol.sample_wells())
   Capacity {
     samples: dark.size + both.size + light.size,
     of_one_group: min(dark.size, light.size) + both.size,
   }
 }
 
-// No plate holds more than its capacity, however its samples are arranged.
+// No plate holds more samples than its capacity, however they're arranged. On a built-in protocol,
+// the same goes for one group. Other shapes may have room for more of a group than they allow.
 pub proof fn capacity_is_the_most(plate: Plate, protocol: Protocol) {
   require plate.follows(protocol)
-  claim capacity_of(protocol).holds(plate.samples())
+  claim plate.samples().size <= capacity_of(protocol).samples
+  claim if protocol.is_built_in() { capacity_of(protocol).holds(plate.samples()) }
+
+  count_in_sample_wells(plate, protocol, _ => true)
+  if protocol.is_built_in() {
+    prove every built_in: BuiltIn {
+      if every well in 0..well_count { protocol.control_at(well) == built_in.control_at(well) } {
+        pair_up(protocol.sample_wells())
+      }
+    } by {
+      built_in_pairs_up(protocol, built_in)
+    }
+
+    prove every group: Text {
+      count_in_group(plate.samples(), group) <= capacity_of(protocol).of_one_group
+    } by {
+      group_has_half_at_most(plate, protocol, group)
+    }
+  }
 }
 
 // Each of a protocol's sample wells is in one of these lists, which are in the plate map's order.
 data Colors { dark: List<Well>, both: List<Well>, light: List<Well> }
 
 fn colors_of(protocol: Protocol) -> Colors {
+  claim never panics
+  claim terminates
+  claim are_sorted_by_color(result, protocol.sample_wells(), protocol.sample_wells())
+
   wells = protocol.sample_wells()
   var colors = Colors { dark: [], both: [], light: [] }
-  for well in wells {
+  for at, well in wells {
+    invariant are_sorted_by_color(colors, wells[..at], wells)
+
     if not touches(well, wells) {
       colors.both.push(well)
     } else if is_light(well) {
@@ -76,37 +112,97 @@ pub fn seat(protocol: Protocol, samples: [Sample]) -> Plate {
     result.copies_of(sample) == samples.count(each => each == sample)
   }
 
-  queue = largest_groups_first(samples)
-  second = end_of_group(queue, 0)
-  third = end_of_group(queue, second)
-  (front, back) = (queue[..second] + queue[third..], queue[second..third])
-  line = line_up(colors_of(protocol), front)
-
-  var plate = Plate(protocol)
-  for at, sample in front { plate.place(line[at], sample) }
-  for at, sample in back { plate.place(line[line.size - 1 - at], sample) }
-  plate
+  (front, back) = set_second_group_aside(largest_groups_first(samples), capacity_of(protocol))
+  colors = colors_of(protocol)
+  proof colors_keep_apart(colors, protocol.sample_wells())
+  line = line_up(colors, front)
+  wells = line[..front.size] + line.reversed()[..back.size]
+  proof both_ends_can_be_filled(protocol, colors, line, front, back, wells)
+  fill(protocol, wells, front + back)
 }
 
-// Returns the position just past the group that starts at `start`.
+// Returns the other groups' samples, and then the second group's.
+fn set_second_group_aside(queue: [Sample], capacity: Capacity) -> (List<Sample>, List<Sample>) {
+  proved require is_in_order(queue) and capacity.holds(queue) and capacity.samples <= well_count
+  claim never panics
+  claim every sample: Sample {
+    (result.0 + result.1).count(each => each == sample) == queue.count(each => each == sample)
+  }
+
+  claim result.0.size + result.1.size == queue.size and result.1.size <= capacity.of_one_group
+  claim every one in result.0 {
+    every other in result.1 { one.group != other.group }
+  }
+
+  claim is_sheltered(result.0, capacity.of_one_group, capacity.samples)
+
+  second = end_of_group(queue, 0)
+  third = end_of_group(queue, second)
+  proof two_groups_shelter_the_rest(queue, second, third, capacity)
+  (queue[..second] + queue[third..], queue[second..third])
+}
+
+// Returns the position just past the samples at `start` that are in one group.
 fn end_of_group(queue: [Sample], start: Size) -> Size {
+  proved require start <= queue.size
+  claim never panics
+  claim is_end_of_group(queue, start, result)
+
   var end = start
   while end < queue.size and queue[end].group == queue[start].group { end += 1 }
   end
 }
 
+fn fill(protocol: Protocol, wells: [Well], samples: [Sample]) -> Plate {
+  proved require can_be_filled(protocol, wells, samples)
+  claim never panics
+  claim result.follows(protocol)
+  claim every sample: Sample {
+    result.copies_of(sample) == samples.count(each => each == sample)
+  }
+
+  var plate = Plate(protocol)
+  for at, sample in samples {
+    invariant plate.follows(protocol)
+    invariant every other: Sample {
+      plate.copies_of(other) == samples[..at].count(each => each == other)
+    }
+
+    invariant every later in at..samples.size { plate.can_take(wells[later], samples[later].group) }
+
+    plate.place(wells[at], sample)
+  }
+
+  plate
+}
+
 // Puts the sample wells in an order in which `front` can take them, one after another.
 fn line_up(colors: Colors, front: [Sample]) -> List<Well> {
+  proved require colors.keep_apart() and colors.can_take(front)
+  claim never panics
+  claim is_line_for(result, colors, front)
+
   (on_dark, on_light) = straddle(colors, front)
   (dark, light) = keep_apart(colors.dark, on_dark, colors.light, on_light)
+  proof only_the_ends_touch(colors, dark, light, on_dark, on_light, front)
   dark.reversed() + colors.both + light
 }
 
 // How many dark and light wells are taken by the group that's next when the dark ones run out.
 fn straddle(colors: Colors, front: [Sample]) -> (Size, Size) {
+  proved require colors.can_take(front)
+  claim never panics
+  claim can_spare(colors.dark.size, result.0, colors.light.size, result.1)
+  claim covers_straddlers(colors, front, result.0, result.1)
+
   next = front.get(colors.dark.size) else return (0, 0)
   start = front.find_where(sample => sample.group == next.group) else panic("it has `next`")
   end = end_of_group(front, start)
+  prove start <= colors.dark.size < end and front[start].group == front[end - 1].group
+  prove every at in 0..front.size {
+    if front[at].group == next.group { start <= at < end }
+  }
+
   (colors.dark.size - start, max(end - colors.dark.size - colors.both.size, 0))
 }
 
@@ -123,17 +219,36 @@ fn keep_apart(
   light: [Well],
   on_light: Size,
 ) -> (List<Well>, List<Well>) {
+  proved require are_in_order(dark) and are_in_order(light) and dark.size + light.size <= well_count
+  proved require every one in dark {
+    every other in light { one != other }
+  }
+
+  proved require can_spare(dark.size, on_dark, light.size, on_light)
+  claim never panics
+  claim is_permutation(result.0, dark) and is_permutation(result.1, light)
+  claim starts_are_apart(result.0, on_dark, result.1, on_light)
+
   from_the_right = dark.reversed()
   if from_the_right[..on_dark].all(well => not touches(well, light[..on_light])) {
     (from_the_right, light)
   } else if dark[on_dark - 1] < light[on_light - 1] {
+    proof first_wells_touch_few(dark[..on_dark], light, on_light)
     (dark, clear_ones_first(light, dark[..on_dark]))
   } else {
+    proof first_wells_touch_few(light[..on_light], dark, on_dark)
     (clear_ones_first(dark, light[..on_light]), light)
   }
 }
 
 fn clear_ones_first(wells: [Well], taken: [Well]) -> List<Well> {
+  proved require wells.size <= well_count
+  claim never panics
+  claim is_permutation(result, wells)
+  claim every at in 0..wells.size - wells.count(well => touches(well, taken)) {
+    not touches(result[at], taken)
+  }
+
   wells.filter(well => not touches(well, taken)) + wells.filter(well => touches(well, taken))
 }
 

@@ -8,6 +8,13 @@ pub const well_count = row_count * column_count
 // and A2 is 8.
 pub type Well = Int where 0 <= it < well_count
 
+// Whether these are in the plate map's order, with none twice.
+pub spec fn are_in_order(wells: [Well]) -> Bool {
+  every last in 0..wells.size {
+    every first in 0..last { wells[first] < wells[last] }
+  }
+}
+
 // Rows and columns count from 0.
 pub fn row_of(well: Well) -> Int { well % row_count }
 pub fn column_of(well: Well) -> Int { well / row_count }

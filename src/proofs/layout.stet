@@ -56,6 +56,8 @@ spec fn without_group(samples: [Sample], left_out: Text) -> [Sample] {
 
 proof fn plates_hold_at_most(plates: [Plate], protocol: Protocol) {
   require every plate in plates { plate.follows(protocol) }
+  require protocol.is_built_in()
+    or every plate in plates { capacity_of(protocol).holds(plate.samples()) }
 
   spec capacity = capacity_of(protocol)
 
