@@ -242,8 +242,15 @@ fn reading_of(name: Str) -> Text {
 }
 
 fn visible(text: Str) -> Text {
+  claim if every c in text.chars { not unicode.is_default_ignorable(c) } { result == text }
+
   var kept = Text("")
   for c in text.chars {
+    invariant if every each in text.chars { not unicode.is_default_ignorable(each) } {
+      kept.bytes + _rest.bytes == text.bytes
+        and every each in _rest.chars { not unicode.is_default_ignorable(each) }
+    }
+
     if not unicode.is_default_ignorable(c) { kept.push_char(c) }
   }
 
