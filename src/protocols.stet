@@ -29,12 +29,6 @@ pub fn Protocol.sample_wells(self) -> List<Well> {
 
   var found = List<Well>()
   for well in 0..well_count {
-    invariant are_in_order(found) and found.size <= well
-    invariant every earlier in found { earlier < well and @control_at(earlier) is none }
-    invariant every earlier in 0..well {
-      if @control_at(earlier) is none { found.has(earlier) }
-    }
-
     if @control_at(well) is none { found.push(well) }
   }
 

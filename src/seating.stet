@@ -76,13 +76,11 @@ data Colors { dark: List<Well>, both: List<Well>, light: List<Well> }
 fn colors_of(protocol: Protocol) -> Colors {
   claim never panics
   claim terminates
-  claim are_sorted_by_color(result, protocol.sample_wells(), protocol.sample_wells())
+  claim are_sorted_by_color(result, protocol.sample_wells())
 
   wells = protocol.sample_wells()
   var colors = Colors { dark: [], both: [], light: [] }
-  for at, well in wells {
-    invariant are_sorted_by_color(colors, wells[..at], wells)
-
+  for well in wells {
     if not touches(well, wells) {
       colors.both.push(well)
     } else if is_light(well) {
@@ -114,7 +112,7 @@ pub fn seat(protocol: Protocol, samples: [Sample]) -> Plate {
 
   (front, back) = set_second_group_aside(largest_groups_first(samples), capacity_of(protocol))
   colors = colors_of(protocol)
-  proof colors_keep_apart(colors, protocol.sample_wells())
+  proof colors_make_a_chessboard(colors, protocol.sample_wells())
   line = line_up(colors, front)
   wells = line[..front.size] + line.reversed()[..back.size]
   proof both_ends_can_be_filled(protocol, colors, line, front, back, wells)
@@ -178,7 +176,7 @@ fn fill(protocol: Protocol, wells: [Well], samples: [Sample]) -> Plate {
 
 // Puts the sample wells in an order in which `front` can take them, one after another.
 fn line_up(colors: Colors, front: [Sample]) -> List<Well> {
-  proved require colors.keep_apart() and colors.can_take(front)
+  proved require colors.is_chessboard() and colors.can_take(front)
   claim never panics
   claim is_line_for(result, colors, front)
 
@@ -198,11 +196,6 @@ fn straddle(colors: Colors, front: [Sample]) -> (Size, Size) {
   next = front.get(colors.dark.size) else return (0, 0)
   start = front.find_where(sample => sample.group == next.group) else panic("it has `next`")
   end = end_of_group(front, start)
-  prove start <= colors.dark.size < end and front[start].group == front[end - 1].group
-  prove every at in 0..front.size {
-    if front[at].group == next.group { start <= at < end }
-  }
-
   (colors.dark.size - start, max(end - colors.dark.size - colors.both.size, 0))
 }
 

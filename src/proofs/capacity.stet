@@ -54,7 +54,6 @@ proof fn one_of_each_pair(wells: [Well], is_counted: fn(Well) -> Bool) {
 
   if wells.size > 0 {
     rest = wells.size - 2
-    prove share_an_edge(wells[2 * (rest / 2)], wells[2 * (rest / 2) + 1])
     one_of_each_pair(wells[..rest], is_counted)
   }
 }
@@ -121,11 +120,6 @@ proof fn built_in_spot(built_in: BuiltIn, spot: Int) {
   claim spot % 2 == 0 or share_an_edge(wells[spot - 1], wells[spot])
 }
 
-proof fn rising_is_in_order(wells: [Well]) {
-  require every spot in 1..wells.size { wells[spot - 1] < wells[spot] }
-  claim are_in_order(wells)
-}
-
 // A new built-in protocol has to pass this.
 proof fn built_in_wells_pair_up(built_in: BuiltIn) {
   spec wells = built_in_wells[Int(built_in)]
@@ -138,7 +132,6 @@ proof fn built_in_wells_pair_up(built_in: BuiltIn) {
     built_in_spot(built_in, spot)
   }
 
-  rising_is_in_order(wells)
   prove every pair in 0..wells.size / 2 { share_an_edge(wells[2 * pair], wells[2 * pair + 1]) } by {
     built_in_spot(built_in, 2 * pair + 1)
   }

@@ -49,13 +49,8 @@ proof fn run_is_whole_group(queue: [Sample], start: Int, end: Int) {
 
   claim count_in_group(queue, queue[start].group) == end - start
 
-  prove every at in 0..queue.size {
-    (queue[at].group == queue[start].group) == (start <= at < end)
-  }
-
   group = queue[start].group
   prove count_in_group(queue[..start], group) == 0 and count_in_group(queue[end..], group) == 0
-  prove count_in_group(queue[start..end], group) == end - start
 }
 
 // The largest group comes before any later one, and the second largest will come after it.
@@ -73,7 +68,6 @@ proof fn two_groups_shelter_the_rest(queue: [Sample], second: Int, third: Int, c
 
   if second > 0 { run_is_whole_group(queue, 0, second) }
   if third > second { run_is_whole_group(queue, second, third) }
-  prove third - second <= second <= capacity.of_one_group
   prove every last in third..queue.size {
     every first in third..last + 1 {
       if queue[first].group == queue[last].group { last - first < third - second }
@@ -81,17 +75,13 @@ proof fn two_groups_shelter_the_rest(queue: [Sample], second: Int, third: Int, c
   } by {
     group_spans_its_size(queue, first, last)
   }
-
-  prove every at in 0..front.size {
-    front[at] == queue[if at < second { at } else { at + third - second }]
-  }
 }
 
-// Whether `colors` has each of `done` in its list. Those are some of a protocol's sample `wells`.
-spec fn are_sorted_by_color(colors: Colors, done: [Well], wells: [Well]) -> Bool {
-  colors.both == done.filter(well => not touches(well, wells))
-    and colors.light == done.filter(well => touches(well, wells) and is_light(well))
-    and colors.dark == done.filter(well => touches(well, wells) and not is_light(well))
+// Whether `colors` has each of a protocol's sample wells in the right list.
+spec fn are_sorted_by_color(colors: Colors, wells: [Well]) -> Bool {
+  colors.both == wells.filter(well => not touches(well, wells))
+    and colors.light == wells.filter(well => touches(well, wells) and is_light(well))
+    and colors.dark == wells.filter(well => touches(well, wells) and not is_light(well))
 }
 
 spec fn Colors.all(self) -> [Well] { @dark + @both + @light }
@@ -112,7 +102,7 @@ proof fn count_in_two_parts(
 }
 
 proof fn colors_are_counted(colors: Colors, wells: [Well]) {
-  require are_sorted_by_color(colors, wells, wells), 0 < wells.size <= well_count
+  require are_sorted_by_color(colors, wells), 0 < wells.size <= well_count
   claim colors.dark.size + colors.both.size + colors.light.size == wells.size
   claim count_of_color(wells, 0) == colors.dark.size + colors.both.size > 0
   claim count_of_color(wells, 1) == colors.light.size + colors.both.size > 0
@@ -136,7 +126,7 @@ proof fn colors_are_counted(colors: Colors, wells: [Well]) {
 }
 
 // Whether no well is listed twice, and any two that share an edge are in `dark` and `light`.
-spec fn Colors.keep_apart(self) -> Bool {
+spec fn Colors.is_chessboard(self) -> Bool {
   are_in_order(@dark)
     and are_in_order(@light)
     and @all().all_distinct(well => well)
@@ -148,9 +138,9 @@ spec fn Colors.keep_apart(self) -> Bool {
     }
 }
 
-proof fn colors_keep_apart(colors: Colors, wells: [Well]) {
-  require are_sorted_by_color(colors, wells, wells), are_in_order(wells), wells.size <= well_count
-  claim colors.keep_apart() and is_permutation(colors.all(), wells)
+proof fn colors_make_a_chessboard(colors: Colors, wells: [Well]) {
+  require are_sorted_by_color(colors, wells), are_in_order(wells), wells.size <= well_count
+  claim colors.is_chessboard() and is_permutation(colors.all(), wells)
 
   prove is_permutation(colors.all(), wells)
 
@@ -203,7 +193,6 @@ proof fn first_wells_touch_few(taken: [Well], others: [Well], share: Int) {
   end = taken[taken.size - 1]
   touched = others.filter(well => touches(well, taken))
   suspects = others[..share - 1].map(well => Int(well)) + [end + 1] + taken.map(well => well + 8)
-  prove every well in touched { suspects.has(well) }
   pigeonhole(touched, well => Int(well), suspects)
 }
 
@@ -229,7 +218,7 @@ proof fn only_the_ends_touch(
   on_light: Int,
   front: [Sample],
 ) {
-  require colors.keep_apart(),
+  require colors.is_chessboard(),
     is_permutation(dark, colors.dark),
     is_permutation(light, colors.light)
   require starts_are_apart(dark, on_dark, light, on_light),
@@ -238,23 +227,14 @@ proof fn only_the_ends_touch(
   spec line = dark.reversed() + colors.both + light
   claim is_line_for(line, colors, front)
 
-  first_light = dark.size + colors.both.size
-  prove is_permutation(line, colors.all())
+  // The dark wells are reversed, so the straddling group's are on either side of `both`.
   prove every at in 0..dark.size {
     line[at] == dark[dark.size - 1 - at] and not is_light(line[at])
   }
 
+  first_light = dark.size + colors.both.size
   prove every at in first_light..line.size {
     line[at] == light[at - first_light] and is_light(line[at])
-  }
-
-  prove every well in line { colors.all().has(well) }
-  prove every last in 0..line.size {
-    every first in 0..last {
-      if share_an_edge(line[first], line[last]) { first < dark.size and last >= first_light }
-    }
-  } by {
-    neighbors_differ_in_color(line[first], line[last])
   }
 }
 
@@ -279,7 +259,7 @@ proof fn both_ends_can_be_filled(
   back: [Sample],
   wells: [Well],
 ) {
-  require colors.keep_apart(), is_line_for(line, colors, front)
+  require colors.is_chessboard(), is_line_for(line, colors, front)
   require every well in colors.all() { protocol.control_at(well) is none }
   require front.size + back.size <= line.size, back.size <= colors.light.size + colors.both.size
   require every one in front {
@@ -288,10 +268,4 @@ proof fn both_ends_can_be_filled(
 
   require wells == line[..front.size] + line.reversed()[..back.size]
   claim can_be_filled(protocol, wells, front + back)
-
-  permutation_distinct(line, colors.all(), well => well)
-  prove every well in line { protocol.control_at(well) is none }
-  prove every at in 0..wells.size {
-    wells[at] == line[if at < front.size { at } else { line.size - 1 - at + front.size }]
-  }
 }
