@@ -1,5 +1,4 @@
 // One plate. This is the only module that can put a sample in a well.
-import arrays
 import server/store
 import ./manifest { Sample }
 import ./protocols { Control, Protocol }
@@ -36,11 +35,12 @@ pub fn Plate.follows(self, protocol: Protocol) -> Bool {
 
 // The protocol that has this plate's controls. Returns none if every well has one.
 pub fn Plate.protocol(self) -> Protocol? {
-  Protocol.with_controls(arrays.map(@wells, content => if content is :control(control) {
-    some(copy control)
-  } else {
-    none
-  }))
+  var controls: [Control?; well_count] = [none; well_count]
+  for well, content in @wells {
+    if content is :control(control) { controls[well] = control }
+  }
+
+  Protocol.with_controls(controls)
 }
 
 // The number of wells that hold this sample.
