@@ -54,20 +54,21 @@ pub proof fn capacity_is_the_most(plate: Plate, protocol: Protocol) {
 
   count_in_sample_wells(plate, protocol, _ => true)
   if protocol.is_built_in() {
-    prove every built_in: BuiltIn {
-      if every well in 0..well_count { protocol.control_at(well) == built_in.control_at(well) } {
-        pair_up(protocol.sample_wells())
-      }
-    } by {
-      built_in_pairs_up(protocol, built_in)
-    }
-
+    built_ins_pair_up(protocol)
     prove every group: Text {
       count_in_group(plate.samples(), group) <= capacity_of(protocol).of_one_group
     } by {
       group_has_half_at_most(plate, protocol, group)
     }
   }
+}
+
+pub proof fn built_in_limit_is_half(protocol: Protocol) {
+  require protocol.is_built_in()
+  claim capacity_of(protocol).samples == 2 * capacity_of(protocol).of_one_group
+
+  built_ins_pair_up(protocol)
+  limit_is_half(protocol)
 }
 
 // Each of a protocol's sample wells is in one of these lists, which are in the plate map's order.

@@ -137,7 +137,7 @@ proof fn built_in_wells_pair_up(built_in: BuiltIn) {
   }
 }
 
-proof fn built_in_pairs_up(protocol: Protocol, built_in: BuiltIn) {
+proof fn same_controls_pair_up(protocol: Protocol, built_in: BuiltIn) {
   require every well in 0..well_count { protocol.control_at(well) == built_in.control_at(well) }
   claim pair_up(protocol.sample_wells())
 
@@ -148,4 +148,17 @@ proof fn built_in_pairs_up(protocol: Protocol, built_in: BuiltIn) {
   }
 
   same_members_sorted(protocol.sample_wells(), wells, (a, b) => a < b)
+}
+
+proof fn built_ins_pair_up(protocol: Protocol) {
+  require protocol.is_built_in()
+  claim pair_up(protocol.sample_wells())
+
+  prove every built_in: BuiltIn {
+    if every well in 0..well_count { protocol.control_at(well) == built_in.control_at(well) } {
+      pair_up(protocol.sample_wells())
+    }
+  } by {
+    same_controls_pair_up(protocol, built_in)
+  }
 }
