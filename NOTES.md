@@ -26,13 +26,14 @@ None.
   `_`, and case counts. So `ELISA` can't be saved or deleted, but it doesn't find `elisa` either.
 - My protocols are listed in ASCII order, so capitals come first.
 - A refused protocol changes nothing. If it has several faults, any one of them may be reported.
+- A protocol's list can't be `null`. A standard may be written as `1.0`, but not as `"1"`.
 - A technician can keep 100 protocols. One more gets 409, as a run over its quota does.
 - A refused upload saves nothing. If it has several faults, any one of them may be reported. A
   browser's file input that was left empty is no file, so it isn't refused.
 - Sending the same manifest, protocol and `max_plates` to the same name again gets 200 and the saved
   run, unless this version refuses that manifest. The same protocol means the same name, wells,
   standards and labels. Any other valid upload under that name gets 409, until the run is deleted.
-- The same samples, sample wells and `max_plates` always get the same layout from one version of the
+- The same samples, protocol and `max_plates` always get the same layout from one version of the
   service. A saved run keeps its layout, controls and reasons included, even if a protocol or the
   service is changed later, or its manifest would now be refused.
 - A manifest may be separated by commas, semicolons, tabs or bars. The heading `Sample ID` is

@@ -3,7 +3,7 @@
 An HTTP service that lays out a manifest's samples on 96-well plates. It leaves the blanks and
 standards where the protocol fixes them, never puts two samples of one group side by side, and
 shares each group evenly among the plates and between their rims and their insides. Each run is
-saved with the manifest that it came from.
+saved with the manifest and the protocol that it came from.
 
 ## Running it
 
@@ -14,7 +14,11 @@ It listens on 127.0.0.1:8080 and keeps its data in data/. `HOST`, `PORT` and `DA
 `HOSTS` lists the names that it answers to on a network.
 
 Anyone who can reach the server may sign up, so **keep it on a trusted network.** The quotas are for
-each account, and a full one can hold over 300 MB of memory. A technician's runs are private.
+each account, and a full one can hold over 300 MB of memory. A technician's runs and
+protocols are private.
+
+This version reads the runs that earlier ones saved, but they can't read its data. So back up data/
+before you upgrade.
 
 In another terminal, sign up, upload a manifest, and download the results:
 
@@ -30,13 +34,17 @@ In another terminal, sign up, upload a manifest, and download the results:
 |-|-|
 | `PUT /runs/NAME` | Lays out and saves a run, from a form with `manifest`, `protocol` and, if plates are limited, `max_plates` |
 | `GET /runs/NAME` | Its protocol, its manifest's SHA-256, and its counts of samples, plates and unplaced samples |
-| `GET /runs/NAME/plate-map.csv` | A row for each well: `plate,well,type,sample_id,group,standard`. The type is `sample`, `standard`, `blank` or `empty` |
+| `GET /runs/NAME/plate-map.csv` | A row for each well: `plate,well,type,sample_id,group,standard`. The type is `sample`, `standard`, `blank`, `control` or `empty`. A control's label is in `standard` |
 | `GET /runs/NAME/unplaced.csv` | A row for each sample that didn't fit: `sample_id,group,reason`. The reason is `plates_full` or `group_too_large` |
 | `GET /runs/NAME/manifest.csv` | The manifest, exactly as it was uploaded |
+| `GET /runs/NAME/protocol` | The description of its protocol, as that was when the run was laid out |
 | `DELETE /runs/NAME` | Deletes the run and its manifest |
 | `GET /runs` | Your runs, by name. For the next page, pass the reply's `next` as `?from=` |
-| `GET /protocols` | Each protocol's control wells |
-| `POST /join`, `/login`, `/logout`, `DELETE /me` | Accounts. Deleting one deletes its runs |
+| `GET /protocols` | Describes the built-in protocols, and then yours by name, if you're signed in |
+| `PUT /protocols/NAME` | Saves a protocol of your own, or replaces it, and describes it |
+| `GET /protocols/NAME` | Describes a built-in protocol, or one of yours |
+| `DELETE /protocols/NAME` | Deletes one of yours. Its runs stay as they are |
+| `POST /join`, `/login`, `/logout`, `DELETE /me` | Accounts. Deleting one deletes its runs and protocols |
 
 An upload takes the file `manifest` and the text fields `protocol` and `max_plates`, once each. A
 blank `max_plates` means no limit. Any other field or file, and any query parameter, gets 400
@@ -56,7 +64,9 @@ one group, as `WT` and `wt` may be. Rename groups that really differ, such as `A
 The robot reads the plate map as it is, so its cells are exact. To open it in a spreadsheet, **import
 it as text.** Otherwise an id such as `=1+1` runs as a formula, and `007` becomes 7.
 
-The lab's four protocols are built in:
+## Protocols
+
+The lab's four protocols are built in, in src/protocols.stet:
 
 | Protocol | Standards | Blanks | Samples on a plate |
 |-|-|-|-|
@@ -65,35 +75,59 @@ The lab's four protocols are built in:
 | `bca` | 7 in triplicate, A1 to G3 | H1 to H3 | 72 |
 | `viability` | 6, B2 to G2 | The whole rim | 54 |
 
-One group can have at most half of a plate's sample wells. The protocols are in src/protocols.stet.
+You can keep 100 of your own, and name them in an upload's `protocol`:
+
+    curl -X PUT 127.0.0.1:8080/protocols/my-kit -H "Authorization: Bearer $TOKEN" --json '{
+      "blanks": ["H1"],
+      "standards": [{"well": "A1", "standard": 1}],
+      "controls": [{"well": "H12", "label": "NTC"}],
+      "unused": ["A12"]}'
+
+Any list may be left out. Every other well is a sample well, and there has to be one. Wells are
+written exactly as in the plate map, and listed once. A standard is a whole number from 1 to 96, and
+a name or a label is 1 to 64 letters, digits, `-` or `_`. An unused well is always `empty`. A fault
+gets 400, and a built-in's name, whatever its capitals, gets 409 `built_in`.
+
+A description has the `name`, `samples_per_plate`, `max_of_one_group` and the four lists. To work out
+`max_of_one_group`, color the plate like a chessboard, and count the sample wells of each color. One
+that shares no edge with another sample well counts as both. The limit is the smaller count, which is
+half of the sample wells on a built-in protocol. **No plate has more of one group than that, even
+where more could be squeezed in.**
 
 An unplaced sample's reason is `plates_full` if every sample well is taken, or `group_too_large` if
-its group already has half of them. If both are true, it may be either.
+its group already has `max_of_one_group` on every plate. If both are true, it may be either.
 
 ## What's proved, and what's tested
 
 **Proved** of every run that's saved, by any route:
-- Each plate has the run's own protocol's controls in their wells, and no sample there.
-- Two samples of one group are never in wells that share an edge. A well's type can't hold two.
+- Every sample is in a sample well of the run's own copy of its protocol.
+- Two samples of one group are never in wells that share an edge, and no well has two samples.
 - It has no more plates than its `max_plates`.
 - Its placed and unplaced samples add up to its count, and no id is there twice.
-- No route edits it, and none reads, adds or deletes another technician's. That trusts the library's
-  sign-in and store.
+- No route edits it or its copy of the protocol, and none reads, adds or deletes another
+  technician's. That trusts the library's sign-in and store.
+
+**Proved** of every protocol, whatever its shape:
+- It has a sample well, and its two limits are the counts that are described above.
+- Any samples within those limits are seated on one plate, in sample wells alone, with no two of a
+  group sharing an edge.
+- No route reads, saves or deletes another technician's. That trusts the same libraries.
 
 **Proved** of the layout that's made from a manifest:
 - The samples that were read have different ids, and each is in exactly one well or once on the
   unplaced list, and never both. No other sample is in the layout.
 - No two of its groups have names that differ only in case, or in how an accent was typed. That
-  trusts the library's `unicode.name_key`.
-- No layout that keeps the controls, the spacing and `max_plates` places more samples, or as many on
-  fewer plates.
+  trusts the library's `unicode.name_key`, and is only tested for names with invisible characters.
+- No layout that keeps the controls, the spacing, `max_of_one_group` and `max_plates` places more
+  samples, or as many on fewer plates. On a built-in protocol, nor does one that ignores
+  `max_of_one_group`.
 - A sample is left out only if the run has all the plates that it may, and its reason is true.
-- No plate is given more than it can hold, and a well is found for every sample that it's given.
+- No plate has more of one group than `max_of_one_group`.
 
 **Proved** of the two CSV files that are written from a layout, trusting the `csv` library's claims:
 - They're valid CSV, whatever is in the ids and groups.
 - After its header, the plate map has one row for each well, in order, with that well's plate, name
-  and exact contents.
+  and exact contents. Every plate has all of the protocol's controls in their wells, and no others.
 - After its header, the unplaced list has one row for each unplaced sample, with its id, group and
   reason. Those are exact once the `'` marks that guard against formulas are taken off.
 
@@ -111,10 +145,16 @@ nothing of runs that an earlier version saved.
   They use ids and groups with commas, quotes, formulas and accents, and generated ones.
 - That every field, file and query parameter of an upload is used or refused.
 - The downloads' headers, and that the unplaced list's cells can't run as formulas.
-- That the protocols' controls are where the table above says.
+- That the built-in protocols' controls are where the table above says, and that their layouts are
+  the same as before a technician could save one.
+- Reading and describing a protocol: that it has the wells, standards and labels that were sent, and
+  which ones are refused.
+- That a run keeps the version of the protocol that its upload read, even if that's replaced or
+  deleted meanwhile, and that a run from an earlier version keeps its downloads.
 - That groups are shared evenly among the plates. Spreading them within a plate and evening out the
   rim is a best effort, which gets within one sample of each group's share on the designs tested.
-- That no reply tells one technician anything about another's runs.
+- That no reply tells one technician anything about another's runs or protocols, and that
+  deleting an account deletes them.
 - That a run and its manifest survive crashes and disk faults, and an upload can be sent again.
 
 **Checked at run time:** the quotas.
