@@ -1,7 +1,9 @@
 # Notes
 
 ## Open questions
-None.
+- **What if a blocked channel is over a blank, a standard or a control?** Leaving that well empty
+  would break rule 1, and filling it would break rule 13. So for now such a `skip_wells` gets 400,
+  and the technician has to save a protocol that has the control elsewhere. May a run go without it?
 
 ## Rules that must always hold
 1. The blanks, standards and controls are where my protocol puts them, and no sample is ever in
@@ -9,8 +11,8 @@ None.
 2. No well holds more than one sample.
 3. Two samples of one group are never in wells that share an edge.
 4. Every sample in my manifest is placed exactly once or listed as unplaced, and never both.
-5. No plate has more of one group than `max_of_one_group`. Within that limit, no sample is left out
-   if my plates could have held one more, and no plate is wasted.
+5. No plate has more of one group than its run's `max_of_one_group`. Within that limit, no sample is
+   left out if my plates could have held one more, and no plate is wasted. A skipped well isn't room.
 6. A saved run never changes, and I can get back the very manifest that it was made from.
 7. Nobody else can see or change my runs, or see, use or change my protocols.
 8. The reason that I'm given for an unplaced sample is true of my plates.
@@ -20,6 +22,8 @@ None.
     whatever I do to the protocol during or after the upload.
 12. On any shape, samples within `samples_per_plate` and `max_of_one_group` fit on one plate, in
     sample wells alone, with no two of a group sharing an edge.
+13. Nothing is put in a well that I skip, on any plate of the run.
+14. Skipping wells affects that run alone, and never a protocol or another run.
 
 ## Other rules
 - A run's name, a protocol's name and a control's label are 1 to 64 ASCII letters, digits, `-` or
@@ -30,12 +34,15 @@ None.
 - A technician can keep 100 protocols. One more gets 409, as a run over its quota does.
 - A refused upload saves nothing. If it has several faults, any one of them may be reported. A
   browser's file input that was left empty is no file, so it isn't refused.
-- Sending the same manifest, protocol and `max_plates` to the same name again gets 200 and the saved
-  run, unless this version refuses that manifest. The same protocol means the same name, wells,
-  standards and labels. Any other valid upload under that name gets 409, until the run is deleted.
-- The same samples, protocol and `max_plates` always get the same layout from one version of the
-  service. A saved run keeps its layout, controls and reasons included, even if a protocol or the
-  service is changed later, or its manifest would now be refused.
+- Sending the same manifest, protocol, `max_plates` and skipped wells to the same name again gets 200
+  and the saved run, unless this version refuses that manifest. The same protocol means the same
+  name, wells, standards and labels. The skipped wells may be in any order, and one that was already
+  unused counts too. Any other valid upload under that name gets 409, until the run is deleted.
+- The same samples, protocol, `max_plates` and skipped wells always get the same layout from one
+  version of the service. A saved run keeps its layout, controls and reasons included, even if a
+  protocol or the service is changed later, or its manifest would now be refused.
+- Any kind of space around a skipped well is ignored, such as a tab or a no-break space. A
+  `skip_wells` of spaces alone is blank.
 - A manifest may be separated by commas, semicolons, tabs or bars. The heading `Sample ID` is
   `sample_id`. Spaces around a cell and empty rows are ignored, even above the header. A cell that's
   in quotes can't have spaces outside them, and one that isn't can't have a quote.
