@@ -35,6 +35,40 @@ pub fn Protocol.sample_wells(self) -> List<Well> {
   found
 }
 
+// Whether the protocol puts a blank, a standard or a labelled control in this well.
+pub fn Protocol.fills(self, well: Well) -> Bool {
+  @control_at(well) is some(:blank | :standard(_) | :labelled(_))
+}
+
+// Whether a run could leave these wells empty, and still have every control and a sample well.
+pub fn Protocol.can_skip(self, wells: [Well]) -> Bool {
+  not wells.any(well => @fills(well))
+    and any well in 0..well_count { @control_at(well) is none and not wells.has(well) }
+}
+
+// Returns a copy in which these wells are unused.
+pub fn Protocol.skipping(self, wells: [Well]) -> Protocol {
+  require @can_skip(wells)
+  claim every well in 0..well_count {
+    if wells.has(well) {
+      result.control_at(well) is some(:unused)
+    } else {
+      result.control_at(well) == @control_at(well)
+    }
+  }
+
+  // No control is lost or moved.
+  claim every well in 0..well_count {
+    if @control_at(well) is not none { result.control_at(well) == @control_at(well) }
+  }
+
+  claim if wells.is_empty() { result == self }
+
+  var controls = @controls
+  for well in wells { controls[well] = :unused }
+  Protocol { controls }
+}
+
 pub type BuiltIn = elisa | qpcr | bca | viability
 
 pub fn BuiltIn.protocol(self) -> Protocol {
