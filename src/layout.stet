@@ -11,6 +11,7 @@ import ./plate { Plate, count_in_wells }
 import ./protocols { Protocol }
 import ./seating { Capacity, capacity_is_the_most, capacity_of, seat }
 import ./spreading { Spreader }
+import ./wells { Well }
 
 pub data Unplaced { sample: Sample, reason: Reason }
 
@@ -43,6 +44,21 @@ pub spec fn Layout.samples(self) -> [Sample] { @placed() + @unplaced.map(entry =
 
 pub fn Layout.follows(self, protocol: Protocol) -> Bool {
   @plates.all(plate => plate.follows(protocol))
+}
+
+// Whether no plate has a sample or a control in any of these wells.
+pub fn Layout.leaves_empty(self, wells: [Well], protocol: Protocol) -> Bool {
+  // This is what the plate map is written from.
+  claim if result {
+    every plate in @plates {
+      every well in wells {
+        plate.content_at(well, protocol) is :empty | :control(:unused)
+      }
+    }
+  }
+
+  not wells.any(well => protocol.fills(well))
+    and @plates.all(plate => not plate.seats.any(seat => wells.has(seat.well)))
 }
 
 pub fn Layout.is_within(self, max_plates: PlateLimit?) -> Bool {

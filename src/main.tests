@@ -128,12 +128,23 @@ fn upload_and_check(
   max_plates: Int?,
 ) -> robot.Counts {
   run = upload(client, name, manifest, protocol, max_plates.map(limit => "{limit}") else "")
-  expected = if built_in_names.has(protocol) {
-    robot.built_in_rules(protocol)
-  } else {
-    robot.described_rules(json.decode<Description>(client.get("/protocols/{protocol}").body))
-  }
+  check_run(client, run, samples, rules_of(client, protocol), max_plates)
+}
 
+fn rules_of(client: TestClient, protocol: Str) -> robot.Rules {
+  if built_in_names.has(protocol) { return robot.built_in_rules(protocol) }
+  robot.described_rules(json.decode<Description>(client.get("/protocols/{protocol}").body))
+}
+
+// Checks an upload's reply and its run's downloads.
+fn check_run(
+  client: TestClient,
+  run: Reply,
+  samples: [Sample],
+  expected: robot.Rules,
+  max_plates: Int?,
+) -> robot.Counts {
+  name = run.text_at("name")
   counts = robot.check_downloads(
     client.get("/runs/{name}/plate-map.csv").body,
     client.get("/runs/{name}/unplaced.csv").body,
@@ -142,6 +153,7 @@ fn upload_and_check(
     max_plates,
   )
   expect run.int_at("samples") == samples.size
+  expect capacity_in(run) == (96 - expected.fixed.size, expected.of_one_group)
   expect run.int_at("plates") == counts.plates and run.int_at("unplaced") == counts.unplaced
   counts
 }
@@ -879,6 +891,144 @@ test "a run follows one version of a protocol that's replaced or deleted during 
       none,
     )
     expect counts.plates == if shown == first { 2 } else { 5 }
+  })
+}
+
+fn upload_skipping(
+  client: TestClient,
+  name: Str,
+  manifest: Str,
+  skip_wells: Str,
+  protocol: Str = "elisa",
+  max_plates: Int? = none,
+) -> Reply {
+  send_form(client, name, [
+    :file("manifest", "samples.csv", "text/csv", manifest),
+    :field("protocol", protocol),
+    :field("skip_wells", skip_wells),
+    :field("max_plates", max_plates.map(limit => "{limit}") else ""),
+  ])
+}
+
+// Uploads groups of these sizes, and checks the rules on the downloads. Returns the reply.
+fn skip_and_check(
+  client: TestClient,
+  name: Str,
+  sizes: [Int],
+  skip_wells: Str,
+  protocol: Str = "elisa",
+  max_plates: Int? = none,
+) -> Reply {
+  samples = samples_in_groups(sizes)
+  run = upload_skipping(client, name, manifest_of(samples), skip_wells, protocol, max_plates)
+  expect run.status() == 201
+
+  skipped = skip_wells.split(',').map(well => Text(well.trim()))
+  expected = rules_of(client, protocol).skipping(skipped, run.int_at("max_of_one_group"))
+  _ = check_run(client, run, samples, expected, max_plates)
+  run
+}
+
+test "skipped wells are empty, and are shown wherever their run is" {
+  with_server(() => {
+    ann = sign_up("ann")
+    run = skip_and_check(ann, "mon", [26, 26, 26], "D7, C5")
+    expect run.int_at("plates") == 1 and run.int_at("unplaced") == 0
+    expect run.json_at("skip_wells") == `["C5","D7"]` and capacity_in(run) == (78, 39)
+    expect ann.get("/runs/mon").body == run.body and ann.get("/runs").json_at("runs.0") == run.body
+
+    lines = map_rows(ann, "mon").map(row => row.join(","))
+    expect lines.has("1,C5,empty,,,") and lines.has("1,D7,empty,,,")
+  })
+}
+
+test "a skipped well isn't room, for a plate or for a group" {
+  with_server(() => {
+    ann = sign_up("ann")
+    expect capacity_in(skip_and_check(ann, "two", [20, 20, 20, 20], "C5")) == (79, 39)
+    expect plate_sizes(ann, "two") == [40, 40]
+    _ = skip_and_check(ann, "one", [20, 20, 20, 20], "C5", max_plates: 1)
+    expect left_out(ann, "one") == ["g3-19 plates_full"]
+
+    expect capacity_in(skip_and_check(ann, "halves", [39, 39], "C5,E5", max_plates: 1)) == (78, 38)
+    expect left_out(ann, "halves") == ["g0-38 group_too_large", "g1-38 group_too_large"]
+  })
+}
+
+test "a run is only sent again with the same skipped wells, and nothing else skips them" {
+  with_server(() => {
+    (ann, manifest) = (sign_up("ann"), manifest_of(samples_in_groups([26, 26, 26])))
+    first = upload_skipping(ann, "monday", manifest, "D7, C5")
+    files = files_of(ann, :monday)
+    for _ in 0..2 {
+      again = upload_skipping(ann, "monday", manifest, "C5,D7")
+      expect again.status() == 200 and again.body == first.body
+      others =
+        ["C5", "C5,D8", "C5,D7,E9"].map(wells => upload_skipping(ann, "monday", manifest, wells))
+      for reply in others + [upload(ann, "monday", manifest)] {
+        expect reply.status() == 409 and reply.text_at("error") == "name_taken"
+      }
+
+      kill()
+      start([])
+      expect files_of(ann, :monday) == files
+    }
+
+    for shown in [ann.get("/runs/monday/protocol"), ann.get("/protocols/elisa")] {
+      expect capacity_in(shown) == (80, 40) and shown.json_at("unused") == "[]"
+    }
+
+    expect upload_groups(ann, "friday", [20, 20, 20, 20], "elisa").plates == 1
+  })
+}
+
+fn tiny() -> Text { with_unused((letter, column) => letter > 'B' or column > 2) }
+
+test "an unused well may be skipped, but a sample well has to remain" {
+  with_server(() => {
+    ann = sign_up("ann")
+    saved = ann.put("/protocols/tiny", tiny()).body
+    run = skip_and_check(ann, "a", [2, 2], "H12,A1", "tiny")
+    expect run.json_at("skip_wells") == `["A1","H12"]` and capacity_in(run) == (3, 1)
+    placed = map_rows(ann, "a").filter(row => row[2] == "sample").map(row => "{row[0]} {row[4]}")
+    expect placed.sorted() == ["1 g0", "1 g1", "2 g0", "2 g1"]
+
+    // The layout would be the same without H12, but the list isn't.
+    manifest = manifest_of(samples_in_groups([2, 2]))
+    expect upload_skipping(ann, "a", manifest, "A1", "tiny").status() == 409
+    expect skip_refusal(ann, "A1,B1,A2,B2", "tiny") == "leaves no sample well"
+    expect ann.get("/protocols/tiny").body == saved and ann.get("/runs/a/protocol").body == saved
+  })
+}
+
+// Checks that a list is refused, and leaves no run. Returns the fault.
+fn skip_refusal(client: TestClient, skip_wells: Str, protocol: Str = "elisa") -> Text {
+  reply = upload_skipping(client, "bad", one_donor, skip_wells, protocol)
+  expect reply.text_at("field") == "skip_wells"
+  refusal(client, "bad", reply, "bad_request").trim_prefix("skip_wells: ")
+}
+
+test "a bad list of wells is refused with its fault, and nothing is saved" {
+  with_server(() => {
+    ann = sign_up("ann")
+    for name in ["I1", "c5", "C05", "C5 D7", `"{message}\`, "C".repeat(10_000)] {
+      expect skip_refusal(ann, name) == "\"{name}\" isn't a well from A1 to H12"
+    }
+
+    expect skip_refusal(ann, "C5,C5") == `"C5" is listed twice`
+    for list in ["C5,,D7", "C5,"] { expect skip_refusal(ann, list) == "has an empty item" }
+    expect count_files_containing("donor 9") == 0
+  })
+}
+
+test "a run can't skip a standard, a blank or a labelled control" {
+  with_server(() => {
+    ann = sign_up("ann")
+    expect ann.put("/protocols/pcr", pcr).status() == 201
+    for (protocol, well) in [("elisa", "A1"), ("elisa", "H2"), ("pcr", "H12")] {
+      expect skip_refusal(ann, "C5,{well}", protocol)
+        == "\"{well}\" holds one of the protocol's blanks, standards or controls"
+    }
   })
 }
 

@@ -94,6 +94,17 @@ pub fn described_rules(protocol: Description) -> Rules {
   Rules { fixed, of_one_group: protocol.max_of_one_group }
 }
 
+// The rules for a run that skips these wells, and so has this limit for one group.
+pub fn Rules.skipping(self, wells: [Text], of_one_group: Int) -> Rules {
+  var fixed = @fixed
+  for well in wells {
+    expect (fixed.get(well) else ("empty", "")) == ("empty", "")
+    fixed[well] = ("empty", "")
+  }
+
+  Rules { fixed, of_one_group }
+}
+
 // What a plate map has, besides its controls. A sample's key is its plate, row letter and column.
 data PlateMap { plate_count: Int, samples: Map<(Int, u8, Int), Sample>, empty_wells: Int }
 

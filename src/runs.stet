@@ -18,7 +18,10 @@ import ./names { check_name }
 import ./plan { Plan }
 import ./protocols { Protocol }
 import ./refusals
+import ./seating { capacity_of }
+import ./skips { read_skip_wells }
 import ./state { database, Run }
+import ./wells { Well, well_name }
 
 const max_upload_bytes = 4 << 20
 
@@ -48,6 +51,9 @@ data RunResponse {
   created_at: Moment,
   manifest_sha256: Text,
   protocol: Text,
+  skip_wells: List<Text>,
+  samples_per_plate: Int,
+  max_of_one_group: Int,
   max_plates: Int?,
   samples: Int,
   plates: Int,
@@ -57,11 +63,15 @@ data RunResponse {
 RunResponse is Json { writes_null = true }
 
 fn describe(name: Str, run: Run) -> RunResponse {
+  capacity = capacity_of(run.protocol.skipping(run.skip_wells))
   RunResponse {
     name,
     created_at: run.created_at,
     manifest_sha256: run.manifest.sha256,
     protocol: run.protocol_name,
+    skip_wells: run.skip_wells.map(well => well_name(well)),
+    samples_per_plate: capacity.samples,
+    max_of_one_group: capacity.of_one_group,
     max_plates: run.max_plates,
     samples: run.sample_count,
     plates: run.layout.plates.size,
@@ -76,9 +86,10 @@ fn create(caller: SignedIn<Text>, request: Request, name: Str, form: multipart.F
   upload = error.check_field("manifest", form.file("manifest"), "is needed, as a file")
   protocol_name = form.fields.get("protocol") else ""
   protocol = chosen_protocol(caller, request, protocol_name)
+  skip_wells = chosen_skip_wells(form, protocol)
   max_plates = chosen_plate_limit(form)
   refuse_other_inputs(request, form)
-  plan = request.compute(() => plan_for(upload.content, protocol, max_plates))
+  plan = request.compute(() => plan_for(upload.content, protocol, skip_wells, max_plates))
 
   var sent: Size = 0
   attachments.create(
@@ -113,6 +124,14 @@ fn chosen_protocol(caller: SignedIn<Text>, request: Request, name: Str) -> Proto
   error.check_field("protocol", protocol, "must be one that GET /protocols lists")
 }
 
+fn chosen_skip_wells(form: multipart.Form, protocol: Protocol) -> List<Well> {
+  typed = form.fields.get("skip_wells") else ""
+  read_skip_wells(typed, protocol) catch problem {
+    refusal = error.bad_request("isn't a list of wells that can be skipped", code: "bad_request")
+    fail refusals.quoting(refusal, "skip_wells", problem.message())
+  }
+}
+
 // A browser sends a blank input as an empty field.
 fn chosen_plate_limit(form: multipart.Form) -> PlateLimit? {
   typed = (form.fields.get("max_plates") else "").trim()
@@ -131,7 +150,7 @@ fn refuse_other_inputs(request: Request, form: multipart.Form) {
   }
 
   for (name, _) in form.fields.all {
-    if name is not "protocol" | "max_plates" {
+    if name is not "protocol" | "skip_wells" | "max_plates" {
       fail bad_input(name, "isn't a text field that an upload takes")
     }
   }
@@ -146,8 +165,8 @@ fn bad_input(name: Str, reason: error.Sentence) -> error.Error {
   error.with_field(error.bad_request(reason), name)
 }
 
-fn plan_for(file: [u8], protocol: Protocol, max_plates: PlateLimit?) -> Plan {
-  Plan(file, protocol, max_plates) catch problem {
+fn plan_for(file: [u8], protocol: Protocol, skip_wells: [Well], max_plates: PlateLimit?) -> Plan {
+  Plan(file, protocol, skip_wells, max_plates) catch problem {
     refusal = error.bad_request(problem.sentence(), code: "bad_manifest")
     fail refusals.quoting(refusal, "manifest", problem.message())
   }
@@ -156,6 +175,7 @@ fn plan_for(file: [u8], protocol: Protocol, max_plates: PlateLimit?) -> Plan {
 // The claims are what the proof of `State.rules` needs to know of a new run.
 fn run_from(plan: Plan, protocol_name: Str, file: attachments.File, now: Moment) -> Run {
   claim result.layout.follows(result.protocol) and result.layout.is_within(result.max_plates)
+  claim result.layout.leaves_empty(result.skip_wells, result.protocol)
   claim result.layout.accounts_for(result.sample_count)
 
   Run {
@@ -163,6 +183,7 @@ fn run_from(plan: Plan, protocol_name: Str, file: attachments.File, now: Moment)
     manifest: file,
     protocol_name,
     protocol: Frozen.of(plan.protocol),
+    skip_wells: plan.skip_wells,
     max_plates: plan.max_plates,
     sample_count: plan.sample_count,
     layout: plan.layout,
@@ -173,6 +194,7 @@ fn is_same_upload(a: Run, b: Run) -> Bool {
   a.manifest.sha256 == b.manifest.sha256
     and a.protocol_name == b.protocol_name
     and a.protocol == b.protocol
+    and a.skip_wells == b.skip_wells
     and a.max_plates == b.max_plates
 }
 

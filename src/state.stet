@@ -8,6 +8,7 @@ import ./access
 import ./allotment { PlateLimit }
 import ./layout { Layout, LayoutV1 }
 import ./protocols { BuiltIn, Protocol }
+import ./wells { Well }
 
 const max_runs_per_technician = 10_000
 const max_samples_per_technician = 1_000_000
@@ -17,7 +18,8 @@ pub data Run {
   created_at: Moment,
   manifest: attachments.File,
   protocol_name: Text,
-  protocol: Frozen<Protocol>,  // The run's own copy, as it was when the run was laid out.
+  protocol: Frozen<Protocol>,   // The run's own copy, as it was when the run was laid out.
+  skip_wells: List<Well> = [],  // In the plate map's order. They aren't marked in `protocol`.
   max_plates: PlateLimit?,
   sample_count: Size,
   layout: Frozen<Layout>,  // Frozen, so that reading a run doesn't copy its plates.
@@ -121,6 +123,11 @@ pub State is saved_state.Stored {
     follows_protocol = all_new_runs(before, after, tx, run => run.layout.follows(run.protocol))
     kept_follows_protocol = tx.keeps_rule("a run has its protocol's controls", follows_protocol)
     proved require kept_follows_protocol
+
+    skips_wells =
+      all_new_runs(before, after, tx, run => run.layout.leaves_empty(run.skip_wells, run.protocol))
+    kept_skips_wells = tx.keeps_rule("a run has nothing in its skipped wells", skips_wells)
+    proved require kept_skips_wells
 
     within_limit = all_new_runs(before, after, tx, run => run.layout.is_within(run.max_plates))
     kept_within_limit = tx.keeps_rule("a run is within its max_plates", within_limit)

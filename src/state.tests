@@ -67,6 +67,15 @@ test "a new run has its own protocol's controls, and keeps to its own limit and 
     == "a run has each of its samples once"
 }
 
+test "a new run has no sample or control in a skipped well, on any plate" {
+  run = run_from("first", samples_in_groups([41]))
+  for well in 0..96 {
+    is_taken = well < 16 or run.layout.plates.any(plate => plate.seats.any(it => it.well == well))
+    expect rule_broken_by(Run { ..run, skip_wells: [well] })
+      == if is_taken { some("a run has nothing in its skipped wells") } else { none }
+  }
+}
+
 test "a new run can't have an id twice, whether in a well or on the unplaced list" {
   twin = Sample { id: "g0-0", group: each("g0", "g1") }
   run = run_from("first", samples_in_groups([40]) + [twin], max_plates: 1)
