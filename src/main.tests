@@ -19,10 +19,10 @@ import server/store
 import server/two_worlds
 import ./descriptions { Description }
 import ./helpers { awkward_labels, elisa, manifest_of, samples_in_groups, unpacked }
-import ./layout { lay_out }
-import ./manifest { Sample }
+import ./layout { Layout, lay_out }
+import ./manifest { Sample, read_samples }
 import ./protocol_routes { ProtocolList }
-import ./protocols { BuiltIn }
+import ./protocols { BuiltIn, Protocol }
 import ./robot
 import ./state { RunV1 }
 
@@ -522,10 +522,91 @@ fn join_as_before(_: http.Anyone<http.NoLimit>, request: http.Request) -> http.R
   members.sign_up_by_name(request, old_database)
 }
 
-fn old_or_new_main() -> u8 {
-  if Env.get("VERSION") != "old" { return main() }
+// A run as it was saved before wells could be skipped.
+data UnskippedRun {
+  created_at: Moment,
+  manifest: attachments.File,
+  protocol_name: Text,
+  protocol: Frozen<Protocol>,
+  max_plates: Int?,
+  sample_count: Size,
+  layout: Frozen<Layout>,
+}
 
-  old_main() catch _ { return 1 }
+UnskippedRun is store.Row {
+  version = 2
+  fn upgrade(take _old: RunV1) -> UnskippedRun { panic("its store starts empty") }
+}
+
+type UnskippedState {
+  runs: store.Table<(Text, Text), private_rows.Private<UnskippedRun>> = store.Table(),
+}
+
+UnskippedState is store.Tables
+
+UnskippedState is saved_state.Stored {
+  keeps_members = true
+  keeps_files = true
+  fn rules(_before: UnskippedState, _after: UnskippedState, edit _tx: saved_state.Tx) {}
+}
+
+const unskipped_database = saved_state.Database<UnskippedState>.new()
+
+fn save_unskipped(caller: http.SignedIn<Text>, name: Str, manifest: http.Body) -> http.Response {
+  samples = read_samples(manifest.bytes) catch _ { panic("the manifest is good") }
+  var sent: Size = 0
+  attachments.create(
+    rules.caller(caller),
+    caller.id,
+    unskipped_database.upload_folder(),
+    manifest.bytes.size,
+    () => streams.next_from(manifest.bytes, edit sent),
+    unskipped_database,
+    (state, tx, file) => {
+      run = UnskippedRun {
+        created_at: tx.now,
+        manifest: file,
+        protocol_name: "elisa",
+        protocol: Frozen.of(elisa),
+        max_plates: none,
+        sample_count: samples.size,
+        layout: Frozen.of(lay_out(samples, elisa, none)),
+      }
+
+      state.runs.insert((tx.user_id, name), private_rows.Private(tx.user_id, run))
+      http.empty(204)
+    },
+  )
+}
+
+fn unskipped_main() {
+  with saved_state.Store = unskipped_database.open() {
+    http.serve(
+      "127.0.0.1",
+      scenarios.port,
+      http.Config {},
+      request => members.identify_caller(request, unskipped_database.members()),
+      http.coded_errors,
+      router => {
+        router.with(members.slow, group => group.write("POST /join", join_unskipped))
+        router.write("PUT /runs/:name", save_unskipped)
+      },
+      store: unskipped_database.upkeep(),
+    )
+  }
+}
+
+fn join_unskipped(_: http.Anyone<http.NoLimit>, request: http.Request) -> http.Response {
+  members.sign_up_by_name(request, unskipped_database)
+}
+
+fn old_or_new_main() -> u8 {
+  match Env.get("VERSION") else "new" {
+    "old" => old_main() catch _ { return 1 }
+    "unskipped" => unskipped_main() catch _ { return 1 }
+    else => return main()
+  }
+
   0
 }
 
@@ -555,6 +636,7 @@ test "a run that an earlier version saved shows its protocol, and can be sent ag
 
     start(["VERSION=new"])
     expect ann.get("/runs/a/protocol").body == ann.get("/protocols").json_at("protocols.0")
+    expect ann.get("/runs/a").json_at("skip_wells") == "[]"
     expect upload(ann, "a", manifest).status() == 200
     expect upload(ann, "a", manifest, "bca").status() == 409
   })
@@ -1028,6 +1110,29 @@ test "a run can't skip a standard, a blank or a labelled control" {
     for (protocol, well) in [("elisa", "A1"), ("elisa", "H2"), ("pcr", "H12")] {
       expect skip_refusal(ann, "C5,{well}", protocol)
         == "\"{well}\" holds one of the protocol's blanks, standards or controls"
+    }
+  })
+}
+
+test "a run that skips nothing is as it was, even if it was saved before wells could be skipped" {
+  scenarios.run(old_or_new_main, settings: ["VERSION=unskipped"], () => {
+    (ann, manifest) = (sign_up("ann"), manifest_of(samples_in_groups([50, 50, 50, 50])))
+    expect ann.put("/runs/saved", manifest, :text).status() == 204
+
+    start(["VERSION=new"])
+    expect upload(ann, "absent", manifest).status() == 201
+    expect upload_skipping(ann, "blank", manifest, "").status() == 201
+    for name in ["saved", "absent", "blank"] {
+      run = ann.get("/runs/{name}")
+      expect run.json_at("skip_wells") == "[]" and capacity_in(run) == (80, 40)
+
+      // The hash is of the file that the old build sent for this manifest.
+      expect codec.hex(sha256.sha256(ann.get("/runs/{name}/plate-map.csv").bytes()))
+        == "82dd8b3f03a4971a912acfb73610aef277d02faf121b1ba5d40f7bc2329bebfa"
+
+      expect upload(ann, name, manifest).status() == 200
+      expect upload_skipping(ann, name, manifest, "").status() == 200
+      expect upload_skipping(ann, name, manifest, "C5").status() == 409
     }
   })
 }
