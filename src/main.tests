@@ -3,6 +3,7 @@ import codec
 import csv
 import json
 import multipart
+import random
 import sha256
 import streams
 import tasks
@@ -25,6 +26,7 @@ import ./protocol_routes { ProtocolList }
 import ./protocols { BuiltIn, Protocol }
 import ./robot
 import ./state { RunV1 }
+import ./wells { well_name }
 
 with scenarios
 
@@ -401,6 +403,7 @@ fn Input.value(self) -> Text {
   match @name {
     "manifest" => two_donors
     "protocol" => "bca"
+    "skip_wells" => "C5"
     "_charset_" => "utf-8"
     else => "7"
   }
@@ -420,12 +423,14 @@ fn send_inputs(client: TestClient, name: Str, inputs: [Input]) -> Reply {
   send_form(client, if query.is_empty() { name } else { "{name}?{query}" }, parts)
 }
 
-// To a good upload, with or without a limit, this adds each name in each way, at either end.
+// To a good upload, with or without an optional field, this adds each name in each way, at either
+// end.
 test "whatever an upload is sent with is either used or refused by name" {
   set_time_limit(120s)
   with_server(() => {
     ann = sign_up("ann")
     limit = Input { name: "max_plates", sent_as: :text }
+    skip = Input { name: "skip_wells", sent_as: :text }
     needed: List<Input> = [
       Input { name: "manifest", sent_as: :file },
       Input { name: "protocol", sent_as: :text },
@@ -434,6 +439,7 @@ test "whatever an upload is sent with is either used or refused by name" {
       "manifest",
       "protocol",
       "max_plates",
+      "skip_wells",
       "Manifest",
       "max_plates ",
       "max_plates[]",
@@ -442,13 +448,15 @@ test "whatever an upload is sent with is either used or refused by name" {
       "\u{e9} \"&=",
     ]
 
-    for good in [needed, needed + [limit]] {
+    for good in [needed, needed + [limit], needed + [skip]] {
       for extra in names.flat_map(name => SentAs.all.map(sent_as => Input { name, sent_as })) {
         for inputs in [[extra] + good, good + [extra]] {
           reply = send_inputs(ann, "a", inputs)
-          if extra == limit and not good.has(limit) {
+          if [limit, skip].has(extra) and not good.has(extra) {
             expect reply.status() == 201 and reply.int_at("samples") == 3
-            expect reply.text_at("protocol") == "bca" and reply.int_at("max_plates") == 7
+            expect reply.text_at("protocol") == "bca"
+            expect reply.json_at("max_plates") == if inputs.has(limit) { "7" } else { "null" }
+            expect reply.json_at("skip_wells") == if inputs.has(skip) { `["C5"]` } else { "[]" }
             expect ann.delete("/runs/a").status() == 204
           } else {
             _ = refusal(ann, "a", reply, "bad_request")
@@ -1111,6 +1119,55 @@ test "a run can't skip a standard, a blank or a labelled control" {
       expect skip_refusal(ann, "C5,{well}", protocol)
         == "\"{well}\" holds one of the protocol's blanks, standards or controls"
     }
+  })
+}
+
+test "uploads of one protocol at the same time each skip just their own wells" {
+  set_time_limit(120s)
+  with_server(() => {
+    (ann, samples) = (sign_up("ann"), samples_in_groups([2, 2]))
+    saved = ann.put("/protocols/tiny", tiny()).body
+    lists: List<List<Text>> = [["A1"], ["B1", "A2"], []]
+    replies = simulate(only: [], () => tasks.map_index(3, at => {
+      upload_skipping(ann, "run-{at}", manifest_of(samples), lists[at].join(","), "tiny", 1)
+    }))
+
+    for at, reply in replies {
+      expected = rules_of(ann, "tiny").skipping(lists[at], [1, 2, 2][at])
+      expect check_run(ann, reply, samples, expected, 1).unplaced == [2, 2, 0][at]
+      expect ann.get("/runs/run-{at}/protocol").body == saved
+    }
+
+    expect ann.get("/protocols/tiny").body == saved
+  })
+}
+
+type GroupSize = Int where 1 <= it <= 30
+type GroupSizes = List<GroupSize> where 1 <= it.size <= 4
+type FewPlates = Int where 1 <= it <= 3
+
+test "skipping any wells gives the run that a protocol without them would" (
+  groups: GroupSizes,
+  built_in: BuiltIn,
+  max_plates: FewPlates?,
+  seed: u64,
+) {
+  set_time_limit(120s)
+  with_server(() => {
+    (ann, sizes) = (sign_up("ann"), groups.map(size => Int(size)))
+    var rng = random.new(seed), wells = built_in.protocol().sample_wells()
+    rng.shuffle(edit wells)
+    skipped = wells[..1 + rng.below(wells.size - 1)].map(well => well_name(well))
+    run = skip_and_check(ann, "skips", sizes, skipped.join(","), built_in.name, max_plates)
+
+    Description { blanks, standards, .. } = Description(built_in.name, built_in.protocol())
+    lists = json.object().put("blanks", blanks).put("standards", standards).put("unused", skipped)
+    copied = ann.put("/protocols/copy", lists.finish())
+    _ = upload_groups(ann, "copy", sizes, "copy", max_plates)
+    expect capacity_in(run) == capacity_in(copied)
+    expect run.json_at("skip_wells") == copied.json_at("unused")
+    expect map_rows(ann, "skips") == map_rows(ann, "copy")
+    expect left_out(ann, "skips") == left_out(ann, "copy")
   })
 }
 
