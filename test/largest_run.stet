@@ -36,11 +36,18 @@ fn manifest_with(group_count: Int) -> Text {
   text
 }
 
-fn upload(api: web.Client, name: Str, group_count: Int, protocol: Str) -> Run {
+fn upload(
+  api: web.Client,
+  name: Str,
+  group_count: Int,
+  protocol: Str,
+  skip_wells: Str = "",
+) -> Run {
   manifest = manifest_with(group_count)
   form = multipart.encode([
     :file("manifest", "m.csv", "text/csv", manifest),
     :field("protocol", protocol),
+    :field("skip_wells", skip_wells),
   ])
   put = web.Request { method: "PUT", body: :bytes(form.content_type, form.body) }
   api.request("/runs/{name}", put).parse_json<Run>()
@@ -58,11 +65,12 @@ fn check_downloads(api: web.Client, group_count: Int) {
   }
 }
 
+fn well_name(well: Int) -> Text { "{Char("ABCDEFGH"[well % 8])}{well / 8 + 1}" }
+
 // Saves the protocol that takes the most plates, with the longest label in every well but A1.
 fn save_sparsest_protocol(api: web.Client) {
   controls = List.filled_by(95, at => {
-    well = "{Char("ABCDEFGH"[(at + 1) % 8])}{(at + 1) / 8 + 1}"
-    json.object().put("well", well).put("label", "x".repeat(64)).finish()
+    json.object().put("well", well_name(at + 1)).put("label", "x".repeat(64)).finish()
   })
 
   body = "\{\"controls\":[{controls.join(",")}]}"
@@ -76,6 +84,13 @@ fn check_sparsest_plate_map(api: web.Client) {
   map = api.request("/runs/sparse/plate-map.csv", web.Request { max_body: 200_000_000 }).text()
   if map.count(",A1,sample,") != sample_count or map.count(",control,,,x") != 95 * sample_count {
     panic("a plate has lost its sample or a control")
+  }
+}
+
+fn check_skipping_plate_map(api: web.Client) {
+  map = api.request("/runs/skips/plate-map.csv", web.Request { max_body: 200_000_000 }).text()
+  if map.count(",H12,sample,") != sample_count or map.count(",empty,,,") != 87 * sample_count {
+    panic("a plate has lost its sample, or has something in a skipped well")
   }
 }
 
@@ -99,10 +114,17 @@ fn main() {
     panic("a plate with one sample well doesn't have one sample")
   }
 
+  // This skips every sample well of a qpcr plate but H12.
+  skip_wells = List.filled_by(87, at => well_name(8 + at)).join(",")
+  if upload(api, "skips", 8, "qpcr", skip_wells) != (Run { plates: sample_count, unplaced: 0 }) {
+    panic("a plate with one well left doesn't have one sample")
+  }
+
   _ = exec.stop(server, :kill, 0s)
   server = start()
   for group_count in group_counts { check_downloads(api, group_count) }
   check_sparsest_plate_map(api)
+  check_skipping_plate_map(api)
 
   // On Windows, :term is a kill.
   stopped = exec.stop(server, :term, 10s)
