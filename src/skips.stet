@@ -31,6 +31,8 @@ pub fn read_skip_wells(typed: Str, protocol: Protocol) -> List<Well> {
 
   var wells = List<Well>()
   for item in typed.split(',') {
+    invariant wells.all_distinct(well => well)
+
     name = unicode.trim(item)
     if name.is_empty() { fail Problem.empty_item }
     well = well_named(name) else fail Problem.no_such_well(name)
