@@ -32,12 +32,12 @@ In another terminal, sign up, upload a manifest, and download the results:
 
 | Route | What it does |
 |-|-|
-| `PUT /runs/NAME` | Lays out and saves a run, from a form with `manifest`, `protocol` and, if plates are limited, `max_plates` |
-| `GET /runs/NAME` | Its protocol, its manifest's SHA-256, and its counts of samples, plates and unplaced samples |
+| `PUT /runs/NAME` | Lays out and saves a run, from a form with `manifest`, `protocol` and, if you need them, `max_plates` and `skip_wells` |
+| `GET /runs/NAME` | Its protocol, `skip_wells`, `samples_per_plate` and `max_of_one_group`, its manifest's SHA-256, and its counts of samples, plates and unplaced samples |
 | `GET /runs/NAME/plate-map.csv` | A row for each well: `plate,well,type,sample_id,group,standard`. The type is `sample`, `standard`, `blank`, `control` or `empty`. A control's label is in `standard` |
 | `GET /runs/NAME/unplaced.csv` | A row for each sample that didn't fit: `sample_id,group,reason`. The reason is `plates_full` or `group_too_large` |
 | `GET /runs/NAME/manifest.csv` | The manifest, exactly as it was uploaded |
-| `GET /runs/NAME/protocol` | The description of its protocol, as that was when the run was laid out |
+| `GET /runs/NAME/protocol` | The description of its protocol, as that was when the run was laid out, with nothing skipped |
 | `DELETE /runs/NAME` | Deletes the run and its manifest |
 | `GET /runs` | Your runs, by name. For the next page, pass the reply's `next` as `?from=` |
 | `GET /protocols` | Describes the built-in protocols, and then yours by name, if you're signed in |
@@ -46,9 +46,9 @@ In another terminal, sign up, upload a manifest, and download the results:
 | `DELETE /protocols/NAME` | Deletes one of yours. Its runs stay as they are |
 | `POST /join`, `/login`, `/logout`, `DELETE /me` | Accounts. Deleting one deletes its runs and protocols |
 
-An upload takes the file `manifest` and the text fields `protocol` and `max_plates`, once each. A
-blank `max_plates` means no limit. Any other field or file, and any query parameter, gets 400
-`bad_request`, with its name in `field`.
+An upload takes the file `manifest` and the text fields `protocol`, `max_plates` and `skip_wells`,
+once each. A blank `max_plates` means no limit, and a blank `skip_wells` means none. Any other field
+or file, and any query parameter, gets 400 `bad_request`, with its name in `field`.
 
 A manifest is a UTF-8 CSV file with one `sample_id` column, one `group` column, and any others.
 
@@ -97,10 +97,27 @@ where more could be squeezed in.**
 An unplaced sample's reason is `plates_full` if every sample well is taken, or `group_too_large` if
 its group already has `max_of_one_group` on every plate. If both are true, it may be either.
 
+## Skipping wells
+
+If one of the robot's channels is blocked, name its well in the upload:
+
+    curl -X PUT 127.0.0.1:8080/runs/tuesday -H "Authorization: Bearer $TOKEN" \
+      -F manifest=@samples.csv -F protocol=elisa -F skip_wells=C5,D7
+
+Write the wells exactly as in the plate map, in any order, with commas between them. They're `empty`
+on every plate of that run, and the protocol stays as it is. The run's own `samples_per_plate` and
+`max_of_one_group` are counted as above, from the sample wells that remain, even on a built-in
+protocol. Here they're 78 and 39. Its plates and its unplaced samples follow those numbers.
+
+You may skip an unused well, but **not one that holds a blank, a standard or a control.** To do
+without such a well, save a protocol that has its contents elsewhere. A list gets 400 `bad_request`
+if it has one of those, an unknown or repeated well or an empty item, or if it leaves no sample well.
+
 ## What's proved, and what's tested
 
 **Proved** of every run that's saved, by any route:
 - Every sample is in a sample well of the run's own copy of its protocol.
+- No plate has a sample or a control in one of the run's skipped wells.
 - Two samples of one group are never in wells that share an edge, and no well has two samples.
 - It has no more plates than its `max_plates`.
 - Its placed and unplaced samples add up to its count, and no id is there twice.
@@ -113,14 +130,15 @@ its group already has `max_of_one_group` on every plate. If both are true, it ma
   group sharing an edge.
 - No route reads, saves or deletes another technician's. That trusts the same libraries.
 
-**Proved** of the layout that's made from a manifest:
+**Proved** of the layout that's made from a manifest, where the limits are counted without the
+skipped wells:
 - The samples that were read have different ids, and each is in exactly one well or once on the
   unplaced list, and never both. No other sample is in the layout.
 - No two of its groups have names that differ only in case, or in how an accent was typed. That
   trusts the library's `unicode.name_key`, and is only tested for names with invisible characters.
-- No layout that keeps the controls, the spacing, `max_of_one_group` and `max_plates` places more
-  samples, or as many on fewer plates. On a built-in protocol, nor does one that ignores
-  `max_of_one_group`.
+- No layout that keeps the controls, the skipped wells, the spacing, `max_of_one_group` and
+  `max_plates` places more samples, or as many on fewer plates. On a built-in protocol with nothing
+  skipped, nor does one that ignores `max_of_one_group`.
 - A sample is left out only if the run has all the plates that it may, and its reason is true.
 - No plate has more of one group than `max_of_one_group`.
 
@@ -140,9 +158,12 @@ nothing of runs that an earlier version saved.
 - That odd spaces and invisible characters don't split a group, and that different groups aren't
   merged: a sample's group reads as its own row had it, capitals included.
 - That the routes join the proved parts rightly: a run has the protocol and `max_plates` that were
-  sent, keeps the manifest that its layout was made from, and sends that layout's files. The tests
-  check the downloads against rules 1 to 4 in NOTES.md, and each reason, with a reader of their own.
-  They use ids and groups with commas, quotes, formulas and accents, and generated ones.
+  sent, keeps the manifest that its layout was made from, shows the limits that it was laid out by,
+  and sends that layout's files. The tests check the downloads against rules 1 to 4 and 13 in
+  NOTES.md, and each reason, with a reader of their own. They use ids and groups with commas, quotes,
+  formulas and accents, and generated ones.
+- Reading `skip_wells`: that a run skips just the wells that were listed, and which lists are
+  refused. Also that skipping them changes no protocol, and no other run's layout.
 - That every field, file and query parameter of an upload is used or refused.
 - The downloads' headers, and that the unplaced list's cells can't run as formulas.
 - That the built-in protocols' controls are where the table above says, and that their layouts are
