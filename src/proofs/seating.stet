@@ -233,6 +233,8 @@ proof fn only_the_ends_touch(
   }
 
   first_light = dark.size + colors.both.size
+
+  // The light wells keep their order, so the straddling group's come first.
   prove every at in first_light..line.size {
     line[at] == light[at - first_light] and is_light(line[at])
   }
