@@ -115,30 +115,38 @@ if it has one of those, an unknown or repeated well or an empty item, or if it l
 
 ## What's proved, and what's tested
 
+The proofs start from the samples that were read from a manifest, and take two samples to be in one
+group when the downloads spell it exactly alike. Reading the manifest is only tested. They also
+assume that a call finishes, without running out of memory or time, and say nothing of runs that an
+earlier version saved.
+
 **Proved** of every run that's saved, by any route:
 - Every sample is in a sample well of the run's own copy of its protocol.
 - No plate has a sample or a control in one of the run's skipped wells.
 - Two samples of one group are never in wells that share an edge, and no well has two samples.
 - It has no more plates than its `max_plates`.
 - Its placed and unplaced samples add up to its count, and no id is there twice.
-- No route edits it or its copy of the protocol, and none reads, adds or deletes another
-  technician's. That trusts the library's sign-in and store.
+- No route edits it or its copy of the protocol.
 
 **Proved** of every protocol, whatever its shape:
-- It has a sample well, and its two limits are the counts that are described above.
+- It has a sample well, and its `samples_per_plate` and `max_of_one_group` are counted as described
+  above.
 - Any samples within those limits are seated on one plate, in sample wells alone, with no two of a
   group sharing an edge.
-- No route reads, saves or deletes another technician's. That trusts the same libraries.
+
+**Proved** of privacy, trusting the library's sign-in and store:
+- No route opens, saves or deletes another technician's run or protocol. That their names and counts
+  stay hidden too is only tested.
 
 **Proved** of the layout that's made from a manifest, where the limits are counted without the
 skipped wells:
 - The samples that were read have different ids, and each is in exactly one well or once on the
   unplaced list, and never both. No other sample is in the layout.
 - No two of its groups have names that differ only in case, or in how an accent was typed. That
-  trusts the library's `unicode.name_key`, and is only tested for names with invisible characters.
-- No layout that keeps the controls, the skipped wells, the spacing, `max_of_one_group` and
-  `max_plates` places more samples, or as many on fewer plates. On a built-in protocol with nothing
-  skipped, nor does one that ignores `max_of_one_group`.
+  trusts the library's `unicode.name_key`. If a name has invisible characters, it's only tested.
+- No other layout could place more samples, or as many on fewer plates, while keeping the controls,
+  the skipped wells, the spacing, `max_of_one_group` and `max_plates`. On a built-in protocol with
+  nothing skipped, even ignoring `max_of_one_group` wouldn't help.
 - A sample is left out only if the run has all the plates that it may, and its reason is true.
 - No plate has more of one group than `max_of_one_group`.
 
@@ -149,12 +157,9 @@ skipped wells:
 - After its header, the unplaced list has one row for each unplaced sample, with its id, group and
   reason. Those are exact once the `'` marks that guard against formulas are taken off.
 
-The proofs are about calls that finish, and assume that memory and time don't run out. They say
-nothing of runs that an earlier version saved.
-
 **Only tested:**
 - Reading the manifest: that every row becomes a sample with that row's id and group, and which
-  files are refused. The proofs start from the samples that were read.
+  files are refused.
 - That odd spaces and invisible characters don't split a group, and that different groups aren't
   merged: a sample's group reads as its own row had it, capitals included.
 - That the routes join the proved parts rightly: a run has the protocol and `max_plates` that were
@@ -165,15 +170,19 @@ nothing of runs that an earlier version saved.
 - Reading `skip_wells`: that a run skips just the wells that were listed, and which lists are
   refused. Also that skipping them changes no protocol, and no other run's layout.
 - That every field, file and query parameter of an upload is used or refused.
-- The downloads' headers, and that the unplaced list's cells can't run as formulas.
+- The downloads' header rows and HTTP headers, and that the unplaced list's cells can't run as
+  formulas.
 - That the built-in protocols' controls are where the table above says, and that their layouts are
   the same as before a technician could save one.
-- Reading and describing a protocol: that it has the wells, standards and labels that were sent, and
-  which ones are refused.
+- Reading and describing a protocol: that it has the wells, standards and labels that were sent,
+  that its description shows the right limits, and which ones are refused.
 - That a run keeps the version of the protocol that its upload read, even if that's replaced or
   deleted meanwhile, and that a run from an earlier version keeps its downloads.
-- That groups are shared evenly among the plates. Spreading them within a plate and evening out the
-  rim is a best effort, which gets within one sample of each group's share on the designs tested.
+- That groups are shared evenly among the plates.
+- Spreading a group within a plate, and giving it its share of the rim, which are a best effort. The
+  rim is within one sample of even on the designs tested, but none of those skips a well. With
+  skipped wells or your own shape, a group that nearly fills its limit can get more of the rim on
+  every plate.
 - That no reply tells one technician anything about another's runs or protocols, and that
   deleting an account deletes them.
 - That a run and its manifest survive crashes and disk faults, and an upload can be sent again.
