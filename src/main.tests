@@ -19,9 +19,10 @@ import server/scenarios {
 import server/store
 import server/two_worlds
 import ./descriptions { Description }
-import ./helpers { awkward_labels, elisa, manifest_of, samples_in_groups, unpacked }
-import ./layout { Layout, lay_out }
-import ./manifest { Sample, read_samples }
+import ./helpers { awkward_labels, elisa, manifest_of, samples_in_groups }
+import ./layout { Layout, LayoutV1 }
+import ./manifest { Sample }
+import ./plate { Plate }
 import ./protocol_routes { ProtocolList }
 import ./protocols { BuiltIn, Protocol }
 import ./robot
@@ -481,10 +482,32 @@ OldState is saved_state.Stored {
 
 const old_database = saved_state.Database<OldState>.new()
 
+// These are plate maps that earlier builds sent, for elisa runs with nothing unplaced.
+const old_maps = embed "old_maps/"
+
+fn old_map(name: Str) -> Str {
+  (_, file) = old_maps.first_where(((path, _)) => path == "{name}.csv") else panic("it's there")
+  file.utf8() else panic("it's text")
+}
+
+fn old_layout(name: Str) -> LayoutV1 {
+  all_rows = csv.rows(old_map(name), ',') catch _ { panic("it's CSV") }
+  var layout = LayoutV1 { plates: [], unplaced: [] }
+  for rows in all_rows[1..].chunks(96) {
+    var plate = Plate(elisa)
+    for well, row in rows {
+      if row[2] == "sample" { plate.place(well, Sample { id: row[3], group: row[4] }) }
+    }
+
+    layout.plates.push(plate)
+  }
+
+  layout
+}
+
 // Saves a manifest of S1 and S2 as the service did when every protocol was built in, and it took AA
 // and Aa for one group.
 fn save_as_before(caller: http.SignedIn<Text>, name: Str, manifest: http.Body) -> http.Response {
-  samples = [Sample { id: "S1", group: "AA" }, Sample { id: "S2", group: "AA" }]
   var sent: Size = 0
   attachments.create(
     rules.caller(caller),
@@ -499,8 +522,8 @@ fn save_as_before(caller: http.SignedIn<Text>, name: Str, manifest: http.Body) -
         manifest: file,
         protocol: :elisa,
         max_plates: none,
-        sample_count: samples.size,
-        layout: Frozen.of(unpacked(lay_out(samples, elisa, none), elisa)),
+        sample_count: 2,
+        layout: Frozen.of(old_layout("pair")),
       }
 
       state.runs.insert((tx.user_id, name), private_rows.Private(tx.user_id, run))
@@ -560,8 +583,9 @@ UnskippedState is saved_state.Stored {
 
 const unskipped_database = saved_state.Database<UnskippedState>.new()
 
+// Saves a manifest with the layout of the old map that has this name.
 fn save_unskipped(caller: http.SignedIn<Text>, name: Str, manifest: http.Body) -> http.Response {
-  samples = read_samples(manifest.bytes) catch _ { panic("the manifest is good") }
+  layout = old_layout(name).packed()
   var sent: Size = 0
   attachments.create(
     rules.caller(caller),
@@ -577,8 +601,8 @@ fn save_unskipped(caller: http.SignedIn<Text>, name: Str, manifest: http.Body) -
         protocol_name: "elisa",
         protocol: Frozen.of(elisa),
         max_plates: none,
-        sample_count: samples.size,
-        layout: Frozen.of(lay_out(samples, elisa, none)),
+        sample_count: layout.plates.sum(plate => plate.seats.size),
+        layout: Frozen.of(layout),
       }
 
       state.runs.insert((tx.user_id, name), private_rows.Private(tx.user_id, run))
@@ -1174,12 +1198,12 @@ test "skipping any wells gives the run that a protocol without them would" (
 test "a run that skips nothing is as it was, even if it was saved before wells could be skipped" {
   scenarios.run(old_or_new_main, settings: ["VERSION=unskipped"], () => {
     (ann, manifest) = (sign_up("ann"), manifest_of(samples_in_groups([50, 50, 50, 50])))
-    expect ann.put("/runs/saved", manifest, :text).status() == 204
+    expect ann.put("/runs/fifties", manifest, :text).status() == 204
 
     start(["VERSION=new"])
     expect upload(ann, "absent", manifest).status() == 201
     expect upload_skipping(ann, "blank", manifest, "").status() == 201
-    for name in ["saved", "absent", "blank"] {
+    for name in ["fifties", "absent", "blank"] {
       run = ann.get("/runs/{name}")
       expect run.json_at("skip_wells") == "[]" and capacity_in(run) == (80, 40)
 
@@ -1190,6 +1214,39 @@ test "a run that skips nothing is as it was, even if it was saved before wells c
       expect upload(ann, name, manifest).status() == 200
       expect upload_skipping(ann, name, manifest, "").status() == 200
       expect upload_skipping(ann, name, manifest, "C5").status() == 409
+    }
+  })
+}
+
+// The samples from `{prefix}{from}` up to `{prefix}{to - 1}`, all in one group.
+fn numbered(prefix: Str, from: Int, to: Int, group: Str) -> List<Sample> {
+  List.filled_by(to - from, at => Sample { id: "{prefix}{from + at}", group })
+}
+
+test "a saved run stays as it was, even if its manifest would now be read or laid out otherwise" {
+  list_header = "\u{feff}sample_id,group,reason\r\n"
+  marked = List.filled_by(40, at => "\"'-S{40 + at}\",\"'+/-\",\"group_too_large\"\r\n")
+  dashes = numbered("S", 0, 40, "IL-6") + numbered("S", 40, 80, "IL\u{2013}6")
+  runs: List<(Text, Text, Int, Int)> = [
+    ("marks", "{list_header}{marked.join("")}", 40, 1),
+    ("dashes", manifest_of(dashes), 80, 1),
+    ("lean", manifest_of(samples_in_groups([370, 220, 210])), 800, 10),
+  ]
+
+  scenarios.run(old_or_new_main, settings: ["VERSION=unskipped"], () => {
+    ann = sign_up("ann")
+    for (name, manifest, _, _) in runs {
+      expect ann.put("/runs/{name}", manifest, :text).status() == 204
+    }
+
+    start(["VERSION=new"])
+    for (name, manifest, samples, plates) in runs {
+      (run, again) = (ann.get("/runs/{name}"), upload(ann, name, manifest))
+      expect run.int_at("samples") == samples and run.int_at("plates") == plates
+      expect again.status() == 200 and again.body == run.body
+      expect ann.get("/runs/{name}/plate-map.csv").body == old_map(name)
+      expect ann.get("/runs/{name}/unplaced.csv").body == list_header
+      expect ann.get("/runs/{name}/manifest.csv").body == manifest
     }
   })
 }
