@@ -1223,6 +1223,23 @@ fn numbered(prefix: Str, from: Int, to: Int, group: Str) -> List<Sample> {
   List.filled_by(to - from, at => Sample { id: "{prefix}{from + at}", group })
 }
 
+test "the unplaced list can be the next manifest, alone or with rows added" {
+  with_server(() => {
+    (ann, samples) = (sign_up("ann"), numbered("-S", 0, 80, "+/-"))
+    expect upload_and_check(ann, "mon", manifest_of(samples), samples, "elisa", 1).unplaced == 40
+
+    list = ann.get("/runs/mon/unplaced.csv").body
+    expect list.contains("'-S40") and list.contains("'+/-")
+    expect upload_and_check(ann, "tue", list, samples[40..], "elisa", none).plates == 1
+
+    added = numbered("N", 0, 40, "+/-")
+    longer = list + added.map(sample => "{sample.id},+/-,\n").join("")
+    _ = upload_and_check(ann, "wed", longer, samples[40..] + added, "elisa", none)
+    expect plate_sizes(ann, "wed") == [40, 40]
+    expect ann.get("/runs/wed/manifest.csv").body == longer
+  })
+}
+
 test "a saved run stays as it was, even if its manifest would now be read or laid out otherwise" {
   list_header = "\u{feff}sample_id,group,reason\r\n"
   marked = List.filled_by(40, at => "\"'-S{40 + at}\",\"'+/-\",\"group_too_large\"\r\n")

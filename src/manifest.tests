@@ -87,6 +87,24 @@ test "a second header isn't taken for a sample" {
   expect outcome("{header}sample_id,a\nS2,group\n") == "sample_id:a S2:group"
 }
 
+test "the unplaced list's marks are taken off, and no other apostrophe is" {
+  expect outcome("{header}'-S1,a\n''-S2,a\n'=1+1,a\n-5,a\n'x,a\n5'UTR,a")
+    == "-S1:a '-S2:a =1+1:a -5:a 'x:a 5'UTR:a"
+  expect outcome("{header} '-S1 ,'+/-\nS2,+/-\nS3,a;'=b") == "-S1:+/- S2:+/- S3:a;=b"
+  expect outcome("{header}'-S1,a\n-S1,b") == "row 3: sample_id is the same as in row 2"
+
+  // The list would write 007, -5 and true as they are, and would mark both signs of the last.
+  for id in ["'007", "'-5", "'true", "' =1", "'-a;=b"] {
+    expect outcome("{header}{id},a") == "{id}:a"
+  }
+}
+
+test "a mark doesn't count toward the 200 bytes" {
+  longest = "-{"x".repeat(199)}"
+  expect outcome("{header}'{longest},'{longest}") == "{longest}:{longest}"
+  expect outcome("{header}'{longest}x,a") == "row 2: sample_id is over 200 bytes"
+}
+
 test "a file that isn't a manifest is refused" {
   expect outcome("") == "has no sample_id column"
   expect outcome("sample_id,donor\nS1,a") == "has no group column"
