@@ -1,5 +1,7 @@
+import csv
 import random
-import ./layout { Layout, LayoutV1 }
+import ./downloads { unplaced_list }
+import ./layout { Layout, LayoutV1, Unplaced }
 import ./manifest { Sample }
 import ./plate { Plate }
 import ./protocols { BuiltIn, Control, Protocol }
@@ -107,3 +109,16 @@ pub fn manifest_of(samples: [Sample], separator: Str = ",") -> Text {
 }
 
 fn quoted(cell: Str) -> Text { "\"{cell.replace("\"", "\"\"")}\"" }
+
+// The unplaced list of a run that left these samples out.
+pub fn list_of(samples: [Sample]) -> Text {
+  unplaced = samples.map(sample => Unplaced { sample, reason: :group_too_large })
+  var sheet = unplaced_list(LayoutV1 { plates: [], unplaced }.packed())
+  "\u{feff}{sheet.take_text()}"
+}
+
+// The cell that the unplaced list has for this id.
+pub fn as_listed(id: Str) -> Text {
+  rows = csv.rows(list_of([Sample { id, group: "g" }]), ',') catch _ { panic("it's CSV") }
+  rows[1][0]
+}

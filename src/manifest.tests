@@ -1,5 +1,5 @@
 import random
-import ./helpers { awkward_labels, manifest_of }
+import ./helpers { as_listed, awkward_labels, list_of, manifest_of }
 
 // Shows each sample as id:group, or else what the technician is told.
 fn outcome(file: [u8]) -> Text {
@@ -103,6 +103,43 @@ test "a mark doesn't count toward the 200 bytes" {
   longest = "-{"x".repeat(199)}"
   expect outcome("{header}'{longest},'{longest}") == "{longest}:{longest}"
   expect outcome("{header}'{longest}x,a") == "row 2: sample_id is over 200 bytes"
+}
+
+// Every label of up to four of the characters that bear on how the unplaced list writes a cell.
+fn short_labels() -> List<Text> {
+  var labels: List<Text> = [""]
+  for _ in 0..4 {
+    labels = [Text("")] + labels.flat_map(label => `'-=+5x,;|" `.char_list().map(c => "{label}{c}"))
+  }
+
+  labels.filter(label => not label.is_empty() and label == label.trim())
+}
+
+test "an unplaced list is read as just the samples that were left out" {
+  samples = short_labels().map(label => Sample { id: label, group: label })
+  for batch in samples.chunks(10) { expect read_samples(list_of(batch)) == batch }
+}
+
+test "an unplaced list gives back any id and group" (labels: List<(Text, Text)>, signs: List<u8>) {
+  starts = ["", "'", "''", "-", "'-", "=", "'=", "@", "+", "'0", "\u{ff1d}", "\u{feff}"]
+  for at, (id, group) in labels + awkward_labels.map(label => (label, label)) {
+    start = starts[(signs.get(at) else 0) % starts.size]
+    sample = Sample { id: unicode.trim("{start}{id}"), group: unicode.trim("{start}{group}") }
+    if [sample.id, sample.group].any(it => fault_in(it) is not none or has_line_break(it)) {
+      continue
+    }
+
+    if not is_a_header([sample.id, sample.group]) {
+      expect read_samples(list_of([sample])) == [sample]
+    }
+  }
+}
+
+test "a cell is read as other text only if the unplaced list writes that text so" {
+  for cell in short_labels() {
+    sample = read_samples(manifest_of([Sample { id: cell, group: cell }]))[0]
+    expect sample.group == sample.id and (sample.id == cell or as_listed(sample.id) == cell)
+  }
 }
 
 test "a file that isn't a manifest is refused" {
