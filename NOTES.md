@@ -24,6 +24,8 @@
     sample wells alone, with no two of a group sharing an edge.
 13. Nothing is put in a well that I skip, on any plate of the run.
 14. Skipping wells affects that run alone, and never a protocol or another run.
+15. Any unplaced list that has samples, uploaded as a manifest, gives exactly the ids and groups that
+    were left out.
 
 ## Other rules
 - A run's name, a protocol's name and a control's label are 1 to 64 ASCII letters, digits, `-` or
@@ -54,6 +56,9 @@
 - A heading, or a cell of another column, may have several lines if it's in quotes. But a row is bad
   if two of its lines each have enough separators to be a row, since stray quotes or ditto marks may
   have joined them.
+- An id or a group loses its `'` marks only if, once it's trimmed, the whole cell is just as the
+  unplaced list would write some other text. The limit of 200 bytes and all comparisons apply to the
+  text that's read.
 - Ids are compared exactly, so replicates need ids of their own.
 - Groups that differ only in how an accent was typed, in the kind or number of spaces between words,
   by invisible characters, even between a letter and its accent, or in the micro sign against mu are

@@ -57,6 +57,12 @@ quotes. Stray quotes or ditto marks in such a column can't always be told from a
 that they take in are then neither placed nor listed. So **compare the reply's `samples` with your
 tubes.**
 
+You can upload an unplaced list as the next manifest, or paste its rows into one. The list puts a `'`
+before text that a spreadsheet could run, so in every manifest, an id or a group that's written as
+the list would write some other text is read as that text. `'-S40` is the tube `-S40`, and **a tube
+that's really labelled `'-S40` has to be written `''-S40`.** Other apostrophes stay, as in `'x`,
+`'007` and `5'UTR`.
+
 A manifest is refused if two group names differ only in case. Make the spellings the same if they're
 one group, as `WT` and `wt` may be. Rename groups that really differ, such as `AA` and `Aa` to
 `AA hom` and `Aa het`.

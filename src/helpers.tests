@@ -122,3 +122,8 @@ pub fn as_listed(id: Str) -> Text {
   rows = csv.rows(list_of([Sample { id, group: "g" }]), ',') catch _ { panic("it's CSV") }
   rows[1][0]
 }
+
+// How a technician writes a label, so that its own apostrophes aren't taken for the list's marks.
+pub fn as_typed(label: Str) -> Text {
+  if label.has('\'') { as_listed(label) } else { label }
+}

@@ -19,7 +19,7 @@ import server/scenarios {
 import server/store
 import server/two_worlds
 import ./descriptions { Description }
-import ./helpers { awkward_labels, elisa, manifest_of, samples_in_groups }
+import ./helpers { as_typed, awkward_labels, elisa, manifest_of, samples_in_groups }
 import ./layout { Layout, LayoutV1 }
 import ./manifest { Sample }
 import ./plate { Plate }
@@ -189,7 +189,9 @@ test "commas, quotes, formulas and accents get from a manifest to the downloads 
     awkward = awkward_labels.map(label => Sample { id: label, group: label })
     for at, separator in [",", ";", "\t", "|"] {
       samples = plain + awkward
-      manifest = manifest_of(samples, separator)
+      typed =
+        samples.map(sample => Sample { id: as_typed(sample.id), group: as_typed(sample.group) })
+      manifest = manifest_of(typed, separator)
       expect upload_and_check(ann, "all-{at}", manifest, samples, "viability", none).unplaced == 0
       expect upload_and_check(ann, "some-{at}", manifest, samples, "viability", 1).unplaced
         == awkward.size

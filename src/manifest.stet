@@ -209,9 +209,20 @@ fn read_label(cell: Str, row: Int, column: Column) -> Text {
   // Trimming would hide a line break at either end, which may be all that shows a stray quote.
   if has_line_break(cell) { fail Problem.bad_cell(row, column, :line_break) }
 
-  label = unicode.trim(cell)
+  label = unmarked(unicode.trim(cell))
   if fault_in(label) is some(fault) { fail Problem.bad_cell(row, column, fault) }
   label
+}
+
+// Returns the text that the unplaced list writes as this cell, or else the cell. The library also
+// takes off marks that the list never writes, as in '007, so its answer is written out again.
+fn unmarked(cell: Str) -> Text {
+  text = csv.unescape_formula(cell)
+  if text == cell { return text }
+
+  var sheet = csv.Writer.for_people(',')
+  sheet.write_row([text])
+  if csv.rows(sheet.take_text(), ',')[0][0] == cell { text } else { cell }
 }
 
 // These are the characters that always end a line in Unicode.

@@ -1,5 +1,5 @@
 import random
-import ./helpers { as_listed, awkward_labels, list_of, manifest_of }
+import ./helpers { as_listed, as_typed, awkward_labels, list_of, manifest_of }
 
 // Shows each sample as id:group, or else what the technician is told.
 fn outcome(file: [u8]) -> Text {
@@ -172,7 +172,7 @@ test "every row that's written is read back, whatever punctuation it has" (label
   for number, label in labels + [`;"|,`] {
     if fault_in("<{label}>000") is not none { continue }
     written.push(Sample { id: "<{label}>{number}", group: "{number};\"{number}" })
-    sheet.write_row(["<{label}>{number}", "{number};\"{number}"])
+    sheet.write_row([as_typed("<{label}>{number}"), "{number};\"{number}"])
   }
 
   expect read_samples(sheet.take_text()) == written
@@ -201,7 +201,7 @@ test "a manifest is read whatever its separator, its empty rows and its other co
     }
 
     written.push(Sample { id: "{label}:{number}", group: label })
-    sheet.write_row([note, label, "{label}:{number}"])
+    sheet.write_row([note, as_typed(label), as_typed("{label}:{number}")])
     row += 1
     if holds_a_row(note, separator) { problems.push(:swallowed_row(row)) }
     if label == "sample_id" and key_of(note) == "group" { problems.push(:second_header(row)) }
