@@ -39,15 +39,16 @@ fn manifest_with(group_count: Int) -> Text {
 fn upload(
   api: web.Client,
   name: Str,
-  group_count: Int,
+  manifest: Str,
   protocol: Str,
   skip_wells: Str = "",
+  max_plates: Str = "",
 ) -> Run {
-  manifest = manifest_with(group_count)
   form = multipart.encode([
     :file("manifest", "m.csv", "text/csv", manifest),
     :field("protocol", protocol),
     :field("skip_wells", skip_wells),
+    :field("max_plates", max_plates),
   ])
   put = web.Request { method: "PUT", body: :bytes(form.content_type, form.body) }
   api.request("/runs/{name}", put).parse_json<Run>()
@@ -94,6 +95,34 @@ fn check_skipping_plate_map(api: web.Client) {
   }
 }
 
+// Uploads an unplaced list whose cells have no marks, and checks that all of its samples are
+// placed.
+fn check_list_as_manifest(api: web.Client, name: Str, list: Str) {
+  _ = upload(api, name, list, "elisa")
+  listed = csv.rows(list, ',')[1..].map(row => (copy row[0], copy row[1]))
+  map = api.request("/runs/{name}/plate-map.csv", web.Request { max_body: 200_000_000 }).text()
+  placed =
+    csv.rows(map, ',').filter(row => row[2] == "sample").map(row => (copy row[3], copy row[4]))
+  if placed.sorted() != listed.sorted() { panic("an unplaced list's samples have changed") }
+}
+
+// A list has its reasons too, so it can be larger than the manifest that it came from.
+fn check_largest_lists(api: web.Client) {
+  _ = upload(api, "short", manifest_with(8), "elisa", max_plates: "1")
+  list = api.request("/runs/short/unplaced.csv", web.Request { max_body: 200_000_000 }).text()
+  check_list_as_manifest(api, "rest", list)
+
+  // No list is much larger than this one, whose labels are 200 bytes of quotes, each written twice.
+  var sheet = csv.Writer.for_people(',')
+  sheet.write_row(["sample_id", "group", "reason"])
+  for number in 0..sample_count {
+    labels = [number, number % 8].map(label => "{label}".pad_start(200, '"'))
+    sheet.write_row([labels[0], labels[1], "group_too_large"])
+  }
+
+  check_list_as_manifest(api, "quotes", "\u{feff}{sheet.take_text()}")
+}
+
 fn main() {
   url = settings.url("URL") else panic("URL isn't set")
   var api = web.Client { site: web.site(url) }, server = start()
@@ -103,22 +132,26 @@ fn main() {
   // A viability plate holds 54 samples, and 27 of one group.
   runs = tasks.map_index(
     group_counts.size,
-    at => upload(api, "{group_counts[at]}", group_counts[at], "viability"),
+    at => upload(api, "{group_counts[at]}", manifest_with(group_counts[at]), "viability"),
   )
   if runs != [741, 371, 371].map(plates => Run { plates, unplaced: 0 }) {
     panic("a run has the wrong number of plates, or left a sample out")
   }
 
   save_sparsest_protocol(api)
-  if upload(api, "sparse", 8, "sparse") != (Run { plates: sample_count, unplaced: 0 }) {
+  if upload(api, "sparse", manifest_with(8), "sparse")
+      != (Run { plates: sample_count, unplaced: 0 }) {
     panic("a plate with one sample well doesn't have one sample")
   }
 
   // This skips every sample well of a qpcr plate but H12.
   skip_wells = List.filled_by(87, at => well_name(8 + at)).join(",")
-  if upload(api, "skips", 8, "qpcr", skip_wells) != (Run { plates: sample_count, unplaced: 0 }) {
+  if upload(api, "skips", manifest_with(8), "qpcr", skip_wells)
+      != (Run { plates: sample_count, unplaced: 0 }) {
     panic("a plate with one well left doesn't have one sample")
   }
+
+  check_largest_lists(api)
 
   _ = exec.stop(server, :kill, 0s)
   server = start()
