@@ -78,3 +78,5 @@
   is for a spreadsheet, so a cell that could run as a formula gets a `'` in front.
 - An upload is at most 4 MiB, with 20,000 samples and 1,000 columns, and an id or a group is at most
   200 bytes. A technician can keep 10,000 runs, 1,000,000 samples and 1 GiB of manifests.
+- If its manifest begins with the unplaced list's header line, an upload may be 16 MiB, which holds
+  any list.

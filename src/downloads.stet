@@ -117,6 +117,10 @@ pub fn unplaced_list(layout: Layout) -> csv.Writer {
   sheet
 }
 
+pub fn starts_as_unplaced_list(file: [u8]) -> Bool {
+  (file.strip_prefix("\u{feff}") else file).starts_with("sample_id,group,reason\r\n")
+}
+
 fn add_row(edit sheet: csv.Writer, row: [Text], earlier: ProofOnly<List<List<Text>>>) {
   proved require has_rows(sheet, earlier) and row.size > 0
   claim has_rows(sheet, earlier + [row])

@@ -1242,6 +1242,16 @@ test "the unplaced list can be the next manifest, alone or with rows added" {
   })
 }
 
+test "only an unplaced list may be over 4 MiB" {
+  with_server(() => {
+    ann = sign_up("ann")
+    rows = "\r\nS1,a,{"x".repeat(4 << 20)}"
+    refused = upload(ann, "a", "sample_id,group,note{rows}")
+    expect refused.status() == 413 and refused.text_at("error") == "too_large"
+    expect upload(ann, "a", "sample_id,group,reason{rows}").status() == 201
+  })
+}
+
 test "a saved run stays as it was, even if its manifest would now be read or laid out otherwise" {
   list_header = "\u{feff}sample_id,group,reason\r\n"
   marked = List.filled_by(40, at => "\"'-S{40 + at}\",\"'+/-\",\"group_too_large\"\r\n")

@@ -25,12 +25,15 @@ import ./wells { Well, well_name }
 
 const max_upload_bytes = 4 << 20
 
+// Any unplaced list can be a manifest. With its quotes and marks, a row may take 830 bytes.
+const max_list_upload_bytes = 16 << 20
+
 // With one sample and 95 long labels on each of 20,000 plates, a plate map is about 170 MB, and it
 // takes a few times that to write.
 const plate_map_memory = 1 << 30
 
 pub fn add_routes(edit router: http.Router<Text>) {
-  router.with(http.Options { max_body: max_upload_bytes }, group => {
+  router.with(http.Options { max_body: max_list_upload_bytes }, group => {
     group.with_errors(refusals.explain, inner => inner.write("PUT /runs/:name", create))
   })
 
@@ -81,7 +84,14 @@ fn describe(name: Str, run: Run) -> RunResponse {
 
 // The technician names the run, so an upload that's sent again finds the first one's run, and
 // doesn't save a second.
-fn create(caller: SignedIn<Text>, request: Request, name: Str, form: multipart.Form) -> Response {
+fn create(
+  caller: SignedIn<Text>,
+  request: Request,
+  name: Str,
+  body: http.Body,
+  form: multipart.Form,
+) -> Response {
+  check_size(body, form)
   check_name(name)
   upload = error.check_field("manifest", form.file("manifest"), "is needed, as a file")
   protocol_name = form.fields.get("protocol") else ""
@@ -96,7 +106,7 @@ fn create(caller: SignedIn<Text>, request: Request, name: Str, form: multipart.F
     rules.caller(caller),
     caller.id,
     database.upload_folder(),
-    max_upload_bytes,
+    upload.content.size,
     () => streams.next_from(upload.content, edit sent),
     database,
     (state, tx, file) => {
@@ -115,6 +125,13 @@ fn create(caller: SignedIn<Text>, request: Request, name: Str, form: multipart.F
       response
     },
   )
+}
+
+fn check_size(body: http.Body, form: multipart.Form) {
+  is_list = form.file("manifest") is some(file) and downloads.starts_as_unplaced_list(file.content)
+  if body.bytes.size > max_upload_bytes and not is_list {
+    fail error.new(413, "the request is too large", code: "too_large")
+  }
 }
 
 // An upload reads its protocol just once, so replacing or deleting that meanwhile can't affect it.
