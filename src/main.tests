@@ -296,6 +296,22 @@ fn manifest_refusal(client: TestClient, name: Str, manifest: Str) -> Text {
   refusal(client, name, upload(client, name, manifest), "bad_manifest")
 }
 
+test "a manifest that's joined to one with another separator is refused" {
+  with_server(() => {
+    ann = sign_up("ann")
+    (first, second) = each(
+      ("sample_id,group\nS1,a\nS2,b\n", "sample_id;group;volume, ml\nS3;a;1,5\nS4;b;2,5\n"),
+      ("sample_id;group\nS1;a\nS2;b\n", "sample_id,group,volume; ml\nS3,a,1;5\nS4,b,2;5\n"),
+    )
+    expect manifest_refusal(ann, "a", "{first}{second}") == "manifest: row 4: it's a second header"
+
+    for at, manifest in [first, second, "sample_id,group\nS1;x,a|b\nS2,group\n"] {
+      run = upload(ann, "run-{at}", manifest)
+      expect run.status() == 201 and run.int_at("samples") == 2
+    }
+  })
+}
+
 test "ditto marks in a short row can't lose a sample or make up a group" {
   with_server(() => {
     manifest = "sample_id,group,note\nS1,donor 1,\nS2,\"\nS3,\",thawed\nS4,donor 2,\n"
