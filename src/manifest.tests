@@ -428,27 +428,68 @@ test "a heading or an empty row is known by how it reads" (seed: u64) {
   expect outcome("{id},{group}\n{each(gaps)}{each(unseen)}\nS1,a") == "S1:a"
 }
 
-// A manifest of one sample, with its headings spelled and its columns ordered at random.
-fn exported(sample: Sample, separator: Str, edit rng: random.Rng) -> Text {
+const marks = [",", ";", "\t", "|"]
+
+// A manifest of one sample, with its headings spelled and its columns ordered at random. One column
+// has `extra` in both its heading and its cell, and the cells may be in quotes.
+fn exported(sample: Sample, separator: Str, extra: Str, edit rng: random.Rng) -> Text {
   var columns: List<(Text, Text)> = [
     (pasted_in_any_case(["sample", "id"], edit rng), sample.id),
     (pasted_in_any_case(["group"], edit rng), sample.group),
     ("box", "box {sample.id}"),
-    ("rack", "rack {sample.id}"),
+    ("rack{extra}", "rack {sample.id}{extra}"),
   ]
 
   rng.shuffle(edit columns)
-  headings = columns.map(column => copy column.0).join(separator)
-  "\u{feff}{headings}\r\n{columns.map(column => copy column.1).join(separator)}\r\n"
+  quote = if extra.contains(separator) or extra.has('\n') or rng.below(3) == 0 { `"` } else { "" }
+  headings = columns.map(column => "{quote}{column.0}{quote}").join(separator)
+  cells = columns.map(column => "{quote}{column.1}{quote}").join(separator)
+  "\u{feff}{headings}\r\n{cells}\r\n"
 }
 
 test "two manifests that are read apart are refused when joined" (seed: u64) {
   var rng = random.new(seed)
-  separator = each(",", ";", "\t", "|")
   (one, other) = (Sample { id: "S1", group: "a" }, Sample { id: "S2", group: "b" })
-  (first, second) = (exported(one, separator, edit rng), exported(other, separator, edit rng))
-  expect read_samples(first) == [one] and read_samples(second) == [other]
-  expect read_samples("{first}{second}") fails :second_header(3)
+  for first_mark in marks {
+    for second_mark in marks {
+      // With three of the first's separators, the second's lines have as many cells as it does.
+      for extra in ["", " x{first_mark}".repeat(3) + "x", "\n(cold)"] {
+        first = exported(one, first_mark, ["", "\n(cold)"][rng.below(2)], edit rng)
+        second = exported(other, second_mark, extra, edit rng)
+        blank_lines = rng.below(3)
+        expect read_samples(first) == [one] and read_samples(second) == [other]
+        expect outcome("{first}{"\r\n".repeat(blank_lines)}{second}")
+          == "row {3 + blank_lines}: it's a second header"
+      }
+    }
+  }
+}
+
+// Every way of writing these words on a line, with a separator between each two.
+test "a row is a second header just when one of the separators would make it a header" {
+  words = each(["sample_id", "group", "x", "y"], ["x", "Group", "y", "Sample ID"])
+  (own, between) = (each(marks), List.filled_by(3, _ => each(marks)))
+  line = words[0] + List.filled_by(3, at => "{between[at]}{words[at + 1]}").join("")
+  is_header = marks.any(mark => {
+    cells = line.split_text(mark).list()
+    cells.any(cell => cell is "sample_id" | "Sample ID")
+      and cells.any(cell => cell is "group" | "Group")
+  })
+
+  for columns in ["sample_id{own}group", "sample_id{own}group{own}note"] {
+    expect (outcome("{columns}\n{line}") == "row 2: it's a second header") == is_header
+  }
+}
+
+test "a header's words may be in a cell that's in quotes, and so in the unplaced list" {
+  mark = each(",", ";", "|")
+  samples = [
+    Sample { id: "sample_id{mark}group{mark}x", group: "a" },
+    Sample { id: "x{mark}sample_id{mark}y", group: "x{mark}group{mark}y" },
+  ]
+
+  expect read_samples(manifest_of(samples)) == samples
+  expect read_samples(list_of(samples)) == samples
 }
 
 type Heading = sample_id | group | unit | note | untitled
