@@ -26,6 +26,7 @@
 14. Skipping wells affects that run alone, and never a protocol or another run.
 15. Any unplaced list that has samples, uploaded as a manifest, gives exactly the ids and groups that
     were left out.
+16. No run has a sample that was made from a header.
 
 ## Other rules
 - A run's name, a protocol's name and a control's label are 1 to 64 ASCII letters, digits, `-` or
@@ -51,6 +52,8 @@
 - One bad row refuses the whole manifest, and the reply names it: an empty id or group, a repeated
   id, a control character, the wrong number of cells, or a second header, as when two files are
   joined. So does a manifest with no samples.
+- A row is a second header if it would be a header under any of the four separators. For rule 15's
+  sake, a row of three cells that ends in an unplaced list's reason is only read with the file's own.
 - A row is bad if its id or group has a line break anywhere, even if the row is otherwise empty.
   That's LF, CR, a vertical tab, a form feed, U+0085, U+2028 or U+2029.
 - A heading, or a cell of another column, may have several lines if it's in quotes. But a row is bad

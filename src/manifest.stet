@@ -2,6 +2,7 @@
 import csv
 import error
 import unicode
+import ./allotment { Reason }
 
 pub const max_samples = 20_000
 const max_columns = 1_000
@@ -103,7 +104,8 @@ fn read_rows(text: Str) -> List<Sample> {
   if swallows_a_row(reader.row, separator) { fail Problem.swallowed_row(reader.row_number) }
 
   var samples = List<Sample>(), row_by_id = Map<Text, Int>(), spellings = Map<Text, Spelling>()
-  while next_row(edit reader, labels_at: [header.id_at, header.group_at]) {
+  var lines = Lines { rest: text }
+  while next_sample_row(edit reader, header, edit lines) {
     invariant samples.size <= max_samples and have_distinct_ids(samples)
     invariant every sample in samples { row_by_id.has(sample.id) }
     invariant every key, spelling in spellings {
@@ -122,7 +124,6 @@ fn read_rows(text: Str) -> List<Sample> {
 
     row = reader.row_number
     if swallows_a_row(reader.row, separator) { fail Problem.swallowed_row(row) }
-    if is_a_header(reader.row) { fail Problem.second_header(row) }
 
     id = read_label(reader.row[header.id_at], row, :sample_id)
     if row_by_id.get(id) is some(first_row) { fail Problem.repeated_id(row, first_row) }
@@ -171,9 +172,48 @@ fn read_header(edit reader: csv.Reader) -> Header {
 
 fn as_heading(cell: Str) -> Text { key_of(cell).replace(" ", "_") }
 
+// The text from one line of the file onward.
+data Lines { rest: Str, number: Int = 1 }
+
+fn Lines.skip_to(edit self, number: Int) {
+  while @number < number {
+    @rest = @rest.cut('\n').1 else panic("the reader has seen that line")
+    @number += 1
+  }
+}
+
+// Works like `next_row`, but refuses a second header. That may have another separator, so it's
+// looked for in the file's text, even where that isn't good CSV with this one.
+fn next_sample_row(edit reader: csv.Reader, header: Header, edit lines: Lines) -> Bool {
+  has_row = next_row(edit reader, labels_at: [header.id_at, header.group_at]) catch cause {
+    lines.skip_to(reader.line)
+    if starts_with_header(lines.rest) { fail Problem.second_header(reader.row_number) }
+    fail cause
+  }
+
+  if not has_row { return false }
+
+  // The unplaced list puts no quotes around a bar, so only its cells count: sample_id|group|x may
+  // be the id of one that was left out.
+  lines.skip_to(reader.line)
+  is_listed = reader.row is [_, _, reason] and Reason.from_name(reason) is not none
+  is_header = if is_listed { is_a_header(reader.row) } else { starts_with_header(lines.rest) }
+  if is_header { fail Problem.second_header(reader.row_number) }
+  true
+}
+
+// Whether the first row would be a header under any of the separators.
+fn starts_with_header(text: Str) -> Bool {
+  separators.any(separator => {
+    var reader = csv.reader(text, separator)
+    reader.max_cells = max_columns
+    (reader.next() catch _ { false }) and is_a_header(reader.row)
+  })
+}
+
 // When two manifests are joined, the second may have its columns in another order.
 fn is_a_header(cells: [Text]) -> Bool {
-  Column.all.all(column => {
+  cells.size >= Column.all.size and Column.all.all(column => {
     cells.any(cell => cell.size >= column.name.size and as_heading(cell) == column.name)
   })
 }
