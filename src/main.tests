@@ -1268,6 +1268,16 @@ test "only an unplaced list may be over 4 MiB" {
   })
 }
 
+test "a group is kept apart when its hyphen was pasted as a dash or a minus sign" {
+  with_server(() => {
+    ann = sign_up("ann")
+    (first, second) = each(("IL-6", "IL\u{2013}6"), ("+/\u{2212}", "+/-"))
+    typed = numbered("S", 0, 40, first) + numbered("S", 40, 80, second)
+    _ = upload_and_check(ann, "a", manifest_of(typed), numbered("S", 0, 80, first), "elisa", none)
+    expect plate_sizes(ann, "a") == [40, 40]
+  })
+}
+
 test "a saved run stays as it was, even if its manifest would now be read or laid out otherwise" {
   list_header = "\u{feff}sample_id,group,reason\r\n"
   marked = List.filled_by(40, at => "\"'-S{40 + at}\",\"'+/-\",\"group_too_large\"\r\n")

@@ -51,6 +51,13 @@ test "groups that would be one but for their case are refused" {
   expect outcome("\n{manifest}") == "row 4: group \"{second}\" is spelled \"{first}\" in row 3"
 }
 
+test "a dash doesn't hide a clash of capitals, stand for a space or join two ids" {
+  expect outcome("{header}1,IL-6\n2,il\u{2013}6")
+    == "row 3: group \"il\u{2013}6\" is spelled \"IL-6\" in row 2"
+  expect outcome("{header}1,IL-6\n2,IL 6\n3,IL6") == "1:IL-6 2:IL 6 3:IL6"
+  expect outcome("{header}S-1,a\nS\u{2013}1,a") == "S-1:a S\u{2013}1:a"
+}
+
 test "a bad row is refused by its number" {
   expect outcome("{header}S1,a\n\nS2,b\n S1,c") == "row 5: sample_id is the same as in row 2"
   expect outcome("{header}S1, ") == "row 2: group is empty"
