@@ -308,6 +308,7 @@ test "an id or a group is on one line, whatever is around it" {
 
 // How a name may come out when it's typed, or pasted from a page or a document.
 const gaps = [" ", "  ", "\u{a0}", "\u{202f}", "\u{3000}", " \u{200b} "]
+const dashes = "-\u{2010}\u{2011}\u{2012}\u{2013}\u{2014}\u{2015}\u{2212}".char_list()
 const unseen = ["", "\u{200b}", "\u{feff}", "\u{ad}", "\u{2060}", "\u{200d}", "\u{fe0f}"]
 
 table twin_of(letter: Char) -> Str? {
@@ -324,6 +325,8 @@ fn pasted(words: [Text], edit rng: random.Rng) -> Text {
     for letter in word.chars {
       if twin_of(letter) is some(twin) and rng.below(2) == 0 {
         text.add(twin)
+      } else if letter == '-' {
+        text.push_char(dashes[rng.below(dashes.size)])
       } else {
         text.push_char(letter)
       }
@@ -349,6 +352,8 @@ table Word | usual: Str  | other_case: Str {
   donor    | "donor"     | "Donor"
   genotype | "AA"        | "Aa"
   rene     | "Ren\u{e9}" | "REN\u{c9}"
+  cytokine | "IL-6"      | "il-6"
+  mutant   | "-/-a"      | "-/-A"
   unit     | "\u{b5}M"   | "\u{b5}m"
 }
 
@@ -410,6 +415,22 @@ test "no letter of any alphabet is shown in place of its other case" {
       expect outcome(with_groups(letters))
         == "row 3: group \"{other}\" is spelled \"{one}\" in row 2"
     }
+  }
+}
+
+// These blocks have the dashes, and the characters that are most like them.
+test "each dash is one character with every other, and with nothing else" {
+  dash = each(dashes)
+  (first, last) = each((0x21, 0x17f), (0x2000, 0x22ff), (0x2e00, 0x2e5f), (0xfe30, 0xff6f))
+  for code in first..=last {
+    other = Char.of(u32(code)) else panic("it's a character")
+    if other.is_unsafe_to_print() { continue }
+    samples = read_samples(manifest_of([
+      Sample { id: "1", group: "IL{dash}6" },
+      Sample { id: "2", group: "IL{other}6" },
+    ]))
+
+    expect samples[1].group == if dashes.has(other) { "IL{dash}6" } else { "IL{other}6" }
   }
 }
 
