@@ -64,10 +64,10 @@
   text that's read.
 - Ids are compared exactly, so replicates need ids of their own.
 - Groups that differ only in how an accent was typed, in the kind or number of spaces between words,
-  by invisible characters, even between a letter and its accent, or in the micro sign against mu are
-  one group. The downloads show its first spelling. Headings are compared in the same way but ignore
-  case, and a cell with nothing visible in it is empty. Other look-alikes, such as a hyphen and a
-  dash, make different groups.
+  by invisible characters, even between a letter and its accent, in the micro sign against mu, or in
+  the kind of dash are one group. A dash is a hyphen, U+2010 to U+2015 or the minus sign U+2212. The
+  downloads show a group's first spelling. Headings are compared in the same way but ignore case, and
+  a cell with nothing visible in it is empty. Other look-alikes make different groups.
 - A manifest is refused if two groups would be one but for their case. As in Unicode's case folding,
   that includes `ß` against `ss` and `ﬁ` against `fi`. The reply names the first row that clashes, the
   row where its group first appeared, and both spellings, which are never logged.

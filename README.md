@@ -166,8 +166,8 @@ skipped wells:
 **Only tested:**
 - Reading the manifest: that every row becomes a sample with that row's id and group, and which
   files are refused.
-- That odd spaces and invisible characters don't split a group, and that different groups aren't
-  merged: a sample's group reads as its own row had it, capitals included.
+- That odd spaces, dashes and invisible characters don't split a group, and that different groups
+  aren't merged: a sample's group reads as its own row had it, capitals included.
 - That the routes join the proved parts rightly: a run has the protocol and `max_plates` that were
   sent, keeps the manifest that its layout was made from, shows the limits that it was laid out by,
   and sends that layout's files. The tests check the downloads against rules 1 to 4 and 13 in

@@ -280,7 +280,7 @@ fn fault_in(label: Str) -> CellFault? {
 // Names that read the same, apart from case, have the same key. Text that's pasted from a page or a
 // document often has no-break spaces or invisible characters, which a technician can't see to mend.
 // The invisible ones go first, since one may be keeping an accent from its letter.
-fn key_of(name: Str) -> Text { single_spaced(unicode.name_key(visible(name))) }
+fn key_of(name: Str) -> Text { with_hyphens(single_spaced(unicode.name_key(visible(name)))) }
 
 fn read_the_same(one: Str, other: Str) -> Bool {
   one == other or reading_of(one) == reading_of(other)
@@ -289,7 +289,7 @@ fn read_the_same(one: Str, other: Str) -> Bool {
 // The micro sign is read as the Greek letter mu. NFKD would do that too, but also drop differences
 // that can be seen.
 fn reading_of(name: Str) -> Text {
-  unicode.nfd(single_spaced(visible(name))).replace("\u{b5}", "\u{3bc}")
+  unicode.nfd(with_hyphens(single_spaced(visible(name)))).replace("\u{b5}", "\u{3bc}")
 }
 
 fn visible(text: Str) -> Text {
@@ -309,6 +309,16 @@ fn visible(text: Str) -> Text {
 }
 
 fn single_spaced(text: Str) -> Text { unicode.words(text).join(" ") }
+
+// A word processor may turn a hyphen into any of these dashes, or a minus sign.
+fn with_hyphens(text: Str) -> Text {
+  var plain = Text("")
+  for c in text.chars {
+    plain.push_char(if c is '\u{2010}'..='\u{2015}' | '\u{2212}' { '-' } else { c })
+  }
+
+  plain
+}
 
 fn looks_empty(cell: Str) -> Bool {
   cell.chars.all(c => c.is_space() or unicode.is_default_ignorable(c))
