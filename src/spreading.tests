@@ -1,7 +1,7 @@
-import ./helpers { bca, built_ins, elisa, samples_in_groups, shaped }
+import ./helpers { bca, built_ins, elisa, qpcr, samples_in_groups, shaped }
 import ./layout { Layout, lay_out }
 import ./protocols { BuiltIn }
-import ./wells { well_name }
+import ./wells { well_name, well_named }
 
 // The wells that hold a group's samples, on all of the plates.
 fn wells_of(layout: Layout, group: Int) -> List<Well> {
@@ -42,6 +42,44 @@ test "each group has its share of the rim, to within one sample" {
   for group, size in sizes {
     on_rim = wells_of(layout, group).count(well => is_outermost(well))
     expect (on_rim * rim.of - size * rim.wells).abs() <= rim.of
+  }
+}
+
+fn elisa_skipping(names: [Str]) -> Protocol {
+  elisa.skipping(names.map(name => well_named(name) else panic("it's a well")))
+}
+
+fn check_rim_is_shared(layout: Layout, protocol: Protocol, group_count: Int) {
+  wells = protocol.sample_wells()
+  rim_wells = wells.count(well => is_outermost(well))
+  for group in 0..group_count {
+    taken = wells_of(layout, group)
+    share = F64(taken.size * rim_wells) / F64(wells.size)
+    expect (F64(taken.count(well => is_outermost(well))) - share).abs() <= 2.0
+  }
+}
+
+test "groups that nearly fill their limit end within two samples of their share of the rim" {
+  set_time_limit(120s)
+  runs: List<(Protocol, List<Int>)> = [
+    (elisa_skipping(["A3", "C4"]), [390, 390]),
+    (elisa_skipping(["A3", "A5", "C4", "C6"]), [380, 380]),
+    (elisa, [370, 220, 210]),
+    (elisa, [9_000, 5_500, 5_500]),
+    (bca, [330, 200, 190]),
+    (qpcr, [400, 240, 230]),
+  ]
+
+  (protocol, sizes) = runs[each(0..6)]
+  check_rim_is_shared(lay_out(samples_in_groups(sizes), protocol, none), protocol, sizes.size)
+}
+
+test "two groups that fill ten plates each have every well on four to six of them" {
+  (protocol, size) = each((elisa, 400), (elisa_skipping(["A3", "C4"]), 390))
+  layout = lay_out(samples_in_groups([size, size]), protocol, none)
+  for group in 0..2 {
+    taken = wells_of(layout, group)
+    for well in protocol.sample_wells() { expect 4 <= taken.count(it => it == well) <= 6 }
   }
 }
 
