@@ -1,7 +1,8 @@
 import ./helpers { bca, built_ins, elisa, qpcr, samples_in_groups, shaped }
 import ./layout { Layout, lay_out }
 import ./protocols { BuiltIn }
-import ./wells { well_name, well_named }
+import ./seating { Capacity, capacity_of }
+import ./wells { share_an_edge, well_name, well_named }
 
 // The wells that hold a group's samples, on all of the plates.
 fn wells_of(layout: Layout, group: Int) -> List<Well> {
@@ -80,6 +81,57 @@ test "two groups that fill ten plates each have every well on four to six of the
   for group in 0..2 {
     taken = wells_of(layout, group)
     for well in protocol.sample_wells() { expect 4 <= taken.count(it => it == well) <= 6 }
+  }
+}
+
+type PlateCount = Int where 1 <= it <= 16
+type Few = Int where 0 <= it <= 4
+
+// Returns none if that leaves a sample well with no neighbor, which README.md warns of.
+fn skipping_any(built_in: BuiltIn, count: Int, edit rng: random.Rng) -> Protocol? {
+  var wells = built_in.protocol().sample_wells()
+  rng.shuffle(edit wells)
+  if not wells[count..].all(a => wells[count..].any(b => share_an_edge(a, b))) { return none }
+  built_in.protocol().skipping(wells[..count])
+}
+
+test "each group ends within two samples of its share of the rim, however large the largest is" (
+  built_in: BuiltIn,
+  skips: Few,
+  plates: PlateCount,
+  seed: u64,
+) {
+  set_time_limit(120s)
+  var rng = random.new(seed)
+  protocol = skipping_any(built_in, skips, edit rng) else return
+  Capacity { samples, of_one_group } = capacity_of(protocol)
+
+  // The first group is at or near its limit, and the others come close to filling the plates.
+  var sizes: List<Int> = [plates * of_one_group - rng.below(4 * plates)]
+  for left in reverse 1..=each(0, 1, 2, 5) {
+    room = plates * samples - sizes.sum()
+    sizes.push(min(room / left - rng.below(1 + room / 30), plates * of_one_group))
+  }
+
+  check_rim_is_shared(lay_out(samples_in_groups(sizes), protocol, none), protocol, sizes.size)
+}
+
+test "two large groups take turns in each well" (
+  built_in: BuiltIn,
+  skips: Few,
+  plates: PlateCount,
+  seed: u64,
+) {
+  set_time_limit(120s)
+  var rng = random.new(seed)
+  protocol = skipping_any(built_in, skips, edit rng) else return
+  limit = plates * capacity_of(protocol).of_one_group
+  sizes = List.filled_by(2, _ => limit - rng.below(3 * plates))
+  layout = lay_out(samples_in_groups(sizes), protocol, none)
+  taken = [0, 1].map(group => wells_of(layout, group))
+  for well in protocol.sample_wells() {
+    turns = taken.map(wells => wells.count(it => it == well))
+    expect (turns[0] - turns[1]).abs() <= 3 and turns.all(count => count <= plates / 2 + 1)
   }
 }
 
