@@ -161,7 +161,7 @@ pub fn lay_out(samples: [Sample], protocol: Protocol, max_plates: PlateLimit?) -
         == copies_in(batches[..at], sample)
     }
 
-    var plate = seat(protocol, batch)
+    var plate = seat(protocol, batch, :dark)
     spreader.spread(edit plate, edit rng)
     prove every sample: Sample {
       plate.samples().count(each => each == sample) == plate.copies_of(sample)

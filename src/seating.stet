@@ -18,6 +18,8 @@ pub spec fn Capacity.holds(self, samples: [Sample]) -> Bool {
   samples.size <= @samples and every group: Text { count_in_group(samples, group) <= @of_one_group }
 }
 
+pub type Color = dark | light
+
 // Whether one of a protocol's sample `wells` counts as a color, which is 0 for dark and 1 for
 // light.
 pub spec fn counts_as(well: Well, color: Int, wells: [Well]) -> Bool {
@@ -94,16 +96,19 @@ fn colors_of(protocol: Protocol) -> Colors {
   colors
 }
 
+// Seating treats the two colors alike, so they can trade names.
+fn Colors.swapped(self) -> Colors { Colors { dark: @light, both: @both, light: @dark } }
+
 fn is_light(well: Well) -> Bool { (row_of(well) + column_of(well)) % 2 == 1 }
 
 fn touches(well: Well, others: [Well]) -> Bool { others.any(other => share_an_edge(well, other)) }
 
-// Returns a plate with all of these samples.
+// Returns a plate with all of these samples, and with their largest group on the given color.
 //
 // The wells are put in a line, from dark to light. The second largest group takes wells from its
 // back, and the others take them from its front, largest first. So the two largest each stay on one
 // color, and only one group can straddle both. The line is arranged so that its wells don't touch.
-pub fn seat(protocol: Protocol, samples: [Sample]) -> Plate {
+pub fn seat(protocol: Protocol, samples: [Sample], largest_on: Color) -> Plate {
   proved require capacity_of(protocol).holds(samples)
   claim never panics
   claim result.follows(protocol)
@@ -112,8 +117,10 @@ pub fn seat(protocol: Protocol, samples: [Sample]) -> Plate {
   }
 
   (front, back) = set_second_group_aside(largest_groups_first(samples), capacity_of(protocol))
-  colors = colors_of(protocol)
-  proof colors_make_a_chessboard(colors, protocol.sample_wells())
+  board = colors_of(protocol)
+  proof colors_make_a_chessboard(board, protocol.sample_wells())
+  proof swapping_keeps_the_chessboard(board)
+  colors = if largest_on is :dark { board } else { board.swapped() }
   line = line_up(colors, front)
   wells = line[..front.size] + line.reversed()[..back.size]
   proof both_ends_can_be_filled(protocol, colors, line, front, back, wells)

@@ -4,8 +4,17 @@ import ./protocols { BuiltIn }
 import ./wells { share_an_edge }
 
 fn seats_them_all(protocol: Protocol, sizes: [Int]) -> Bool {
-  plate = seat(protocol, samples_in_groups(sizes))
-  plate.wells.count(content => content is :sample(_)) == sizes.sum()
+  samples = samples_in_groups(sizes)
+  Color.all.all(color => {
+    seat(protocol, samples, color).wells.count(content => content is :sample(_)) == sizes.sum()
+  })
+}
+
+test "the largest group is seated on either color" {
+  color = each(Color.all)
+  for well, content in seat(elisa, samples_in_groups([21, 37, 22]), color).wells {
+    if content.is_in_group("g1") { expect is_light(well) == (color is :light) }
+  }
 }
 
 // A group can have only one well of each pair, so `of_one_group` is the most that any layout

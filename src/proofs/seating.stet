@@ -125,14 +125,20 @@ proof fn colors_are_counted(colors: Colors, wells: [Well]) {
   }
 }
 
+spec fn are_one_color(wells: [Well]) -> Bool {
+  every one in wells {
+    every other in wells { is_light(one) == is_light(other) }
+  }
+}
+
 // Whether no well is listed twice, and any two that share an edge are in `dark` and `light`.
 spec fn Colors.is_chessboard(self) -> Bool {
   are_in_order(@dark)
     and are_in_order(@light)
     and @all().all_distinct(well => well)
     and @all().size <= well_count
-    and (every well in @dark { not is_light(well) })
-    and (every well in @light { is_light(well) })
+    and are_one_color(@dark)
+    and are_one_color(@light)
     and every well in @both {
       every other in @all() { not share_an_edge(well, other) }
     }
@@ -145,6 +151,15 @@ proof fn colors_make_a_chessboard(colors: Colors, wells: [Well]) {
   prove is_permutation(colors.all(), wells)
 
   permutation_distinct(colors.all(), wells, well => well)
+}
+
+proof fn swapping_keeps_the_chessboard(colors: Colors) {
+  require colors.is_chessboard()
+  claim colors.swapped().is_chessboard() and is_permutation(colors.swapped().all(), colors.all())
+
+  prove is_permutation(colors.swapped().all(), colors.all())
+
+  permutation_distinct(colors.swapped().all(), colors.all(), well => well)
 }
 
 spec fn Colors.can_take(self, front: [Sample]) -> Bool {
@@ -229,14 +244,14 @@ proof fn only_the_ends_touch(
 
   // The dark wells are reversed, so the straddling group's are on either side of `both`.
   prove every at in 0..dark.size {
-    line[at] == dark[dark.size - 1 - at] and not is_light(line[at])
+    line[at] == dark[dark.size - 1 - at] and is_light(line[at]) == is_light(colors.dark[0])
   }
 
   first_light = dark.size + colors.both.size
 
   // The light wells keep their order, so the straddling group's come first.
   prove every at in first_light..line.size {
-    line[at] == light[at - first_light] and is_light(line[at])
+    line[at] == light[at - first_light] and is_light(line[at]) == is_light(colors.light[0])
   }
 }
 
