@@ -2,7 +2,7 @@
 // swaps that the plate allows, so it can't break a rule, however it scores them.
 import random
 import ./manifest { Sample }
-import ./plate { Content, Plate }
+import ./plate { Plate }
 import ./protocols { Protocol }
 import ./wells { Well, column_of, is_on_rim, row_of, well_count }
 
@@ -11,7 +11,10 @@ import ./wells { Well, column_of, is_on_rim, row_of, well_count }
 pub type Spreader {
   sample_wells: List<Well>,
   rim_wells: Int,  // How many of the sample wells are on the rim.
-  groups: Map<Text, Standing> = Map(),
+  standings: List<Standing> = [],
+  group_numbers: Map<Text, Size> = Map(),  // Where each group is in `standings`.
+  // The number of the group that's in each well of the current plate.
+  holders: [Size?; well_count] = [none; well_count],
 }
 
 type Standing {
@@ -20,9 +23,6 @@ type Standing {
   // For each well, how close it is to the group's samples on the current plate.
   crowding: [Int; well_count] = [0; well_count],
 }
-
-// What a move would add to the run's faults. Evening out the rim comes before spreading out.
-data Cost { rim: Int = 0, crowding: Int = 0 }
 
 pub fn Spreader.new(protocol: Protocol) -> Spreader {
   sample_wells = protocol.sample_wells()
@@ -46,19 +46,32 @@ pub fn Spreader.spread(edit self, edit plate: Plate, edit rng: random.Rng) {
   }
 
   @start_plate(plate)
+  for well in 0..well_count { @tally_crowding(well, 1) }
 
   // Each swap lowers the total cost, so this ends.
   while @improve(edit plate) {}
+
+  @finish_plate()
 }
 
 fn Spreader.start_plate(edit self, plate: Plate) {
-  for content in plate.wells {
-    if content is :sample(sample) {
-      @groups.get_or_insert(sample.group, Standing {}).crowding = [0; well_count]
-    }
+  for well, content in plate.wells {
+    @holders[well] = if content is :sample(sample) { @number_of(sample.group) } else { none }
+    @tally_rim(well, 1)
   }
+}
 
-  for well, content in plate.wells { @tally(content, well, 1) }
+fn Spreader.number_of(edit self, group: Str) -> Size {
+  number = @group_numbers.get_or_insert(group, @standings.size)
+  if number == @standings.size { @standings.push(Standing {}) }
+  number
+}
+
+fn Spreader.finish_plate(edit self) {
+  for well in 0..well_count {
+    edit standing = @standings[@holders[well] else continue]
+    standing.crowding = [0; well_count]
+  }
 }
 
 // Tries each pair of wells once, and returns whether any swap helped.
@@ -73,10 +86,11 @@ fn Spreader.improve(edit self, edit plate: Plate) -> Bool {
   for first in 0..@sample_wells.size {
     for second in 0..first {
       (a, b) = (@sample_wells[first], @sample_wells[second])
-      if not @swap_helps(plate, a, b) or not plate.try_swap(a, b) { continue }
+      if not @swap_helps(a, b) or not plate.try_swap(a, b) { continue }
 
-      @tally_move(plate.wells[b], from: a, to: b)
-      @tally_move(plate.wells[a], from: b, to: a)
+      for well in [a, b] { @tally_crowding(well, -1) }
+      @swap_holders(a, b)
+      for well in [a, b] { @tally_crowding(well, 1) }
       improved = true
     }
   }
@@ -84,36 +98,41 @@ fn Spreader.improve(edit self, edit plate: Plate) -> Bool {
   improved
 }
 
-fn Spreader.swap_helps(self, plate: Plate, a: Well, b: Well) -> Bool {
+// Evening out the rim comes before spreading out.
+fn Spreader.swap_helps(self, a: Well, b: Well) -> Bool {
   // Two samples of one group would only trade places, which the costs below can't tell.
-  if plate.wells[a] is :sample(sample) and plate.wells[b].is_in_group(sample.group) { return false }
+  if @holders[a] == @holders[b] { return false }
 
-  there = @cost_of_move(plate.wells[a], from: a, to: b)
-  back = @cost_of_move(plate.wells[b], from: b, to: a)
-  (there.rim + back.rim, there.crowding + back.crowding) < (0, 0)
+  rim = @rim_cost(from: a, to: b) + @rim_cost(from: b, to: a)
+  (rim, @spread_cost(from: a, to: b) + @spread_cost(from: b, to: a)) < (0, 0)
 }
 
-fn Spreader.cost_of_move(self, content: Content, from: Well, to: Well) -> Cost {
-  :sample(sample) = content else return Cost {}
-  standing = @groups[sample.group]
-  surplus = standing.rim_surplus - @rim_surplus_at(from) + @rim_surplus_at(to)
-  Cost {
-    rim: surplus.pow(2) - standing.rim_surplus.pow(2),
-    crowding: standing.crowding[to] - closeness(from, to) - standing.crowding[from],
-  }
+// What moving a well's sample would add to the run's unevenness on the rim.
+fn Spreader.rim_cost(self, from: Well, to: Well) -> Int {
+  surplus = @standings[@holders[from] else return 0].rim_surplus
+  (surplus - @rim_surplus_at(from) + @rim_surplus_at(to)).pow(2) - surplus.pow(2)
 }
 
-fn Spreader.tally_move(edit self, content: Content, from: Well, to: Well) {
-  @tally(content, from, -1)
-  @tally(content, to, 1)
+// What moving it would add to its group's crowding.
+fn Spreader.spread_cost(self, from: Well, to: Well) -> Int {
+  standing = @standings[@holders[from] else return 0]
+  standing.crowding[to] - closeness(from, to) - standing.crowding[from]
 }
 
-// Records that a sample has come to a well, with a `change` of 1, or left it, with -1.
-fn Spreader.tally(edit self, content: Content, well: Well, change: Int) {
-  :sample(sample) = content else return
+fn Spreader.swap_holders(edit self, a: Well, b: Well) {
+  for well in [a, b] { @tally_rim(well, -1) }
+  @holders.swap(a, b)
+  for well in [a, b] { @tally_rim(well, 1) }
+}
+
+// These two record that a well's sample has come, with a `change` of 1, or is leaving, with -1.
+fn Spreader.tally_rim(edit self, well: Well, change: Int) {
   surplus = @rim_surplus_at(well)
-  edit standing = @groups[sample.group]
-  standing.rim_surplus += change * surplus
+  @standings[@holders[well] else return].rim_surplus += change * surplus
+}
+
+fn Spreader.tally_crowding(edit self, well: Well, change: Int) {
+  edit standing = @standings[@holders[well] else return]
   for other in 0..well_count { standing.crowding[other] += change * closeness(well, other) }
 }
 
