@@ -72,6 +72,9 @@
   that includes `ß` against `ss` and `ﬁ` against `fi`. The reply names the first row that clashes, the
   row where its group first appeared, and both spellings, which are never logged.
 - Wells that only share a corner may hold one group, though that's avoided where there's room.
+- As a best effort, each group ends within 2 samples of its share of the rim, and large groups take
+  turns in each well. Its share is its placed samples times the fraction of the run's sample wells
+  that are on the rim. README.md says where that falls short.
 - A run has as few plates as hold every sample, unless the upload sets `max_plates`. So a sample is
   only ever unplaced when the plates are limited.
 - Plates are filled evenly, and not one after another. Each has all of the protocol's controls.

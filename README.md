@@ -119,6 +119,22 @@ You may skip an unused well, but **not one that holds a blank, a standard or a c
 without such a well, save a protocol that has its contents elsewhere. A list gets 400 `bad_request`
 if it has one of those, an unknown or repeated well or an empty item, or if it leaves no sample well.
 
+## The rim, and turns in each well
+
+A group's share of the rim is its placed samples times the fraction of the run's sample wells that
+are on the rim. The layout aims to end each group within 2 samples of that, however many plates there
+are. Large groups also change color on the chessboard from plate to plate, so two of them take turns
+in each well. **Both are a best effort,** which can fall short when a group nearly fills
+`max_of_one_group`:
+- If your skipped wells or your own shape leave a sample well with no neighbor, such a group may need
+  that well on every plate. The lean then grows with the run. A shape that's very narrow or broken up
+  can do the same.
+- If one color has several more rim wells than the other, a group can end over 2 samples from its
+  share, by about as much as one plate makes up. That takes several skipped wells, or your own shape.
+
+The rim comes before turns, so a well with just one neighbor may always go to the same group. Turns
+are also less even among three or more large groups, and for a small one, which is spread out first.
+
 ## What's proved, and what's tested
 
 The proofs start from the samples that were read from a manifest, and take two samples to be in one
@@ -178,17 +194,15 @@ skipped wells:
 - That every field, file and query parameter of an upload is used or refused.
 - The downloads' header rows and HTTP headers, and that the unplaced list's cells can't run as
   formulas.
-- That the built-in protocols' controls are where the table above says, and that their layouts are
-  the same as before a technician could save one.
+- That the built-in protocols' controls are where the table above says, and that their layouts
+  don't change by accident.
 - Reading and describing a protocol: that it has the wells, standards and labels that were sent,
   that its description shows the right limits, and which ones are refused.
 - That a run keeps the version of the protocol that its upload read, even if that's replaced or
   deleted meanwhile, and that a run from an earlier version keeps its downloads.
 - That groups are shared evenly among the plates.
-- Spreading a group within a plate, and giving it its share of the rim, which are a best effort. The
-  rim is within one sample of even on the designs tested, but none of those skips a well. With
-  skipped wells or your own shape, a group that nearly fills its limit can get more of the rim on
-  every plate.
+- Spreading a group within a plate, giving it its share of the rim, and taking turns in each well.
+  The last two are tested on generated runs of the built-in protocols, with up to four skipped wells.
 - That no reply tells one technician anything about another's runs or protocols, and that
   deleting an account deletes them.
 - That a run and its manifest survive crashes and disk faults, and an upload can be sent again.

@@ -77,13 +77,13 @@ test "the downloads keep the rules, whatever the ids and groups are" (
   _ = check_downloads_of(samples, built_in, max_plates)
 }
 
-// The hashes are of the plate maps from before a technician could save a protocol.
+// The hashes are of this version's plate maps, so that a layout can't change by accident.
 test "the built-in protocols keep their layouts" {
   (protocol, hash) = each(
-    (elisa, "97f33439964120cbf9a155fb3f283042"),
-    (qpcr, "bdb1e7650d7352ec2c1c8eab7eddee83"),
-    (bca, "2046bc6a961bc4d45aab6a360cc83847"),
-    (viability, "42547cb84e2752274a111f4cc7ceb5fd"),
+    (elisa, "9562257035c49832ed90cb27d8613b1f"),
+    (qpcr, "33fefb973ff258eb43e84951c65a4b33"),
+    (bca, "1639e021f6ca6f2be41b418812d8441a"),
+    (viability, "7b120898e868be8c0aeb2354b5c57697"),
   )
   room = protocol.sample_wells().size
   designs: List<List<Int>> = [

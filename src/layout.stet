@@ -161,7 +161,7 @@ pub fn lay_out(samples: [Sample], protocol: Protocol, max_plates: PlateLimit?) -
         == copies_in(batches[..at], sample)
     }
 
-    var plate = seat(protocol, batch, :dark)
+    var plate = spreader.less_repeated(seat(protocol, batch, :dark), seat(protocol, batch, :light))
     spreader.spread(edit plate, edit rng)
     prove every sample: Sample {
       plate.samples().count(each => each == sample) == plate.copies_of(sample)

@@ -1213,7 +1213,7 @@ test "skipping any wells gives the run that a protocol without them would" (
   })
 }
 
-test "a run that skips nothing is as it was, even if it was saved before wells could be skipped" {
+test "a run skips nothing if its list is absent or blank, or it was saved before there were lists" {
   scenarios.run(old_or_new_main, settings: ["VERSION=unskipped"], () => {
     (ann, manifest) = (sign_up("ann"), manifest_of(samples_in_groups([50, 50, 50, 50])))
     expect ann.put("/runs/fifties", manifest, :text).status() == 204
@@ -1221,14 +1221,15 @@ test "a run that skips nothing is as it was, even if it was saved before wells c
     start(["VERSION=new"])
     expect upload(ann, "absent", manifest).status() == 201
     expect upload_skipping(ann, "blank", manifest, "").status() == 201
+    expect map_rows(ann, "absent") == map_rows(ann, "blank")
+
+    // The hash is of the file that the old build sent for this manifest.
+    expect codec.hex(sha256.sha256(ann.get("/runs/fifties/plate-map.csv").bytes()))
+      == "82dd8b3f03a4971a912acfb73610aef277d02faf121b1ba5d40f7bc2329bebfa"
+
     for name in ["fifties", "absent", "blank"] {
       run = ann.get("/runs/{name}")
       expect run.json_at("skip_wells") == "[]" and capacity_in(run) == (80, 40)
-
-      // The hash is of the file that the old build sent for this manifest.
-      expect codec.hex(sha256.sha256(ann.get("/runs/{name}/plate-map.csv").bytes()))
-        == "82dd8b3f03a4971a912acfb73610aef277d02faf121b1ba5d40f7bc2329bebfa"
-
       expect upload(ann, name, manifest).status() == 200
       expect upload_skipping(ann, name, manifest, "").status() == 200
       expect upload_skipping(ann, name, manifest, "C5").status() == 409

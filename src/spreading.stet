@@ -7,20 +7,23 @@ import ./protocols { Protocol }
 import ./wells { Well, column_of, is_on_rim, row_of, well_count }
 
 // One Spreader handles all of a run's plates, so that a group that had more than its share of the
-// rim on one plate gets less on the next.
+// rim or of a well on one plate gets less on the next.
 pub type Spreader {
   sample_wells: List<Well>,
   rim_wells: Int,  // How many of the sample wells are on the rim.
   standings: List<Standing> = [],
   group_numbers: Map<Text, Size> = Map(),  // Where each group is in `standings`.
-  // The number of the group that's in each well of the current plate.
+  // The number of the group that's in each well of the plate that's being spread, or that last was.
   holders: [Size?; well_count] = [none; well_count],
 }
 
 type Standing {
   // How far over its share of the rim the group is, across the plates so far.
   rim_surplus: Int = 0,
-  // For each well, how close it is to the group's samples on the current plate.
+  // For each well, how many of the earlier plates had the group there.
+  turns: [Int; well_count] = [0; well_count],
+  // How many samples the group has on the current plate, and how close each well is to them.
+  on_plate: Int = 0,
   crowding: [Int; well_count] = [0; well_count],
 }
 
@@ -29,7 +32,23 @@ pub fn Spreader.new(protocol: Protocol) -> Spreader {
   Spreader { rim_wells: sample_wells.count(well => is_on_rim(well)), sample_wells }
 }
 
+// No swap can move a large group to the other color, so it has to be seated there. Of two seatings,
+// this returns the one that's less like the last plate, so such a group changes color every time.
+pub fn Spreader.less_repeated(self, take one: Plate, take other: Plate) -> Plate {
+  if @repeats_in(other) < @repeats_in(one) { other } else { one }
+}
+
+// How many of a plate's samples are in a well that their group had on the last plate.
+fn Spreader.repeats_in(self, plate: Plate) -> Int {
+  @sample_wells.count(well => {
+    plate.wells[well] is :sample(sample)
+      and @group_numbers.get(sample.group) is some(number)
+      and @holders[well] == number
+  })
+}
+
 const shuffle_rounds = 20
+const max_evening_rounds = 200
 
 pub fn Spreader.spread(edit self, edit plate: Plate, edit rng: random.Rng) {
   claim every protocol: Protocol {
@@ -40,18 +59,31 @@ pub fn Spreader.spread(edit self, edit plate: Plate, edit rng: random.Rng) {
 
   // Seating is regular, and would put a group in the same wells of every plate.
   for _ in 0..shuffle_rounds {
-    for well in @sample_wells {
-      _ = plate.try_swap(well, @sample_wells[rng.below(@sample_wells.size)])
-    }
+    for well in @sample_wells { _ = plate.try_swap(well, @any_well(edit rng)) }
   }
 
   @start_plate(plate)
+
+  // On a crowded plate, other groups have to make way before a swap can help the rim. So shuffle
+  // on, with any swap that makes it no worse.
+  for _ in 0..max_evening_rounds {
+    if @rim_is_even() { break }
+    for a in copy @sample_wells {
+      b = @any_well(edit rng)
+      if @rim_cost(a, b) <= 0 and plate.try_swap(a, b) { @swap_holders(a, b) }
+    }
+  }
+
   for well in 0..well_count { @tally_crowding(well, 1) }
 
   // Each swap lowers the total cost, so this ends.
   while @improve(edit plate) {}
 
   @finish_plate()
+}
+
+fn Spreader.any_well(self, edit rng: random.Rng) -> Well {
+  @sample_wells[rng.below(@sample_wells.size)]
 }
 
 fn Spreader.start_plate(edit self, plate: Plate) {
@@ -70,8 +102,17 @@ fn Spreader.number_of(edit self, group: Str) -> Size {
 fn Spreader.finish_plate(edit self) {
   for well in 0..well_count {
     edit standing = @standings[@holders[well] else continue]
+    standing.turns[well] += 1
+    standing.on_plate = 0
     standing.crowding = [0; well_count]
   }
+}
+
+// Whether each group on the current plate is within one sample of its share.
+fn Spreader.rim_is_even(self) -> Bool {
+  @holders.all(holder => {
+    @standings[holder else return true].rim_surplus.abs() <= @sample_wells.size
+  })
 }
 
 // Tries each pair of wells once, and returns whether any swap helped.
@@ -103,20 +144,26 @@ fn Spreader.swap_helps(self, a: Well, b: Well) -> Bool {
   // Two samples of one group would only trade places, which the costs below can't tell.
   if @holders[a] == @holders[b] { return false }
 
-  rim = @rim_cost(from: a, to: b) + @rim_cost(from: b, to: a)
-  (rim, @spread_cost(from: a, to: b) + @spread_cost(from: b, to: a)) < (0, 0)
+  (@rim_cost(a, b), @spread_cost(from: a, to: b) + @spread_cost(from: b, to: a)) < (0, 0)
 }
 
-// What moving a well's sample would add to the run's unevenness on the rim.
-fn Spreader.rim_cost(self, from: Well, to: Well) -> Int {
+// What a swap would add to the run's unevenness on the rim.
+fn Spreader.rim_cost(self, a: Well, b: Well) -> Int {
+  @rim_cost_of_move(from: a, to: b) + @rim_cost_of_move(from: b, to: a)
+}
+
+fn Spreader.rim_cost_of_move(self, from: Well, to: Well) -> Int {
   surplus = @standings[@holders[from] else return 0].rim_surplus
   (surplus - @rim_surplus_at(from) + @rim_surplus_at(to)).pow(2) - surplus.pow(2)
 }
 
-// What moving it would add to its group's crowding.
+// What moving a well's sample would add to its group's crowding, and to its repeats of a well.
+// Repeats count for more in a large group, which is crowded wherever it goes.
 fn Spreader.spread_cost(self, from: Well, to: Well) -> Int {
   standing = @standings[@holders[from] else return 0]
-  standing.crowding[to] - closeness(from, to) - standing.crowding[from]
+  crowding = standing.crowding[to] - closeness(from, to) - standing.crowding[from]
+  percent_of_plate = 100 * standing.on_plate / @sample_wells.size
+  crowding + percent_of_plate.pow(2) * (standing.turns[to] - standing.turns[from])
 }
 
 fn Spreader.swap_holders(edit self, a: Well, b: Well) {
@@ -133,6 +180,7 @@ fn Spreader.tally_rim(edit self, well: Well, change: Int) {
 
 fn Spreader.tally_crowding(edit self, well: Well, change: Int) {
   edit standing = @standings[@holders[well] else return]
+  standing.on_plate += change
   for other in 0..well_count { standing.crowding[other] += change * closeness(well, other) }
 }
 

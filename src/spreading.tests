@@ -129,9 +129,16 @@ test "two large groups take turns in each well" (
   sizes = List.filled_by(2, _ => limit - rng.below(3 * plates))
   layout = lay_out(samples_in_groups(sizes), protocol, none)
   taken = [0, 1].map(group => wells_of(layout, group))
-  for well in protocol.sample_wells() {
+  sample_wells = protocol.sample_wells()
+  dead_ends = sample_wells.filter(a => sample_wells.count(b => share_an_edge(a, b)) == 1)
+  for well in sample_wells {
     turns = taken.map(wells => wells.count(it => it == well))
-    expect (turns[0] - turns[1]).abs() <= 3 and turns.all(count => count <= plates / 2 + 1)
+    expect turns.all(count => count <= plates / 2 + 1)
+
+    // A group may keep a dead end, and leave the well beside it empty, to get its share of the rim.
+    if not dead_ends.any(end => end == well or share_an_edge(end, well)) {
+      expect (turns[0] - turns[1]).abs() <= 3
+    }
   }
 }
 
