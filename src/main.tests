@@ -692,6 +692,52 @@ test "a run that an earlier version saved shows its protocol, and can be sent ag
   })
 }
 
+// This is the real server, with room for only 1,000 bytes of each technician's manifests.
+fn small_quota_main() -> u8 {
+  options = saved_state.Options { files: attachments.Options { max_bytes_per_owner: 1_000 } }
+  {
+    with saved_state.Store = database.open(options) {
+      http.serve(
+        "127.0.0.1",
+        scenarios.port,
+        http.Config {},
+        sign_in,
+        http.coded_errors,
+        add_routes,
+        store: database.upkeep(),
+      )
+    }
+  } catch _ {
+    return 1
+  }
+
+  0
+}
+
+// Uploads one sample that's named after its run, in a manifest of this many bytes.
+fn upload_padded(client: TestClient, name: Str, size: Int) -> Reply {
+  upload(client, name, "sample_id,group,note\n{name},a,".pad_end(size, 'x'))
+}
+
+fn check_is_over_quota(client: TestClient, name: Str, reply: Reply) {
+  expect reply.status() == 409 and reply.text_at("error") == "conflict"
+  expect reply.text_at("message").contains("Delete some runs")
+  expect client.get("/runs/{name}").status() == 404
+}
+
+test "at the quota for manifests, a technician is told to delete some runs" {
+  scenarios.run(small_quota_main, () => {
+    ann = sign_up("ann")
+    for name in ["a", "b"] { expect upload_padded(ann, name, 400).status() == 201 }
+    check_is_over_quota(ann, "last", upload_padded(ann, "last", 400))
+    wait(day)
+    expect count_files_containing("last,a,") == 0
+
+    expect ann.delete("/runs/a").status() == 204
+    expect upload_padded(ann, "last", 400).status() == 201
+  })
+}
+
 test "when two uploads want the same name at once, only one gets it" {
   with_server(() => {
     ann = sign_up("ann")
