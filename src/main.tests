@@ -738,6 +738,55 @@ test "at the quota for manifests, a technician is told to delete some runs" {
   })
 }
 
+type Slot = Int where 0 <= it <= 3
+type Hundreds = Int where 1 <= it <= 11
+type QuotaStep = send(Slot, Hundreds) | delete(Slot)
+type QuotaSteps = List<QuotaStep> where it.size <= 12
+
+test "an upload is saved if it fits the quota, and otherwise says what to do" (steps: QuotaSteps) {
+  set_time_limit(120s)
+  scenarios.run(small_quota_main, () => {
+    ann = sign_up("ann")
+    var saved = Map<Slot, Int>()
+    for step in steps {
+      match step {
+        :delete(slot) => {
+          status = ann.delete("/runs/{slot}").status()
+          expect status == if saved.swap_remove(slot) is none { 404 } else { 204 }
+        }
+        :send(slot, hundreds) => {
+          // A name that's taken is sent its own manifest again, which needs no room.
+          size = saved.get(slot) else (100 * hundreds)
+          reply = upload_padded(ann, "{slot}", size)
+          if saved.has(slot) {
+            expect reply.status() == 200
+          } else if saved.values().sum() + size <= 1_000 {
+            expect reply.status() == 201
+            saved[slot] = size
+          } else {
+            check_is_over_quota(ann, "{slot}", reply)
+          }
+        }
+      }
+    }
+  })
+}
+
+test "uploads at the same time can't take a technician past the quota, or fill another's" {
+  scenarios.run(small_quota_main, () => {
+    (ann, bo) = (sign_up("ann"), sign_up("bo"))
+    expect upload_padded(ann, "first", 600).status() == 201
+    replies = simulate(only: [], () => tasks.map_index(4, at => {
+      upload_padded(if at < 3 { ann } else { bo }, "{at}", 300)
+    }))
+
+    expect replies[..3].count(reply => reply.status() == 201) == 1 and replies[3].status() == 201
+    for at, reply in replies {
+      if reply.status() != 201 { check_is_over_quota(ann, "{at}", reply) }
+    }
+  })
+}
+
 test "when two uploads want the same name at once, only one gets it" {
   with_server(() => {
     ann = sign_up("ann")
