@@ -34,7 +34,8 @@
 - My protocols are listed in ASCII order, so capitals come first.
 - A refused protocol changes nothing. If it has several faults, any one of them may be reported.
 - A protocol's list can't be `null`. A standard may be written as `1.0`, but not as `"1"`.
-- A technician can keep 100 protocols. One more gets 409, as a run over its quota does.
+- A technician can keep 100 protocols. One more gets 409 `conflict`, as does a run that's over any
+  quota, with a message that says what to delete.
 - A refused upload saves nothing. If it has several faults, any one of them may be reported. A
   browser's file input that was left empty is no file, so it isn't refused.
 - Sending the same manifest, protocol, `max_plates` and skipped wells to the same name again gets 200

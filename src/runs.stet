@@ -124,7 +124,11 @@ fn create(
       state.runs.insert(viewer.key(name), Private(tx.user_id, run))
       response
     },
-  )
+  ) catch failure {
+    // The library keeps the quota for manifests, and its own refusal is a bare 403.
+    if failure.server_kind() is not :over_quota { fail failure }
+    fail error.conflict("Your manifests take too much space. Delete some runs first.")
+  }
 }
 
 fn check_size(body: http.Body, form: multipart.Form) {
