@@ -213,9 +213,18 @@ fn starts_with_header(text: Str) -> Bool {
 
 // When two manifests are joined, the second may have its columns in another order.
 fn is_a_header(cells: [Text]) -> Bool {
-  cells.size >= Column.all.size and Column.all.all(column => {
-    cells.any(cell => cell.size >= column.name.size and as_heading(cell) == column.name)
-  })
+  Column.all.all(column => cells.any(cell => is_heading_of(cell, column)))
+}
+
+// A long note is ruled out first, since its key could take more memory than a request has.
+fn is_heading_of(cell: Str, column: Column) -> Bool {
+  var seen = 0
+  for c in cell.chars {
+    if not is_unseen(c) { seen += 1 }
+    if seen > column.name.size { return false }
+  }
+
+  cell.size >= column.name.size and as_heading(cell) == column.name
 }
 
 // Reads the next row that has anything in it, and returns whether there was one. In the columns at
@@ -320,6 +329,6 @@ fn with_hyphens(text: Str) -> Text {
   plain
 }
 
-fn looks_empty(cell: Str) -> Bool {
-  cell.chars.all(c => c.is_space() or unicode.is_default_ignorable(c))
-}
+fn looks_empty(cell: Str) -> Bool { cell.chars.all(c => is_unseen(c)) }
+
+fn is_unseen(c: Char) -> Bool { c.is_space() or unicode.is_default_ignorable(c) }

@@ -121,6 +121,10 @@ fn check_largest_lists(api: web.Client) {
   }
 
   check_list_as_manifest(api, "quotes", "\u{feff}{sheet.take_text()}")
+
+  // Normalizing a cell with this many accents would take more memory than a request has.
+  accents = "\u{301}\u{323}".repeat(4_000_000)
+  check_list_as_manifest(api, "accents", "sample_id,group,reason\r\nS1,a,e{accents}")
 }
 
 fn main() {
