@@ -1,13 +1,15 @@
 # Notes
 
 ## Open questions
-- **What if a blocked channel is over a blank, a standard or a control?** Leaving that well empty
-  would break rule 1, and filling it would break rule 13. So for now such a `skip_wells` gets 400,
-  and the technician has to save a protocol that has the control elsewhere. May a run go without it?
+- **May an unplaced list be over the upload limit?** A list can be larger than the manifest that it
+  came from, so rule 15 can't hold within 4 MiB. For now a list may be 16 MiB, and nothing else may.
+- **Is an unplaced list's row ever a second header?** The list doesn't quote a bar, so the row of a
+  sample whose id is `sample_id|group|x` would be a header under bars. For now rule 15 wins, and
+  that row is a sample.
 
 ## Rules that must always hold
 1. The blanks, standards and controls are where my protocol puts them, and no sample is ever in
-   their wells or in an unused one.
+   their wells or in an unused one. A run never goes without one, so its well can't be skipped.
 2. No well holds more than one sample.
 3. Two samples of one group are never in wells that share an edge.
 4. Every sample in my manifest is placed exactly once or listed as unplaced, and never both.

@@ -50,7 +50,9 @@ An upload takes the file `manifest` and the text fields `protocol`, `max_plates`
 once each. A blank `max_plates` means no limit, and a blank `skip_wells` means none. Any other field
 or file, and any query parameter, gets 400 `bad_request`, with its name in `field`.
 
-A manifest is a UTF-8 CSV file with one `sample_id` column, one `group` column, and any others.
+A manifest is a UTF-8 CSV file with one `sample_id` column, one `group` column, and any others. A
+later row that would be a header, under commas, semicolons, tabs or bars, refuses it, as when two
+files are joined.
 
 An id or a group can't have a line break, but another column may have a note of several lines, in
 quotes. Stray quotes or ditto marks in such a column can't always be told from a note, and the rows
@@ -65,7 +67,7 @@ that's really labelled `'-S40` has to be written `''-S40`.** Other apostrophes s
 
 A manifest is refused if two group names differ only in case. Make the spellings the same if they're
 one group, as `WT` and `wt` may be. Rename groups that really differ, such as `AA` and `Aa` to
-`AA hom` and `Aa het`.
+`AA hom` and `Aa het`. In a group's name, a hyphen, a dash and a minus sign are the same character.
 
 The robot reads the plate map as it is, so its cells are exact. To open it in a spreadsheet, **import
 it as text.** Otherwise an id such as `=1+1` runs as a formula, and `007` becomes 7.
@@ -180,8 +182,10 @@ skipped wells:
   reason. Those are exact once the `'` marks that guard against formulas are taken off.
 
 **Only tested:**
-- Reading the manifest: that every row becomes a sample with that row's id and group, and which
-  files are refused.
+- Reading the manifest: that every row becomes a sample with that row's id and group, that no header
+  does, and which files are refused.
+- That an unplaced list, uploaded as a manifest, gives just the ids and groups that were left out,
+  and that no other apostrophe is taken off.
 - That odd spaces, dashes and invisible characters don't split a group, and that different groups
   aren't merged: a sample's group reads as its own row had it, capitals included.
 - That the routes join the proved parts rightly: a run has the protocol and `max_plates` that were
@@ -207,4 +211,5 @@ skipped wells:
   deleting an account deletes them.
 - That a run and its manifest survive crashes and disk faults, and an upload can be sent again.
 
-**Checked at run time:** the quotas.
+**Checked at run time:** the quotas. slow/manifest_quota.stet fills the one for manifests, and is run
+by hand.
