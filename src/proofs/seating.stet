@@ -156,10 +156,6 @@ proof fn colors_make_a_chessboard(colors: Colors, wells: [Well]) {
 proof fn swapping_keeps_the_chessboard(colors: Colors) {
   require colors.is_chessboard()
   claim colors.swapped().is_chessboard() and is_permutation(colors.swapped().all(), colors.all())
-
-  prove is_permutation(colors.swapped().all(), colors.all())
-
-  permutation_distinct(colors.swapped().all(), colors.all(), well => well)
 }
 
 spec fn Colors.can_take(self, front: [Sample]) -> Bool {
