@@ -26,7 +26,8 @@
     sample wells alone, with no two of a group sharing an edge.
 13. Nothing is put in a well that I skip, on any plate of the run.
 14. Skipping wells affects that run alone, and never a protocol or another run.
-15. Any unplaced list that has samples, uploaded as a manifest, gives exactly the ids and groups that
+15. Any unplaced list that has samples, uploaded as a manifest, gives exactly the ids and groups
+that
     were left out.
 16. No run has a sample that was made from a header.
 
@@ -56,7 +57,8 @@
   id, a control character, the wrong number of cells, or a second header, as when two files are
   joined. So does a manifest with no samples.
 - A row is a second header if it would be a header under any of the four separators. For rule 15's
-  sake, a row of three cells that ends in an unplaced list's reason is only read with the file's own.
+  sake, a row of three cells that ends in an unplaced list's reason is only read with the file's
+  own.
 - A row is bad if its id or group has a line break anywhere, even if the row is otherwise empty.
   That's LF, CR, a vertical tab, a form feed, U+0085, U+2028 or U+2029.
 - A heading, or a cell of another column, may have several lines if it's in quotes. But a row is bad
@@ -69,8 +71,8 @@
 - Groups that differ only in how an accent was typed, in the kind or number of spaces between words,
   by invisible characters, even between a letter and its accent, in the micro sign against mu, or in
   the kind of dash are one group. A dash is a hyphen, U+2010 to U+2015 or the minus sign U+2212. The
-  downloads show a group's first spelling. Headings are compared in the same way but ignore case, and
-  a cell with nothing visible in it is empty. Other look-alikes make different groups.
+  downloads show a group's first spelling. Headings are compared in the same way but ignore case,
+  and a cell with nothing visible in it is empty. Other look-alikes make different groups.
 - A manifest is refused if two groups would be one but for their case. As in Unicode's case folding,
   that includes `ß` against `ss` and `ﬁ` against `fi`. The reply names the first row that clashes, the
   row where its group first appeared, and both spellings, which are never logged.

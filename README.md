@@ -59,11 +59,11 @@ quotes. Stray quotes or ditto marks in such a column can't always be told from a
 that they take in are then neither placed nor listed. So **compare the reply's `samples` with your
 tubes.**
 
-You can upload an unplaced list as the next manifest, or paste its rows into one. The list puts a `'`
-before text that a spreadsheet could run, so in every manifest, an id or a group that's written as
-the list would write some other text is read as that text. `'-S40` is the tube `-S40`, and **a tube
-that's really labelled `'-S40` has to be written `''-S40`.** Other apostrophes stay, as in `'x`,
-`'007` and `5'UTR`.
+You can upload an unplaced list as the next manifest, or paste its rows into one. The list puts a
+`'` before text that a spreadsheet could run, so in every manifest, an id or a group that's written
+as the list would write some other text is read as that text. `'-S40` is the tube `-S40`, and **a
+tube that's really labelled `'-S40` has to be written `''-S40`.** Other apostrophes stay, as in
+`'x`, `'007` and `5'UTR`.
 
 A manifest is refused if two group names differ only in case. Make the spellings the same if they're
 one group, as `WT` and `wt` may be. Rename groups that really differ, such as `AA` and `Aa` to
@@ -124,15 +124,16 @@ if it has one of those, an unknown or repeated well or an empty item, or if it l
 ## The rim, and turns in each well
 
 A group's share of the rim is its placed samples times the fraction of the run's sample wells that
-are on the rim. The layout aims to end each group within 2 samples of that, however many plates there
-are. Large groups also change color on the chessboard from plate to plate, so two of them take turns
-in each well. **Both are a best effort,** which can fall short when a group nearly fills
+are on the rim. The layout aims to end each group within 2 samples of that, however many plates
+there are. Large groups also change color on the chessboard from plate to plate, so two of them take
+turns in each well. **Both are a best effort,** which can fall short when a group nearly fills
 `max_of_one_group`:
-- If your skipped wells or your own shape leave a sample well with no neighbor, such a group may need
-  that well on every plate. The lean then grows with the run. A shape that's very narrow or broken up
-  can do the same.
+- If your skipped wells or your own shape leave a sample well with no neighbor, such a group may
+  need that well on every plate. The lean then grows with the run. A shape that's very narrow or
+  broken up can do the same.
 - If one color has several more rim wells than the other, a group can end over 2 samples from its
-  share, by about as much as one plate makes up. That takes several skipped wells, or your own shape.
+  share, by about as much as one plate makes up. That takes several skipped wells, or your own
+  shape.
 
 The rim comes before turns, so a well with just one neighbor may always go to the same group. Turns
 are also less even among three or more large groups, and for a small one, which is spread out first.
@@ -206,10 +207,11 @@ skipped wells:
   deleted meanwhile, and that a run from an earlier version keeps its downloads.
 - That groups are shared evenly among the plates.
 - Spreading a group within a plate, giving it its share of the rim, and taking turns in each well.
-  The last two are tested on generated runs of the built-in protocols, with up to four skipped wells.
+  The last two are tested on generated runs of the built-in protocols, with up to four skipped
+  wells.
 - That no reply tells one technician anything about another's runs or protocols, and that
   deleting an account deletes them.
 - That a run and its manifest survive crashes and disk faults, and an upload can be sent again.
 
-**Checked at run time:** the quotas. slow/manifest_quota.stet fills the one for manifests, and is run
-by hand.
+**Checked at run time:** the quotas. slow/manifest_quota.stet fills the one for manifests, and is
+run by hand.

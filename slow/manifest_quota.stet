@@ -1,7 +1,8 @@
 // Fills a technician's 1 GiB of manifests on the built server. The gate doesn't run this, so after
 // `stet build`, write:
 //
-//     DATA=$(mktemp -d) PROGRAM=tmp/main URL=http://127.0.0.1:8080 stet run slow/manifest_quota.stet
+//     export DATA=$(mktemp -d) PROGRAM=tmp/main URL=http://127.0.0.1:8080
+//     stet run slow/manifest_quota.stet
 import exec
 import json { Json }
 import multipart
