@@ -27,8 +27,7 @@
 13. Nothing is put in a well that I skip, on any plate of the run.
 14. Skipping wells affects that run alone, and never a protocol or another run.
 15. Any unplaced list that has samples, uploaded as a manifest, gives exactly the ids and groups
-that
-    were left out.
+    that were left out.
 16. No run has a sample that was made from a header.
 
 ## Other rules
