@@ -1,12 +1,5 @@
 # Notes
 
-## Open questions
-- **May an unplaced list be over the upload limit?** A list can be larger than the manifest that it
-  came from, so rule 15 can't hold within 4 MiB. For now a list may be 16 MiB, and nothing else may.
-- **Is an unplaced list's row ever a second header?** The list doesn't quote a bar, so the row of a
-  sample whose id is `sample_id|group|x` would be a header under bars. For now rule 15 wins, and
-  that row is a sample.
-
 ## Rules that must always hold
 1. The blanks, standards and controls are where my protocol puts them, and no sample is ever in
    their wells or in an unused one. A run never goes without one, so its well can't be skipped.
