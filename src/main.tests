@@ -48,18 +48,24 @@ fn send_form(client: TestClient, name: Str, parts: [multipart.Part]) -> Reply {
     .call_with_bytes("PUT", "/runs/{name}", form.body)
 }
 
+// The two parts that every upload needs.
+fn form_of(manifest: Str, protocol: Str = "elisa") -> List<multipart.Part> {
+  [:file("manifest", "samples.csv", "text/csv", manifest), :field("protocol", protocol)]
+}
+
+// With no limit, this sends a blank `max_plates`, as a browser would.
 fn upload(
   client: TestClient,
   name: Str,
   manifest: Str,
   protocol: Str = "elisa",
-  max_plates: Str = "",
+  max_plates: Int? = none,
+  skip_wells: Str? = none,
 ) -> Reply {
-  send_form(client, name, [
-    :file("manifest", "samples.csv", "text/csv", manifest),
-    :field("protocol", protocol),
-    :field("max_plates", max_plates),
-  ])
+  typed_limit = max_plates.map(limit => "{limit}") else ""
+  var parts = form_of(manifest, protocol)
+  if skip_wells is some(list) { parts.push(:field("skip_wells", list)) }
+  send_form(client, name, parts + [:field("max_plates", typed_limit)])
 }
 
 const two_donors = "sample_id,group\nS1,donor 1\nS2,donor 1\nS3,donor 2\n"
@@ -96,7 +102,7 @@ test "a run survives a crash, and its name can't be used for another" {
     expect again.status() == 200 and again.body == first.body
     expect upload(ann, "monday", one_donor).text_at("error") == "name_taken"
     expect upload(ann, "monday", two_donors, "qpcr").text_at("error") == "name_taken"
-    expect upload(ann, "monday", two_donors, max_plates: "1").text_at("error") == "name_taken"
+    expect upload(ann, "monday", two_donors, max_plates: 1).text_at("error") == "name_taken"
     expect upload(sign_up("bo"), "monday", one_donor).status() == 201
   })
 }
@@ -114,24 +120,36 @@ test "an upload needs a plain name, a manifest, a protocol and someone who is si
     }
 
     for limit in ["0", "-1", "1.5", "two", "9".repeat(20)] {
-      expect upload(ann, "a", one_donor, max_plates: limit).text_at("field") == "max_plates"
+      reply = send_form(ann, "a", form_of(one_donor) + [:field("max_plates", limit)])
+      expect reply.text_at("field") == "max_plates"
     }
 
     expect upload(anonymous(), "a", one_donor).status() == 401
   })
 }
 
-// Uploads a manifest of these samples, and checks the rules on what a technician then downloads.
+// Uploads a new run of these samples, and checks the rules on what a technician then downloads. A
+// `manifest` is sent in their place, and has to be read as just these samples.
 fn upload_and_check(
   client: TestClient,
   name: Str,
-  manifest: Str,
   samples: [Sample],
-  protocol: Str,
-  max_plates: Int?,
-) -> robot.Counts {
-  run = upload(client, name, manifest, protocol, max_plates.map(limit => "{limit}") else "")
-  check_run(client, run, samples, rules_of(client, protocol), max_plates)
+  protocol: Str = "elisa",
+  max_plates: Int? = none,
+  skip_wells: Str? = none,
+  manifest: Str? = none,
+) -> Reply {
+  run = upload(client, name, manifest else manifest_of(samples), protocol, max_plates, skip_wells)
+  expect run.status() == 201
+
+  var expected = rules_of(client, protocol)
+  if skip_wells is some(list) {
+    skipped = list.split(',').map(well => Text(well.trim()))
+    expected = expected.skipping(skipped, run.int_at("max_of_one_group"))
+  }
+
+  check_run(client, run, samples, expected, max_plates)
+  run
 }
 
 fn rules_of(client: TestClient, protocol: Str) -> robot.Rules {
@@ -146,7 +164,7 @@ fn check_run(
   samples: [Sample],
   expected: robot.Rules,
   max_plates: Int?,
-) -> robot.Counts {
+) {
   name = run.text_at("name")
   counts = robot.check_downloads(
     client.get("/runs/{name}/plate-map.csv").body,
@@ -158,7 +176,6 @@ fn check_run(
   expect run.int_at("samples") == samples.size
   expect capacity_in(run) == (96 - expected.fixed.size, expected.of_one_group)
   expect run.int_at("plates") == counts.plates and run.int_at("unplaced") == counts.unplaced
-  counts
 }
 
 test "the downloads keep controls fixed, groups apart and every sample accounted for" {
@@ -169,8 +186,8 @@ test "the downloads keep controls fixed, groups apart and every sample accounted
     for protocol in ["elisa", "qpcr", "bca", "viability"] {
       for limit in [none, some(1), some(2)] {
         name = "{protocol}{limit else 0}"
-        counts = upload_and_check(ann, name, manifest, samples, protocol, limit)
-        expect (counts.unplaced == 0) == (limit is none)
+        run = upload_and_check(ann, name, samples, protocol, limit, manifest: manifest)
+        expect (run.int_at("unplaced") == 0) == (limit is none)
       }
     }
 
@@ -192,40 +209,29 @@ test "commas, quotes, formulas and accents get from a manifest to the downloads 
       typed =
         samples.map(sample => Sample { id: as_typed(sample.id), group: as_typed(sample.group) })
       manifest = manifest_of(typed, separator)
-      expect upload_and_check(ann, "all-{at}", manifest, samples, "viability", none).unplaced == 0
-      expect upload_and_check(ann, "some-{at}", manifest, samples, "viability", 1).unplaced
-        == awkward.size
+      whole = upload_and_check(ann, "all-{at}", samples, "viability", manifest: manifest)
+      limited = upload_and_check(ann, "some-{at}", samples, "viability", 1, manifest: manifest)
+      expect whole.int_at("unplaced") == 0 and limited.int_at("unplaced") == awkward.size
     }
   })
 }
 
-test "a group is kept apart on the plate map, however its name was typed" {
-  with_server(() => {
-    spellings = ["Ren\u{e9}, 1", "Rene\u{301}, 1", " Ren\u{e9}, 1\u{a0}"]
-    typed = List.filled_by(45, at => Sample { id: "S{at}", group: spellings[at % 3] })
-    meant = typed.map(sample => Sample { ..sample, group: spellings[0] })
-    counts = upload_and_check(sign_up("ann"), "a", manifest_of(typed), meant, "elisa", 1)
-    expect counts.unplaced == 5
-  })
-}
+test "a group is kept apart on the plate map, however its name was typed or pasted" {
+  ways: List<List<Text>> = [
+    ["Ren\u{e9}, 1", "Rene\u{301}, 1", " Ren\u{e9}, 1\u{a0}"],
+    ["donor 1", "donor\u{a0}1", "donor  1", "donor 1\u{200b}", "\u{feff}donor 1"],
+    ["\u{e9}", "e\u{200b}\u{301}"],  // An invisible character parts the letter from its accent.
+  ]
 
-test "a group is kept apart when its name was pasted with characters that can't be seen" {
+  spellings = each(ways)
   with_server(() => {
-    spellings = ["donor 1", "donor\u{a0}1", "donor  1", "donor 1\u{200b}", "\u{feff}donor 1"]
-    typed = List.filled_by(45, at => Sample { id: "S{at}", group: spellings[at % 5] })
-    meant = typed.map(sample => Sample { ..sample, group: "donor 1" })
-    counts = upload_and_check(sign_up("ann"), "a", manifest_of(typed), meant, "elisa", none)
-    expect counts.plates == 2
-  })
-}
+    ann = sign_up("ann")
+    typed = List.filled_by(45, at => Sample { id: "S{at}", group: spellings[at % spellings.size] })
+    (manifest, meant) = (manifest_of(typed), numbered("S", 0, 45, spellings[0]))
+    expect upload_and_check(ann, "all", meant, manifest: manifest).int_at("plates") == 2
 
-test "a group is kept apart when an invisible character is between a letter and its accent" {
-  with_server(() => {
-    spellings = ["\u{e9}", "e\u{200b}\u{301}"]
-    typed = List.filled_by(45, at => Sample { id: "S{at}", group: spellings[at % 2] })
-    meant = typed.map(sample => Sample { ..sample, group: spellings[0] })
-    counts = upload_and_check(sign_up("ann"), "a", manifest_of(typed), meant, "elisa", none)
-    expect counts.plates == 2
+    limited = upload_and_check(ann, "some", meant, max_plates: 1, manifest: manifest)
+    expect limited.int_at("unplaced") == 5
   })
 }
 
@@ -336,14 +342,14 @@ test "genotypes aren't relabelled, and are laid out once they have names of thei
     ann = sign_up("ann")
     names = ["AA", "Aa", "aa"]
     clashing = List.filled_by(72, at => Sample { id: "S{at}", group: names[at / 24] })
-    reply = upload(ann, "a", manifest_of(clashing), max_plates: "1")
+    reply = upload(ann, "a", manifest_of(clashing), max_plates: 1)
     expect refusal(ann, "a", reply, "bad_manifest")
       == `manifest: row 26: group "Aa" is spelled "AA" in row 2`
 
     new_names = ["AA hom", "Aa het", "aa null"]
     renamed = List.filled_by(72, at => Sample { id: "S{at}", group: new_names[at / 24] })
-    expect upload_and_check(ann, "a", manifest_of(renamed), renamed, "elisa", 1)
-      == robot.Counts { plates: 1, unplaced: 0 }
+    run = upload_and_check(ann, "a", renamed, max_plates: 1)
+    expect run.int_at("plates") == 1 and run.int_at("unplaced") == 0
   })
 }
 
@@ -377,7 +383,7 @@ test "a no-break space doesn't hide a clash of capitals, or make one" {
       == "manifest: row 3: group \"donor\u{a0}1\" is spelled \"Donor 1\" in row 2"
 
     shown = [Sample { id: "S1", group: "Donor 1" }, Sample { id: "S2", group: "Donor 1" }]
-    _ = upload_and_check(ann, "a", manifest.replace("donor", "Donor"), shown, "elisa", none)
+    _ = upload_and_check(ann, "a", shown, manifest: manifest.replace("donor", "Donor"))
   })
 }
 
@@ -385,7 +391,7 @@ test "the micro sign and mu are one group, headings ignore case, and ids don't" 
   with_server(() => {
     manifest = "Sample ID,GROUP\nS1,10 \u{b5}M\ns1,10 \u{3bc}M\n"
     shown = [Sample { id: "S1", group: "10 \u{b5}M" }, Sample { id: "s1", group: "10 \u{b5}M" }]
-    _ = upload_and_check(sign_up("ann"), "a", manifest, shown, "elisa", none)
+    _ = upload_and_check(sign_up("ann"), "a", shown, manifest: manifest)
   })
 }
 
@@ -393,10 +399,7 @@ test "a limit on plates that's sent the wrong way is refused, and so is a second
   with_server(() => {
     ann = sign_up("ann")
     manifest = manifest_of(samples_in_groups([50, 50, 50, 50]))
-    usual: List<multipart.Part> = [
-      :file("manifest", "samples.csv", "text/csv", manifest),
-      :field("protocol", "elisa"),
-    ]
+    usual = form_of(manifest)
     refused = [
       ("max-plates", send_form(ann, "a", usual + [:field("max-plates", "1")])),
       ("manifest2", send_form(ann, "a", usual + [:file("manifest2", "more.csv", "", one_donor)])),
@@ -956,18 +959,6 @@ test "nobody else can see, use or change a technician's protocols" {
   })
 }
 
-// Uploads groups of these sizes, and checks the rules on the downloads.
-fn upload_groups(
-  client: TestClient,
-  name: Str,
-  sizes: [Int],
-  protocol: Str,
-  max_plates: Int? = none,
-) -> robot.Counts {
-  samples = samples_in_groups(sizes)
-  upload_and_check(client, name, manifest_of(samples), samples, protocol, max_plates)
-}
-
 fn map_rows(client: TestClient, run: Str) -> List<List<Text>> {
   csv.rows(client.get("/runs/{run}/plate-map.csv").body, ',')
 }
@@ -991,18 +982,20 @@ test "a run has its protocol's labelled controls, and keeps to its limit for one
   with_server(() => {
     ann = sign_up("ann")
     expect ann.put("/protocols/pcr", pcr).status() == 201
-    expect upload_groups(ann, "mon", [32, 31, 31], "pcr") == robot.Counts { plates: 1, unplaced: 0 }
+    run = upload_and_check(ann, "mon", samples_in_groups([32, 31, 31]), "pcr")
+    expect run.int_at("plates") == 1 and run.int_at("unplaced") == 0
     expect ann.get("/runs/mon").text_at("protocol") == "pcr"
     lines = map_rows(ann, "mon").map(row => row.join(","))
     expect lines.has("1,A1,control,,,POS") and lines.has("1,H12,control,,,NTC")
 
-    _ = upload_groups(ann, "two", [47, 47], "pcr")
+    _ = upload_and_check(ann, "two", samples_in_groups([47, 47]), "pcr")
     expect plate_sizes(ann, "two") == [47, 47]
-    _ = upload_groups(ann, "one", [47, 47], "pcr", 1)
+    _ = upload_and_check(ann, "one", samples_in_groups([47, 47]), "pcr", 1)
     expect left_out(ann, "one") == ["g0-46 group_too_large", "g1-46 group_too_large"]
 
     expect ann.put("/protocols/pcr", pcr.replace("H12", "G12")).status() == 200
-    expect upload_groups(ann, "moved", [47, 47], "pcr").plates == 1
+    moved = upload_and_check(ann, "moved", samples_in_groups([47, 47]), "pcr")
+    expect moved.int_at("plates") == 1
   })
 }
 
@@ -1010,7 +1003,7 @@ test "unused wells stay empty, and aren't room" {
   with_server(() => {
     ann = sign_up("ann")
     expect capacity_in(ann.put("/protocols/strips", strips())) == (23, 11)
-    _ = upload_groups(ann, "a", [10, 10, 10], "strips", 1)
+    _ = upload_and_check(ann, "a", samples_in_groups([10, 10, 10]), "strips", 1)
     expect left_out(ann, "a")
       == ["g0-8", "g0-9", "g1-8", "g1-9", "g2-7", "g2-8", "g2-9"].map(id => "{id} plates_full")
     expect map_rows(ann, "a")[1 + 4 * 8..].map(row => copy row[2]) == List.filled(64, Text("empty"))
@@ -1022,14 +1015,14 @@ test "a sample well with no neighbor counts as both colors" {
     ann = sign_up("ann")
     board = with_unused((letter, column) => (letter - 'A' + column) % 2 == 0)
     expect capacity_in(ann.put("/protocols/board", board)) == (48, 48)
-    _ = upload_groups(ann, "a", [49], "board")
+    _ = upload_and_check(ann, "a", samples_in_groups([49]), "board")
     expect plate_sizes(ann, "a") == [24, 25]
 
     cross = with_unused(
       (letter, column) => (letter, column) is not ('A', 1) | ('D', 5..=7) | ('C' | 'E', 6)
     )
     expect capacity_in(ann.put("/protocols/cross", cross)) == (6, 2)
-    expect upload_groups(ann, "b", [2, 2, 2], "cross").plates == 1
+    expect upload_and_check(ann, "b", samples_in_groups([2, 2, 2]), "cross").int_at("plates") == 1
     groups = map_rows(ann, "b").filter(row => row[1] is "A1" | "D6").map(row => copy row[4])
     expect groups[0] == groups[1]
 
@@ -1044,12 +1037,12 @@ test "a copy of a built-in protocol gets the same plate map" {
     lists =
       "\{\"blanks\":{original.json_at("blanks")},\"standards\":{original.json_at("standards")}}"
     expect ann.put("/protocols/copy", lists).status() == 201
-    for name in ["elisa", "copy"] { _ = upload_groups(ann, name, [50, 50, 50, 50], name) }
+    samples = samples_in_groups([50, 50, 50, 50])
+    for name in ["elisa", "copy"] { _ = upload_and_check(ann, name, samples, name) }
     expect map_rows(ann, "copy") == map_rows(ann, "elisa")
 
     // It's still another protocol.
-    expect upload(ann, "elisa", manifest_of(samples_in_groups([50, 50, 50, 50])), "copy").status()
-      == 409
+    expect upload(ann, "elisa", manifest_of(samples), "copy").status() == 409
   })
 }
 
@@ -1121,45 +1114,10 @@ test "a run follows one version of a protocol that's replaced or deleted during 
   })
 }
 
-fn upload_skipping(
-  client: TestClient,
-  name: Str,
-  manifest: Str,
-  skip_wells: Str,
-  protocol: Str = "elisa",
-  max_plates: Int? = none,
-) -> Reply {
-  send_form(client, name, [
-    :file("manifest", "samples.csv", "text/csv", manifest),
-    :field("protocol", protocol),
-    :field("skip_wells", skip_wells),
-    :field("max_plates", max_plates.map(limit => "{limit}") else ""),
-  ])
-}
-
-// Uploads groups of these sizes, and checks the rules on the downloads. Returns the reply.
-fn skip_and_check(
-  client: TestClient,
-  name: Str,
-  sizes: [Int],
-  skip_wells: Str,
-  protocol: Str = "elisa",
-  max_plates: Int? = none,
-) -> Reply {
-  samples = samples_in_groups(sizes)
-  run = upload_skipping(client, name, manifest_of(samples), skip_wells, protocol, max_plates)
-  expect run.status() == 201
-
-  skipped = skip_wells.split(',').map(well => Text(well.trim()))
-  expected = rules_of(client, protocol).skipping(skipped, run.int_at("max_of_one_group"))
-  _ = check_run(client, run, samples, expected, max_plates)
-  run
-}
-
 test "skipped wells are empty, and are shown wherever their run is" {
   with_server(() => {
     ann = sign_up("ann")
-    run = skip_and_check(ann, "mon", [26, 26, 26], "D7, C5")
+    run = upload_and_check(ann, "mon", samples_in_groups([26, 26, 26]), skip_wells: "D7, C5")
     expect run.int_at("plates") == 1 and run.int_at("unplaced") == 0
     expect run.json_at("skip_wells") == `["C5","D7"]` and capacity_in(run) == (78, 39)
     expect ann.get("/runs/mon").body == run.body and ann.get("/runs").json_at("runs.0") == run.body
@@ -1171,13 +1129,15 @@ test "skipped wells are empty, and are shown wherever their run is" {
 
 test "a skipped well isn't room, for a plate or for a group" {
   with_server(() => {
-    ann = sign_up("ann")
-    expect capacity_in(skip_and_check(ann, "two", [20, 20, 20, 20], "C5")) == (79, 39)
+    (ann, quarters) = (sign_up("ann"), samples_in_groups([20, 20, 20, 20]))
+    expect capacity_in(upload_and_check(ann, "two", quarters, skip_wells: "C5")) == (79, 39)
     expect plate_sizes(ann, "two") == [40, 40]
-    _ = skip_and_check(ann, "one", [20, 20, 20, 20], "C5", max_plates: 1)
+    _ = upload_and_check(ann, "one", quarters, max_plates: 1, skip_wells: "C5")
     expect left_out(ann, "one") == ["g3-19 plates_full"]
 
-    expect capacity_in(skip_and_check(ann, "halves", [39, 39], "C5,E5", max_plates: 1)) == (78, 38)
+    halves = samples_in_groups([39, 39])
+    run = upload_and_check(ann, "halves", halves, max_plates: 1, skip_wells: "C5,E5")
+    expect capacity_in(run) == (78, 38)
     expect left_out(ann, "halves") == ["g0-38 group_too_large", "g1-38 group_too_large"]
   })
 }
@@ -1185,13 +1145,13 @@ test "a skipped well isn't room, for a plate or for a group" {
 test "a run is only sent again with the same skipped wells, and nothing else skips them" {
   with_server(() => {
     (ann, manifest) = (sign_up("ann"), manifest_of(samples_in_groups([26, 26, 26])))
-    first = upload_skipping(ann, "monday", manifest, "D7, C5")
+    first = upload(ann, "monday", manifest, skip_wells: "D7, C5")
     files = files_of(ann, :monday)
     for _ in 0..2 {
-      again = upload_skipping(ann, "monday", manifest, "C5,D7")
+      again = upload(ann, "monday", manifest, skip_wells: "C5,D7")
       expect again.status() == 200 and again.body == first.body
       others =
-        ["C5", "C5,D8", "C5,D7,E9"].map(wells => upload_skipping(ann, "monday", manifest, wells))
+        ["C5", "C5,D8", "C5,D7,E9"].map(wells => upload(ann, "monday", manifest, skip_wells: wells))
       for reply in others + [upload(ann, "monday", manifest)] {
         expect reply.status() == 409 and reply.text_at("error") == "name_taken"
       }
@@ -1205,7 +1165,8 @@ test "a run is only sent again with the same skipped wells, and nothing else ski
       expect capacity_in(shown) == (80, 40) and shown.json_at("unused") == "[]"
     }
 
-    expect upload_groups(ann, "friday", [20, 20, 20, 20], "elisa").plates == 1
+    friday = upload_and_check(ann, "friday", samples_in_groups([20, 20, 20, 20]))
+    expect friday.int_at("plates") == 1
   })
 }
 
@@ -1215,14 +1176,14 @@ test "an unused well may be skipped, but a sample well has to remain" {
   with_server(() => {
     ann = sign_up("ann")
     saved = ann.put("/protocols/tiny", tiny()).body
-    run = skip_and_check(ann, "a", [2, 2], "H12,A1", "tiny")
+    run = upload_and_check(ann, "a", samples_in_groups([2, 2]), "tiny", skip_wells: "H12,A1")
     expect run.json_at("skip_wells") == `["A1","H12"]` and capacity_in(run) == (3, 1)
     placed = map_rows(ann, "a").filter(row => row[2] == "sample").map(row => "{row[0]} {row[4]}")
     expect placed.sorted() == ["1 g0", "1 g1", "2 g0", "2 g1"]
 
     // The layout would be the same without H12, but the list isn't.
     manifest = manifest_of(samples_in_groups([2, 2]))
-    expect upload_skipping(ann, "a", manifest, "A1", "tiny").status() == 409
+    expect upload(ann, "a", manifest, "tiny", skip_wells: "A1").status() == 409
     expect skip_refusal(ann, "A1,B1,A2,B2", "tiny") == "leaves no sample well"
     expect ann.get("/protocols/tiny").body == saved and ann.get("/runs/a/protocol").body == saved
   })
@@ -1230,7 +1191,7 @@ test "an unused well may be skipped, but a sample well has to remain" {
 
 // Checks that a list is refused, and leaves no run. Returns the fault.
 fn skip_refusal(client: TestClient, skip_wells: Str, protocol: Str = "elisa") -> Text {
-  reply = upload_skipping(client, "bad", one_donor, skip_wells, protocol)
+  reply = upload(client, "bad", one_donor, protocol, skip_wells: skip_wells)
   expect reply.text_at("field") == "skip_wells"
   refusal(client, "bad", reply, "bad_request").trim_prefix("skip_wells: ")
 }
@@ -1266,12 +1227,13 @@ test "uploads of one protocol at the same time each skip just their own wells" {
     saved = ann.put("/protocols/tiny", tiny()).body
     lists: List<List<Text>> = [["A1"], ["B1", "A2"], []]
     replies = simulate(only: [], () => tasks.map_index(3, at => {
-      upload_skipping(ann, "run-{at}", manifest_of(samples), lists[at].join(","), "tiny", 1)
+      upload(ann, "run-{at}", manifest_of(samples), "tiny", 1, lists[at].join(","))
     }))
 
     for at, reply in replies {
       expected = rules_of(ann, "tiny").skipping(lists[at], [1, 2, 2][at])
-      expect check_run(ann, reply, samples, expected, 1).unplaced == [2, 2, 0][at]
+      check_run(ann, reply, samples, expected, 1)
+      expect reply.int_at("unplaced") == [2, 2, 0][at]
       expect ann.get("/runs/run-{at}/protocol").body == saved
     }
 
@@ -1291,16 +1253,16 @@ test "skipping any wells gives the run that a protocol without them would" (
 ) {
   set_time_limit(120s)
   with_server(() => {
-    (ann, sizes) = (sign_up("ann"), groups.map(size => Int(size)))
+    (ann, samples) = (sign_up("ann"), samples_in_groups(groups.map(size => Int(size))))
     var rng = random.new(seed), wells = built_in.protocol().sample_wells()
     rng.shuffle(edit wells)
     skipped = wells[..1 + rng.below(wells.size - 1)].map(well => well_name(well))
-    run = skip_and_check(ann, "skips", sizes, skipped.join(","), built_in.name, max_plates)
+    run = upload_and_check(ann, "skips", samples, built_in.name, max_plates, skipped.join(","))
 
     Description { blanks, standards, .. } = Description(built_in.name, built_in.protocol())
     lists = json.object().put("blanks", blanks).put("standards", standards).put("unused", skipped)
     copied = ann.put("/protocols/copy", lists.finish())
-    _ = upload_groups(ann, "copy", sizes, "copy", max_plates)
+    _ = upload_and_check(ann, "copy", samples, "copy", max_plates)
     expect capacity_in(run) == capacity_in(copied)
     expect run.json_at("skip_wells") == copied.json_at("unused")
     expect map_rows(ann, "skips") == map_rows(ann, "copy")
@@ -1315,7 +1277,7 @@ test "a run skips nothing if its list is absent or blank, or it was saved before
 
     start(["VERSION=new"])
     expect upload(ann, "absent", manifest).status() == 201
-    expect upload_skipping(ann, "blank", manifest, "").status() == 201
+    expect upload(ann, "blank", manifest, skip_wells: "").status() == 201
     expect map_rows(ann, "absent") == map_rows(ann, "blank")
 
     // The hash is of the file that the old build sent for this manifest.
@@ -1326,8 +1288,8 @@ test "a run skips nothing if its list is absent or blank, or it was saved before
       run = ann.get("/runs/{name}")
       expect run.json_at("skip_wells") == "[]" and capacity_in(run) == (80, 40)
       expect upload(ann, name, manifest).status() == 200
-      expect upload_skipping(ann, name, manifest, "").status() == 200
-      expect upload_skipping(ann, name, manifest, "C5").status() == 409
+      expect upload(ann, name, manifest, skip_wells: "").status() == 200
+      expect upload(ann, name, manifest, skip_wells: "C5").status() == 409
     }
   })
 }
@@ -1340,15 +1302,15 @@ fn numbered(prefix: Str, from: Int, to: Int, group: Str) -> List<Sample> {
 test "the unplaced list can be the next manifest, alone or with rows added" {
   with_server(() => {
     (ann, samples) = (sign_up("ann"), numbered("-S", 0, 80, "+/-"))
-    expect upload_and_check(ann, "mon", manifest_of(samples), samples, "elisa", 1).unplaced == 40
+    expect upload_and_check(ann, "mon", samples, max_plates: 1).int_at("unplaced") == 40
 
     list = ann.get("/runs/mon/unplaced.csv").body
     expect list.contains("'-S40") and list.contains("'+/-")
-    expect upload_and_check(ann, "tue", list, samples[40..], "elisa", none).plates == 1
+    expect upload_and_check(ann, "tue", samples[40..], manifest: list).int_at("plates") == 1
 
     added = numbered("N", 0, 40, "+/-")
     longer = list + added.map(sample => "{sample.id},+/-,\n").join("")
-    _ = upload_and_check(ann, "wed", longer, samples[40..] + added, "elisa", none)
+    _ = upload_and_check(ann, "wed", samples[40..] + added, manifest: longer)
     expect plate_sizes(ann, "wed") == [40, 40]
     expect ann.get("/runs/wed/manifest.csv").body == longer
   })
@@ -1369,7 +1331,7 @@ test "a group is kept apart when its hyphen was pasted as a dash or a minus sign
     ann = sign_up("ann")
     (first, second) = each(("IL-6", "IL\u{2013}6"), ("+/\u{2212}", "+/-"))
     typed = numbered("S", 0, 40, first) + numbered("S", 40, 80, second)
-    _ = upload_and_check(ann, "a", manifest_of(typed), numbered("S", 0, 80, first), "elisa", none)
+    _ = upload_and_check(ann, "a", numbered("S", 0, 80, first), manifest: manifest_of(typed))
     expect plate_sizes(ann, "a") == [40, 40]
   })
 }
@@ -1437,7 +1399,7 @@ test "each technician's runs stay as they were saved, whatever anyone does next"
       match action {
         :save(who, name, sent) => {
           (client, manifest) = (clients[Int(who)], sent.manifest(who))
-          limit = if sent.is_limited { "1" } else { "" }
+          limit = if sent.is_limited { some(1) } else { none }
           status = upload(client, name.name, manifest, sent.protocol.name, limit).status()
           if model.get((who, name)) is some((saved, _)) {
             expect status == if saved == sent { 200 } else { 409 }
