@@ -10,8 +10,11 @@ import tasks
 import url
 import server/access_test { Customer }
 import server/attachments
+import server/http { Anyone, NoLimit, SignedIn }
+import server/private_rows { Private }
 import server/request_search
 import server/rules
+import server/saved_state { Tx }
 import server/scenarios {
   Reply, TestClient, anonymous, as_user, checkpoint, count_files_containing, day, kill, power_loss,
   start, wait,
@@ -26,7 +29,7 @@ import ./plate { Plate }
 import ./protocol_routes { ProtocolList }
 import ./protocols { BuiltIn, Protocol }
 import ./robot
-import ./state { RunV1 }
+import ./state { Run, RunV1 }
 import ./wells { well_name }
 
 with scenarios
@@ -492,27 +495,18 @@ test "whatever an upload is sent with is either used or refused by name" {
 
 const genotypes = "sample_id,group\nS1,AA\nS2,Aa\n"
 
-type OldState { runs: store.Table<(Text, Text), private_rows.Private<RunV1>> = store.Table() }
-OldState is store.Tables
+// These are plate maps that earlier builds sent, for elisa runs with nothing unplaced. The build
+// of version 1 sent `pair`, and builds of version 2 sent the others.
+const earlier_maps = embed "earlier_maps/"
 
-OldState is saved_state.Stored {
-  keeps_members = true
-  keeps_files = true
-  fn rules(_before: OldState, _after: OldState, edit _tx: saved_state.Tx) {}
-}
-
-const old_database = saved_state.Database<OldState>.new()
-
-// These are plate maps that earlier builds sent, for elisa runs with nothing unplaced.
-const old_maps = embed "old_maps/"
-
-fn old_map(name: Str) -> Str {
-  (_, file) = old_maps.first_where(((path, _)) => path == "{name}.csv") else panic("it's there")
+fn earlier_map(name: Str) -> Str {
+  (_, file) = earlier_maps.first_where(((path, _)) => path == "{name}.csv") else panic("it's there")
   file.utf8() else panic("it's text")
 }
 
-fn old_layout(name: Str) -> LayoutV1 {
-  all_rows = csv.rows(old_map(name), ',') catch _ { panic("it's CSV") }
+// A run in version 1 of the format, with the layout of the earlier map that has this name.
+fn run_v1(name: Str, manifest: attachments.File, now: Moment) -> RunV1 {
+  all_rows = csv.rows(earlier_map(name), ',') catch _ { panic("it's CSV") }
   var layout = LayoutV1 { plates: [], unplaced: [] }
   for rows in all_rows[1..].chunks(96) {
     var plate = Plate(elisa)
@@ -523,59 +517,31 @@ fn old_layout(name: Str) -> LayoutV1 {
     layout.plates.push(plate)
   }
 
-  layout
-}
-
-// Saves a manifest of S1 and S2 as the service did when every protocol was built in, and it took AA
-// and Aa for one group.
-fn save_as_before(caller: http.SignedIn<Text>, name: Str, manifest: http.Body) -> http.Response {
-  var sent: Size = 0
-  attachments.create(
-    rules.caller(caller),
-    caller.id,
-    old_database.upload_folder(),
-    manifest.bytes.size,
-    () => streams.next_from(manifest.bytes, edit sent),
-    old_database,
-    (state, tx, file) => {
-      run = RunV1 {
-        created_at: tx.now,
-        manifest: file,
-        protocol: :elisa,
-        max_plates: none,
-        sample_count: 2,
-        layout: Frozen.of(old_layout("pair")),
-      }
-
-      state.runs.insert((tx.user_id, name), private_rows.Private(tx.user_id, run))
-      http.empty(204)
-    },
-  )
-}
-
-fn old_main() {
-  with saved_state.Store = old_database.open() {
-    http.serve(
-      "127.0.0.1",
-      scenarios.port,
-      http.Config {},
-      request => members.identify_caller(request, old_database.members()),
-      http.coded_errors,
-      router => {
-        router.with(members.slow, group => group.write("POST /join", join_as_before))
-        router.write("PUT /runs/:name", save_as_before)
-      },
-      store: old_database.upkeep(),
-    )
+  RunV1 {
+    created_at: now,
+    manifest,
+    protocol: :elisa,
+    max_plates: none,
+    sample_count: all_rows.count(row => row[2] == "sample"),
+    layout: Frozen.of(layout),
   }
 }
 
-fn join_as_before(_: http.Anyone<http.NoLimit>, request: http.Request) -> http.Response {
-  members.sign_up_by_name(request, old_database)
+type StateV1 { runs: store.Table<(Text, Text), Private<RunV1>> = store.Table() }
+StateV1 is store.Tables
+
+StateV1 is saved_state.Stored {
+  keeps_members = true
+  keeps_files = true
+  fn rules(_before: StateV1, _after: StateV1, edit _tx: Tx) {}
 }
 
-// A run as it was saved before wells could be skipped.
-data UnskippedRun {
+fn add_v1(edit state: StateV1, owner: Str, name: Str, run: RunV1) {
+  state.runs.insert((owner, name), Private(owner, run))
+}
+
+// A run in version 2 of the format, as that was before it gained `skip_wells`.
+data RunV2 {
   created_at: Moment,
   manifest: attachments.File,
   protocol_name: Text,
@@ -585,78 +551,70 @@ data UnskippedRun {
   layout: Frozen<Layout>,
 }
 
-UnskippedRun is store.Row {
+RunV2 is store.Row {
   version = 2
-  fn upgrade(take _old: RunV1) -> UnskippedRun { panic("its store starts empty") }
+
+  fn upgrade(take old: RunV1) -> RunV2 {
+    Run { created_at, manifest, protocol_name, protocol, max_plates, sample_count, layout, .. } =
+      Run.upgrade(old)
+    RunV2 { created_at, manifest, protocol_name, protocol, max_plates, sample_count, layout }
+  }
 }
 
-type UnskippedState {
-  runs: store.Table<(Text, Text), private_rows.Private<UnskippedRun>> = store.Table(),
-}
+// A store's State can't be generic, so each version needs its own.
+type StateV2 { runs: store.Table<(Text, Text), Private<RunV2>> = store.Table() }
+StateV2 is store.Tables
 
-UnskippedState is store.Tables
-
-UnskippedState is saved_state.Stored {
+StateV2 is saved_state.Stored {
   keeps_members = true
   keeps_files = true
-  fn rules(_before: UnskippedState, _after: UnskippedState, edit _tx: saved_state.Tx) {}
+  fn rules(_before: StateV2, _after: StateV2, edit _tx: Tx) {}
 }
 
-const unskipped_database = saved_state.Database<UnskippedState>.new()
-
-// Saves a manifest with the layout of the old map that has this name.
-fn save_unskipped(caller: http.SignedIn<Text>, name: Str, manifest: http.Body) -> http.Response {
-  layout = old_layout(name).packed()
-  var sent: Size = 0
-  attachments.create(
-    rules.caller(caller),
-    caller.id,
-    unskipped_database.upload_folder(),
-    manifest.bytes.size,
-    () => streams.next_from(manifest.bytes, edit sent),
-    unskipped_database,
-    (state, tx, file) => {
-      run = UnskippedRun {
-        created_at: tx.now,
-        manifest: file,
-        protocol_name: "elisa",
-        protocol: Frozen.of(elisa),
-        max_plates: none,
-        sample_count: layout.plates.sum(plate => plate.seats.size),
-        layout: Frozen.of(layout),
-      }
-
-      state.runs.insert((tx.user_id, name), private_rows.Private(tx.user_id, run))
-      http.empty(204)
-    },
-  )
+fn add_v2(edit state: StateV2, owner: Str, name: Str, run: RunV1) {
+  state.runs.insert((owner, name), Private(owner, RunV2.upgrade(run)))
 }
 
-fn unskipped_main() {
-  with saved_state.Store = unskipped_database.open() {
+// Stands in for an earlier build, whose state is an S. `PUT /runs/NAME` takes a manifest as its
+// body, and saves it with the layout of the earlier map of that name.
+fn serve_earlier<S: saved_state.Stored>(add_run: fn(edit S, Str, Str, RunV1)) {
+  earlier = saved_state.Database<S>.new()
+  with saved_state.Store = earlier.open() {
     http.serve(
       "127.0.0.1",
       scenarios.port,
       http.Config {},
-      request => members.identify_caller(request, unskipped_database.members()),
+      request => members.identify_caller(request, earlier.members()),
       http.coded_errors,
       router => {
-        router.with(members.slow, group => group.write("POST /join", join_unskipped))
-        router.write("PUT /runs/:name", save_unskipped)
+        router.with(members.slow, group => {
+          group.write("POST /join", (_: Anyone<NoLimit>, request: http.Request) => {
+            members.sign_up_by_name(request, earlier)
+          })
+        })
+
+        router.write("PUT /runs/:name", (caller: SignedIn<Text>, name: Str, body: http.Body) => {
+          var sent: Size = 0
+          attachments.create(
+            rules.caller(caller),
+            caller.id,
+            earlier.upload_folder(),
+            body.bytes.size,
+            () => streams.next_from(body.bytes, edit sent),
+            earlier,
+            (state, tx, file) => add_run(edit state, tx.user_id, name, run_v1(name, file, tx.now)),
+          )
+        })
       },
-      store: unskipped_database.upkeep(),
+      store: earlier.upkeep(),
     )
   }
 }
 
-fn join_unskipped(_: http.Anyone<http.NoLimit>, request: http.Request) -> http.Response {
-  members.sign_up_by_name(request, unskipped_database)
-}
-
-fn old_or_new_main() -> u8 {
-  match Env.get("VERSION") else "new" {
-    "old" => old_main() catch _ { return 1 }
-    "unskipped" => unskipped_main() catch _ { return 1 }
+fn main_of_build() -> u8 {
+  match Env.get("BUILD") else panic("each scene sets it") {
+    "v1" => serve_earlier<StateV1>(add_v1) catch _ { return 1 }
+    "v2_before_skips" => serve_earlier<StateV2>(add_v2) catch _ { return 1 }
     else => return main()
   }
 
@@ -664,56 +622,41 @@ fn old_or_new_main() -> u8 {
 }
 
 test "a saved run keeps its downloads, even if its manifest would now be refused" {
-  scenarios.run(old_or_new_main, settings: ["VERSION=old"], () => {
+  scenarios.run(main_of_build, settings: ["BUILD=v1"], () => {
     ann = sign_up("ann")
-    expect ann.put("/runs/a", genotypes, :text).status() == 204
+    expect ann.put("/runs/pair", genotypes, :text).status() == 204
 
-    start(["VERSION=new"])
-    again = upload(ann, "a", genotypes)
+    start(["BUILD=current"])
+    again = upload(ann, "pair", genotypes)
     expect again.status() == 400 and again.text_at("error") == "bad_manifest"
 
-    // The hashes are of the files that the old build sent for this run.
+    // The hashes are of the files that the build of version 1 sent for this run.
     hashes = ["plate-map", "unplaced"].map(
-      file => codec.hex(sha256.sha256(ann.get("/runs/a/{file}.csv").bytes()))
+      file => codec.hex(sha256.sha256(ann.get("/runs/pair/{file}.csv").bytes()))
     )
-    expect ann.get("/runs/a/manifest.csv").body == genotypes
+    expect ann.get("/runs/pair/manifest.csv").body == genotypes
     expect hashes[0] == "ef2795f3bed7a456e95560e4b276fafa7263ae3e40225648390cc9197943f1b5"
     expect hashes[1] == "31fdcec84d7bac68c1b30f6257bede7a567a5f54b02917fdd440c008ace672ac"
   })
 }
 
 test "a run that an earlier version saved shows its protocol, and can be sent again" {
-  scenarios.run(old_or_new_main, settings: ["VERSION=old"], () => {
+  scenarios.run(main_of_build, settings: ["BUILD=v1"], () => {
     (ann, manifest) = (sign_up("ann"), genotypes.replace("Aa", "AA"))
-    expect ann.put("/runs/a", manifest, :text).status() == 204
+    expect ann.put("/runs/pair", manifest, :text).status() == 204
 
-    start(["VERSION=new"])
-    expect ann.get("/runs/a/protocol").body == ann.get("/protocols").json_at("protocols.0")
-    expect ann.get("/runs/a").json_at("skip_wells") == "[]"
-    expect upload(ann, "a", manifest).status() == 200
-    expect upload(ann, "a", manifest, "bca").status() == 409
+    start(["BUILD=current"])
+    expect ann.get("/runs/pair/protocol").body == ann.get("/protocols").json_at("protocols.0")
+    expect ann.get("/runs/pair").json_at("skip_wells") == "[]"
+    expect upload(ann, "pair", manifest).status() == 200
+    expect upload(ann, "pair", manifest, "bca").status() == 409
   })
 }
 
 // This is the real server, with room for only 1,000 bytes of each technician's manifests.
 fn small_quota_main() -> u8 {
   options = saved_state.Options { files: attachments.Options { max_bytes_per_owner: 1_000 } }
-  {
-    with saved_state.Store = database.open(options) {
-      http.serve(
-        "127.0.0.1",
-        scenarios.port,
-        http.Config {},
-        sign_in,
-        http.coded_errors,
-        add_routes,
-        store: database.upkeep(),
-      )
-    }
-  } catch _ {
-    return 1
-  }
-
+  serve(options) catch _ { return 1 }
   0
 }
 
@@ -1271,16 +1214,16 @@ test "skipping any wells gives the run that a protocol without them would" (
 }
 
 test "a run skips nothing if its list is absent or blank, or it was saved before there were lists" {
-  scenarios.run(old_or_new_main, settings: ["VERSION=unskipped"], () => {
+  scenarios.run(main_of_build, settings: ["BUILD=v2_before_skips"], () => {
     (ann, manifest) = (sign_up("ann"), manifest_of(samples_in_groups([50, 50, 50, 50])))
     expect ann.put("/runs/fifties", manifest, :text).status() == 204
 
-    start(["VERSION=new"])
+    start(["BUILD=current"])
     expect upload(ann, "absent", manifest).status() == 201
     expect upload(ann, "blank", manifest, skip_wells: "").status() == 201
     expect map_rows(ann, "absent") == map_rows(ann, "blank")
 
-    // The hash is of the file that the old build sent for this manifest.
+    // The hash is of the file that the build before skips sent for this manifest.
     expect codec.hex(sha256.sha256(ann.get("/runs/fifties/plate-map.csv").bytes()))
       == "82dd8b3f03a4971a912acfb73610aef277d02faf121b1ba5d40f7bc2329bebfa"
 
@@ -1346,18 +1289,18 @@ test "a saved run stays as it was, even if its manifest would now be read or lai
     ("lean", manifest_of(samples_in_groups([370, 220, 210])), 800, 10),
   ]
 
-  scenarios.run(old_or_new_main, settings: ["VERSION=unskipped"], () => {
+  scenarios.run(main_of_build, settings: ["BUILD=v2_before_skips"], () => {
     ann = sign_up("ann")
     for (name, manifest, _, _) in runs {
       expect ann.put("/runs/{name}", manifest, :text).status() == 204
     }
 
-    start(["VERSION=new"])
+    start(["BUILD=current"])
     for (name, manifest, samples, plates) in runs {
       (run, again) = (ann.get("/runs/{name}"), upload(ann, name, manifest))
       expect run.int_at("samples") == samples and run.int_at("plates") == plates
       expect again.status() == 200 and again.body == run.body
-      expect ann.get("/runs/{name}/plate-map.csv").body == old_map(name)
+      expect ann.get("/runs/{name}/plate-map.csv").body == earlier_map(name)
       expect ann.get("/runs/{name}/unplaced.csv").body == list_header
       expect ann.get("/runs/{name}/manifest.csv").body == manifest
     }
