@@ -45,6 +45,11 @@ pub fn samples_in_groups(sizes: [Int]) -> List<Sample> {
   samples
 }
 
+// The samples from `{prefix}{from}` up to `{prefix}{to - 1}`, all in one group.
+pub fn numbered(prefix: Str, from: Int, to: Int, group: Str) -> List<Sample> {
+  List.filled_by(to - from, at => Sample { id: "{prefix}{from + at}", group })
+}
+
 // Returns a layout as an earlier version would have saved it.
 pub fn unpacked(layout: Layout, protocol: Protocol) -> LayoutV1 {
   plates = layout.plates.map(packed => {

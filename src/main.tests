@@ -11,68 +11,34 @@ import url
 import server/access_test { Customer }
 import server/attachments
 import server/http { Anyone, NoLimit, SignedIn }
+import server/members
 import server/private_rows { Private }
 import server/request_search
 import server/rules
 import server/saved_state { Tx }
 import server/scenarios {
-  Reply, TestClient, anonymous, as_user, checkpoint, count_files_containing, day, kill, power_loss,
-  start, wait,
+  Reply, TestClient, anonymous, checkpoint, count_files_containing, day, kill, power_loss, start,
+  wait,
 }
 import server/store
 import server/two_worlds
 import ./descriptions { Description }
-import ./helpers { as_typed, awkward_labels, elisa, manifest_of, samples_in_groups }
+import ./helpers { as_typed, awkward_labels, elisa, manifest_of, numbered, samples_in_groups }
 import ./layout { Layout, LayoutV1 }
 import ./manifest { Sample }
 import ./plate { Plate }
 import ./protocol_routes { ProtocolList }
 import ./protocols { BuiltIn, Protocol }
 import ./robot
+import ./scenes/steps {
+  built_in_names, capacity_in, check_run, files_of, form_of, left_out, log_in, map_rows, one_donor,
+  pcr, plate_sizes, refusal, rules_of, send_form, sign_up, two_donors, upload, upload_and_check,
+  wells_where, with_server, with_unused,
+}
 import ./state { Run, RunV1 }
 import ./wells { well_name }
 
 with scenarios
-
-fn with_server(scenario: fn()) { scenarios.run(main, scenario) }
-
-fn sign_up(name: Str) -> TestClient {
-  as_user(name).with_login(anonymous().post("/join", "name={name}&password={name}+password", :form))
-}
-
-fn log_in(name: Str) -> TestClient {
-  as_user(name)
-    .with_login(anonymous().post("/login", "name={name}&password={name}+password", :form))
-}
-
-fn send_form(client: TestClient, name: Str, parts: [multipart.Part]) -> Reply {
-  form = multipart.encode(parts)
-  client.with_header("content-type", form.content_type)
-    .call_with_bytes("PUT", "/runs/{name}", form.body)
-}
-
-// The two parts that every upload needs.
-fn form_of(manifest: Str, protocol: Str = "elisa") -> List<multipart.Part> {
-  [:file("manifest", "samples.csv", "text/csv", manifest), :field("protocol", protocol)]
-}
-
-// With no limit, this sends a blank `max_plates`, as a browser would.
-fn upload(
-  client: TestClient,
-  name: Str,
-  manifest: Str,
-  protocol: Str = "elisa",
-  max_plates: Int? = none,
-  skip_wells: Str? = none,
-) -> Reply {
-  typed_limit = max_plates.map(limit => "{limit}") else ""
-  var parts = form_of(manifest, protocol)
-  if skip_wells is some(list) { parts.push(:field("skip_wells", list)) }
-  send_form(client, name, parts + [:field("max_plates", typed_limit)])
-}
-
-const two_donors = "sample_id,group\nS1,donor 1\nS2,donor 1\nS3,donor 2\n"
-const one_donor = "sample_id,group\nS9,donor 9\n"
 
 test "anyone can see where each protocol puts its controls" {
   with_server(() => {
@@ -129,56 +95,6 @@ test "an upload needs a plain name, a manifest, a protocol and someone who is si
 
     expect upload(anonymous(), "a", one_donor).status() == 401
   })
-}
-
-// Uploads a new run of these samples, and checks the rules on what a technician then downloads. A
-// `manifest` is sent in their place, and has to be read as just these samples.
-fn upload_and_check(
-  client: TestClient,
-  name: Str,
-  samples: [Sample],
-  protocol: Str = "elisa",
-  max_plates: Int? = none,
-  skip_wells: Str? = none,
-  manifest: Str? = none,
-) -> Reply {
-  run = upload(client, name, manifest else manifest_of(samples), protocol, max_plates, skip_wells)
-  expect run.status() == 201
-
-  var expected = rules_of(client, protocol)
-  if skip_wells is some(list) {
-    skipped = list.split(',').map(well => Text(well.trim()))
-    expected = expected.skipping(skipped, run.int_at("max_of_one_group"))
-  }
-
-  check_run(client, run, samples, expected, max_plates)
-  run
-}
-
-fn rules_of(client: TestClient, protocol: Str) -> robot.Rules {
-  if built_in_names.has(protocol) { return robot.built_in_rules(protocol) }
-  robot.described_rules(json.decode<Description>(client.get("/protocols/{protocol}").body))
-}
-
-// Checks an upload's reply and its run's downloads.
-fn check_run(
-  client: TestClient,
-  run: Reply,
-  samples: [Sample],
-  expected: robot.Rules,
-  max_plates: Int?,
-) {
-  name = run.text_at("name")
-  counts = robot.check_downloads(
-    client.get("/runs/{name}/plate-map.csv").body,
-    client.get("/runs/{name}/unplaced.csv").body,
-    samples,
-    expected,
-    max_plates,
-  )
-  expect run.int_at("samples") == samples.size
-  expect capacity_in(run) == (96 - expected.fixed.size, expected.of_one_group)
-  expect run.int_at("plates") == counts.plates and run.int_at("unplaced") == counts.unplaced
 }
 
 test "the downloads keep controls fixed, groups apart and every sample accounted for" {
@@ -292,13 +208,6 @@ test "a bad manifest is refused with its row, and nothing is saved" {
     expect mended.status() == 201
     expect mended.int_at("samples") == 3 and mended.text_at("protocol") == "bca"
   })
-}
-
-// Checks that an upload to `name` was refused with this code, and left no run. Returns the message.
-fn refusal(client: TestClient, name: Str, reply: Reply, code: Str) -> Text {
-  expect reply.status() == 400 and reply.text_at("error") == code
-  expect client.get("/runs/{name}").status() == 404
-  reply.text_at("message")
 }
 
 fn manifest_refusal(client: TestClient, name: Str, manifest: Str) -> Text {
@@ -748,25 +657,9 @@ test "when two uploads want the same name at once, only one gets it" {
   })
 }
 
-const pcr = `{"controls":[{"well":"H12","label":"NTC"},{"well":"A1","label":"POS"}]}`
-
 const pcr_description = `{"name":"pcr","samples_per_plate":94,"max_of_one_group":46,"blanks":[],`
   + `"standards":[],"controls":[{"well":"A1","label":"POS"},{"well":"H12","label":"NTC"}],`
   + `"unused":[]}`
-
-// The names of the wells that pass a test of their row's letter and their column, as a JSON list.
-fn wells_where(is_wanted: fn(u8, Int) -> Bool) -> Text {
-  var names = List<Text>()
-  for letter in "ABCDEFGH".bytes {
-    for column in 1..=12 {
-      if is_wanted(letter, column) { names.push("{Char(letter)}{column}") }
-    }
-  }
-
-  json.encode(names)
-}
-
-fn with_unused(is_unused: fn(u8, Int) -> Bool) -> Text { "\{\"unused\":{wells_where(is_unused)}}" }
 
 fn strips() -> Text {
   standards =
@@ -778,8 +671,6 @@ fn strips() -> Text {
 fn protocol_names(client: TestClient) -> List<Text> {
   json.decode<ProtocolList>(client.get("/protocols").body).protocols.map(it => copy it.name)
 }
-
-const built_in_names: List<Text> = ["elisa", "qpcr", "bca", "viability"]
 
 test "a protocol is saved, listed by name after the built-in ones, replaced and deleted" {
   with_server(() => {
@@ -902,25 +793,6 @@ test "nobody else can see, use or change a technician's protocols" {
   })
 }
 
-fn map_rows(client: TestClient, run: Str) -> List<List<Text>> {
-  csv.rows(client.get("/runs/{run}/plate-map.csv").body, ',')
-}
-
-// How many samples each plate has, from the fewest to the most.
-fn plate_sizes(client: TestClient, run: Str) -> List<Int> {
-  plates = map_rows(client, run).filter(row => row[2] == "sample").group_by(row => copy row[0])
-  plates.map((_, rows) => Int(rows.size)).sorted()
-}
-
-fn left_out(client: TestClient, run: Str) -> List<Text> {
-  rows = csv.rows(client.get("/runs/{run}/unplaced.csv").body, ',')
-  rows[1..].map(row => "{row[0]} {row[2]}")
-}
-
-fn capacity_in(reply: Reply) -> (Int, Int) {
-  (reply.int_at("samples_per_plate"), reply.int_at("max_of_one_group"))
-}
-
 test "a run has its protocol's labelled controls, and keeps to its limit for one group" {
   with_server(() => {
     ann = sign_up("ann")
@@ -994,7 +866,7 @@ test "a run shows its own version of a protocol, and is only sent again under th
     (ann, manifest) = (sign_up("ann"), manifest_of(samples_in_groups([32, 31, 31])))
     expect ann.put("/protocols/pcr", pcr).status() == 201
     expect upload(ann, "monday", manifest, "pcr").status() == 201
-    files = files_of(ann, :monday)
+    files = files_of(ann, "monday")
     expect ann.get("/runs/monday/protocol").body == pcr_description
 
     versions: List<(Text?, Int, Text)> = [
@@ -1018,11 +890,11 @@ test "a run shows its own version of a protocol, and is only sent again under th
 
       again = upload(ann, "monday", manifest, "pcr")
       expect again.status() == status and again.body.contains(words)
-      expect files_of(ann, :monday) == files
+      expect files_of(ann, "monday") == files
 
       kill()
       start([])
-      expect files_of(ann, :monday) == files
+      expect files_of(ann, "monday") == files
     }
   })
 }
@@ -1089,7 +961,7 @@ test "a run is only sent again with the same skipped wells, and nothing else ski
   with_server(() => {
     (ann, manifest) = (sign_up("ann"), manifest_of(samples_in_groups([26, 26, 26])))
     first = upload(ann, "monday", manifest, skip_wells: "D7, C5")
-    files = files_of(ann, :monday)
+    files = files_of(ann, "monday")
     for _ in 0..2 {
       again = upload(ann, "monday", manifest, skip_wells: "C5,D7")
       expect again.status() == 200 and again.body == first.body
@@ -1101,7 +973,7 @@ test "a run is only sent again with the same skipped wells, and nothing else ski
 
       kill()
       start([])
-      expect files_of(ann, :monday) == files
+      expect files_of(ann, "monday") == files
     }
 
     for shown in [ann.get("/runs/monday/protocol"), ann.get("/protocols/elisa")] {
@@ -1237,11 +1109,6 @@ test "a run skips nothing if its list is absent or blank, or it was saved before
   })
 }
 
-// The samples from `{prefix}{from}` up to `{prefix}{to - 1}`, all in one group.
-fn numbered(prefix: Str, from: Int, to: Int, group: Str) -> List<Sample> {
-  List.filled_by(to - from, at => Sample { id: "{prefix}{from + at}", group })
-}
-
 test "the unplaced list can be the next manifest, alone or with rows added" {
   with_server(() => {
     (ann, samples) = (sign_up("ann"), numbered("-S", 0, 80, "+/-"))
@@ -1325,12 +1192,6 @@ fn Upload.manifest(self, owner: Technician) -> Text {
   manifest_of(List.filled_by(size, at => Sample { id: "{owner}-{at}", group: "g" }))
 }
 
-// All that can be read of a run, with its manifest first.
-fn files_of(client: TestClient, name: Name) -> List<Text> {
-  parts = ["/manifest.csv", "/plate-map.csv", "/unplaced.csv", "/protocol", ""]
-  parts.map(part => client.get("/runs/{name}{part}").body)
-}
-
 test "each technician's runs stay as they were saved, whatever anyone does next" (
   actions: Actions,
 ) {
@@ -1347,7 +1208,7 @@ test "each technician's runs stay as they were saved, whatever anyone does next"
           if model.get((who, name)) is some((saved, _)) {
             expect status == if saved == sent { 200 } else { 409 }
           } else {
-            files = files_of(client, name)
+            files = files_of(client, name.name)
             expect status == 201 and files[0] == manifest
             model[(who, name)] = (sent, files)
           }
@@ -1375,7 +1236,7 @@ test "each technician's runs stay as they were saved, whatever anyone does next"
         expect client.get("/runs").int_at("runs.size") == model.count((key, _) => key.0 == who)
         for name in Name.all {
           match model.get((who, name)) {
-            some((_, files)) => expect files_of(client, name) == files
+            some((_, files)) => expect files_of(client, name.name) == files
             none => expect client.get("/runs/{name}/manifest.csv").status() == 404
           }
         }
