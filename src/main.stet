@@ -11,7 +11,6 @@ import server/http
 import server/members
 import server/private_rows
 import server/saved_state
-import server/verbs { Verbs }
 import ./access
 import ./accounts
 import ./protocol_routes
