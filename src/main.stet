@@ -42,7 +42,7 @@ fn sign_in(request: http.SignInRequest) -> auth.SignIn<Text> {
 fn main() { serve(saved_state.Options {}) }
 
 // HOSTS lists the names that the server answers to, and DATA is the folder for its data.
-fn serve(store_options: saved_state.Options) {
+pub fn serve(store_options: saved_state.Options) {
   system.private_file_modes()  // so that this machine's other users can't read what it saves
   host = settings.host("HOST") else "127.0.0.1"
   port = settings.port("PORT") else 8080

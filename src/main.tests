@@ -1,25 +1,20 @@
 // These tests run the real server on a simulated network, disk and clock.
 import codec
 import json
-import multipart
 import sha256
 import tasks
-import url
 import server/access_test { Customer }
-import server/attachments
 import server/request_search
-import server/saved_state
 import server/scenarios {
-  Reply, TestClient, anonymous, checkpoint, count_files_containing, day, kill, power_loss, start,
-  wait,
+  TestClient, anonymous, checkpoint, count_files_containing, day, kill, power_loss, start, wait,
 }
 import server/two_worlds
 import ./helpers { as_typed, awkward_labels, manifest_of, numbered, samples_in_groups }
 import ./manifest { Sample }
 import ./protocols { BuiltIn }
 import ./scenes/steps {
-  files_of, form_of, log_in, one_donor, pcr, plate_sizes, refusal, send_form, sign_up, two_donors,
-  upload, upload_and_check, with_server,
+  files_of, log_in, one_donor, pcr, plate_sizes, refusal, sign_up, two_donors, upload,
+  upload_and_check, with_server,
 }
 
 with scenarios
@@ -40,27 +35,6 @@ test "a run survives a crash, and its name can't be used for another" {
     expect upload(ann, "monday", two_donors, "qpcr").text_at("error") == "name_taken"
     expect upload(ann, "monday", two_donors, max_plates: 1).text_at("error") == "name_taken"
     expect upload(sign_up("bo"), "monday", one_donor).status() == 201
-  })
-}
-
-test "an upload needs a plain name, a manifest, a protocol and someone who is signed in" {
-  with_server(() => {
-    ann = sign_up("ann")
-    for name in ["a%20b", "a%22b", "a.b", "a".repeat(65)] {
-      expect upload(ann, name, one_donor).text_at("field") == "name"
-    }
-
-    expect send_form(ann, "a", [:field("manifest", one_donor)]).text_at("field") == "manifest"
-    for protocol in ["", "western", "ELISA", "p".repeat(10_000)] {
-      expect upload(ann, "a", one_donor, protocol).text_at("field") == "protocol"
-    }
-
-    for limit in ["0", "-1", "1.5", "two", "9".repeat(20)] {
-      reply = send_form(ann, "a", form_of(one_donor) + [:field("max_plates", limit)])
-      expect reply.text_at("field") == "max_plates"
-    }
-
-    expect upload(anonymous(), "a", one_donor).status() == 401
   })
 }
 
@@ -274,181 +248,6 @@ test "the micro sign and mu are one group, headings ignore case, and ids don't" 
   })
 }
 
-test "a limit on plates that's sent the wrong way is refused, and so is a second file" {
-  with_server(() => {
-    ann = sign_up("ann")
-    manifest = manifest_of(samples_in_groups([50, 50, 50, 50]))
-    usual = form_of(manifest)
-    refused = [
-      ("max-plates", send_form(ann, "a", usual + [:field("max-plates", "1")])),
-      ("manifest2", send_form(ann, "a", usual + [:file("manifest2", "more.csv", "", one_donor)])),
-      ("max_plates", send_form(ann, "a", usual + [:file("max_plates", "limit.txt", "", "1")])),
-      ("max_plates", send_form(ann, "a?max_plates=1", usual)),
-    ]
-
-    for (field, reply) in refused {
-      _ = refusal(ann, "a", reply, "bad_request")
-      expect reply.text_at("field") == field
-    }
-
-    run = send_form(ann, "a", usual + [:field("max_plates", "1")])
-    expect run.status() == 201 and run.int_at("plates") == 1 and run.int_at("unplaced") == 120
-  })
-}
-
-type SentAs = text | file | query
-data Input { name: Text, sent_as: SentAs }
-
-// Each value would be good under its own name.
-fn Input.value(self) -> Text {
-  match @name {
-    "manifest" => two_donors
-    "protocol" => "bca"
-    "skip_wells" => "C5"
-    "_charset_" => "utf-8"
-    else => "7"
-  }
-}
-
-fn send_inputs(client: TestClient, name: Str, inputs: [Input]) -> Reply {
-  values = inputs.map(input => input.value())
-  var parts = List<multipart.Part>(), query = Text("")
-  for at, input in inputs {
-    match input.sent_as {
-      :text => parts.push(:field(input.name, values[at]))
-      :file => parts.push(:file(input.name, "a.csv", "text/csv", values[at]))
-      :query => url.add_param(edit query, input.name, values[at])
-    }
-  }
-
-  send_form(client, if query.is_empty() { name } else { "{name}?{query}" }, parts)
-}
-
-// To a good upload, with or without an optional field, this adds each name in each way, at either
-// end.
-test "whatever an upload is sent with is either used or refused by name" {
-  set_time_limit(120s)
-  with_server(() => {
-    ann = sign_up("ann")
-    limit = Input { name: "max_plates", sent_as: :text }
-    skip = Input { name: "skip_wells", sent_as: :text }
-    needed: List<Input> = [
-      Input { name: "manifest", sent_as: :file },
-      Input { name: "protocol", sent_as: :text },
-    ]
-    names = [
-      "manifest",
-      "protocol",
-      "max_plates",
-      "skip_wells",
-      "Manifest",
-      "max_plates ",
-      "max_plates[]",
-      "name",
-      "_charset_",
-      "\u{e9} \"&=",
-    ]
-
-    for good in [needed, needed + [limit], needed + [skip]] {
-      for extra in names.flat_map(name => SentAs.all.map(sent_as => Input { name, sent_as })) {
-        for inputs in [[extra] + good, good + [extra]] {
-          reply = send_inputs(ann, "a", inputs)
-          if [limit, skip].has(extra) and not good.has(extra) {
-            expect reply.status() == 201 and reply.int_at("samples") == 3
-            expect reply.text_at("protocol") == "bca"
-            expect reply.json_at("max_plates") == if inputs.has(limit) { "7" } else { "null" }
-            expect reply.json_at("skip_wells") == if inputs.has(skip) { `["C5"]` } else { "[]" }
-            expect ann.delete("/runs/a").status() == 204
-          } else {
-            _ = refusal(ann, "a", reply, "bad_request")
-            expect reply.text_at("field") == extra.name
-          }
-        }
-      }
-    }
-  })
-}
-
-// This is the real server, with room for only 1,000 bytes of each technician's manifests.
-fn small_quota_main() -> u8 {
-  options = saved_state.Options { files: attachments.Options { max_bytes_per_owner: 1_000 } }
-  serve(options) catch _ { return 1 }
-  0
-}
-
-// Uploads one sample that's named after its run, in a manifest of this many bytes.
-fn upload_padded(client: TestClient, name: Str, size: Int) -> Reply {
-  upload(client, name, "sample_id,group,note\n{name},a,".pad_end(size, 'x'))
-}
-
-fn check_is_over_quota(client: TestClient, name: Str, reply: Reply) {
-  expect reply.status() == 409 and reply.text_at("error") == "conflict"
-  expect reply.text_at("message").contains("Delete some runs")
-  expect client.get("/runs/{name}").status() == 404
-}
-
-test "at the quota for manifests, a technician is told to delete some runs" {
-  scenarios.run(small_quota_main, () => {
-    ann = sign_up("ann")
-    for name in ["a", "b"] { expect upload_padded(ann, name, 400).status() == 201 }
-    check_is_over_quota(ann, "last", upload_padded(ann, "last", 400))
-    wait(day)
-    expect count_files_containing("last,a,") == 0
-
-    expect ann.delete("/runs/a").status() == 204
-    expect upload_padded(ann, "last", 400).status() == 201
-  })
-}
-
-type Slot = Int where 0 <= it <= 3
-type Hundreds = Int where 1 <= it <= 11
-type QuotaStep = send(Slot, Hundreds) | delete(Slot)
-type QuotaSteps = List<QuotaStep> where it.size <= 12
-
-test "an upload is saved if it fits the quota, and otherwise says what to do" (steps: QuotaSteps) {
-  set_time_limit(120s)
-  scenarios.run(small_quota_main, () => {
-    ann = sign_up("ann")
-    var saved = Map<Slot, Int>()
-    for step in steps {
-      match step {
-        :delete(slot) => {
-          status = ann.delete("/runs/{slot}").status()
-          expect status == if saved.swap_remove(slot) is none { 404 } else { 204 }
-        }
-        :send(slot, hundreds) => {
-          // A name that's taken is sent its own manifest again, which needs no room.
-          size = saved.get(slot) else (100 * hundreds)
-          reply = upload_padded(ann, "{slot}", size)
-          if saved.has(slot) {
-            expect reply.status() == 200
-          } else if saved.values().sum() + size <= 1_000 {
-            expect reply.status() == 201
-            saved[slot] = size
-          } else {
-            check_is_over_quota(ann, "{slot}", reply)
-          }
-        }
-      }
-    }
-  })
-}
-
-test "uploads at the same time can't take a technician past the quota, or fill another's" {
-  scenarios.run(small_quota_main, () => {
-    (ann, bo) = (sign_up("ann"), sign_up("bo"))
-    expect upload_padded(ann, "first", 600).status() == 201
-    replies = simulate(only: [], () => tasks.map_index(4, at => {
-      upload_padded(if at < 3 { ann } else { bo }, "{at}", 300)
-    }))
-
-    expect replies[..3].count(reply => reply.status() == 201) == 1 and replies[3].status() == 201
-    for at, reply in replies {
-      if reply.status() != 201 { check_is_over_quota(ann, "{at}", reply) }
-    }
-  })
-}
-
 test "when two uploads want the same name at once, only one gets it" {
   with_server(() => {
     ann = sign_up("ann")
@@ -478,16 +277,6 @@ test "the unplaced list can be the next manifest, alone or with rows added" {
     _ = upload_and_check(ann, "wed", samples[40..] + added, manifest: longer)
     expect plate_sizes(ann, "wed") == [40, 40]
     expect ann.get("/runs/wed/manifest.csv").body == longer
-  })
-}
-
-test "only an unplaced list may be over 4 MiB" {
-  with_server(() => {
-    ann = sign_up("ann")
-    rows = "\r\nS1,a,{"x".repeat(4 << 20)}"
-    refused = upload(ann, "a", "sample_id,group,note{rows}")
-    expect refused.status() == 413 and refused.text_at("error") == "too_large"
-    expect upload(ann, "a", "sample_id,group,reason{rows}").status() == 201
   })
 }
 
