@@ -4,7 +4,10 @@ import sha256
 import server/scenarios { power_loss, start }
 import ../helpers { as_typed, awkward_labels, manifest_of, numbered, samples_in_groups }
 import ../manifest { Sample }
-import ./steps { one_donor, plate_sizes, sign_up, upload, upload_and_check, with_server }
+import ./steps {
+  manifest_refusal, one_donor, plate_map_hash, plate_sizes, sign_up, upload, upload_and_check,
+  with_server,
+}
 
 with scenarios
 
@@ -60,6 +63,32 @@ test "the manifest comes back byte for byte, with the hash that the run shows" {
   })
 }
 
+test "each download is a CSV attachment, and the unplaced list has a byte order mark" {
+  with_server(() => {
+    ann = sign_up("ann")
+    expect upload(ann, "r00", one_donor).status() == 201
+    for file in ["plate-map.csv", "unplaced.csv", "manifest.csv"] {
+      reply = ann.get("/runs/r00/{file}")
+      expect reply.header("content-type") == "text/csv; charset=utf-8"
+      expect reply.header("content-disposition").starts_with("attachment; filename=\"r00-{file}\"")
+    }
+
+    expect ann.get("/runs/r00/unplaced.csv").bytes().starts_with("\u{feff}sample_id,")
+    expect ann.get("/runs/r00/plate-map.csv").bytes().starts_with("plate,")
+  })
+}
+
+// The hashes are of this version's plate maps, so that a layout can't change by accident.
+test "groups that nearly fill their limit keep their layouts" {
+  with_server(() => {
+    ann = sign_up("ann")
+    _ = upload_and_check(ann, "three", samples_in_groups([370, 220, 210]))
+    _ = upload_and_check(ann, "two", samples_in_groups([390, 390]), skip_wells: "A3,C4")
+    expect plate_map_hash(ann, "three").starts_with("7bdbdf604f1ca00c618e6ec778247913")
+    expect plate_map_hash(ann, "two").starts_with("b22563bbe87e48c07c8b819e2200c3c6")
+  })
+}
+
 test "the unplaced list can be the next manifest, alone or with rows added" {
   with_server(() => {
     (ann, samples) = (sign_up("ann"), numbered("-S", 0, 80, "+/-"))
@@ -74,5 +103,31 @@ test "the unplaced list can be the next manifest, alone or with rows added" {
     _ = upload_and_check(ann, "wed", samples[40..] + added, manifest: longer)
     expect plate_sizes(ann, "wed") == [40, 40]
     expect ann.get("/runs/wed/manifest.csv").body == longer
+  })
+}
+
+test "the unplaced list of a run that placed every sample is no manifest" {
+  with_server(() => {
+    ann = sign_up("ann")
+    expect upload(ann, "mon", one_donor).int_at("unplaced") == 0
+    list = ann.get("/runs/mon/unplaced.csv").body
+    expect manifest_refusal(ann, "tue", list) == "manifest: has no samples"
+  })
+}
+
+test "two unplaced lists can be joined, but only without the second one's header" {
+  with_server(() => {
+    ann = sign_up("ann")
+    lists = [("A", "a"), ("B", "b")].map(((prefix, group)) => {
+      run = upload_and_check(ann, group, numbered(prefix, 0, 42, group), max_plates: 1)
+      expect run.int_at("unplaced") == 2
+      ann.get("/runs/{group}/unplaced.csv").body
+    })
+
+    expect manifest_refusal(ann, "rest", lists.join("")) == "manifest: row 4: it's a second header"
+
+    second_rows = lists[1].cut('\n').1 else panic("it has a header line")
+    rest = numbered("A", 40, 42, "a") + numbered("B", 40, 42, "b")
+    _ = upload_and_check(ann, "rest", rest, manifest: "{lists[0]}{second_rows}")
   })
 }

@@ -2,13 +2,12 @@
 import server/scenarios { TestClient, checkpoint, day, wait }
 import ../helpers { manifest_of, numbered }
 import ../manifest { Sample }
-import ./steps { plate_sizes, refusal, sign_up, two_donors, upload, upload_and_check, with_server }
+import ./steps {
+  manifest_refusal, plate_sizes, refusal, sign_up, two_donors, upload, upload_and_check,
+  with_server,
+}
 
 with scenarios
-
-fn manifest_refusal(client: TestClient, name: Str, manifest: Str) -> Text {
-  refusal(client, name, upload(client, name, manifest), "bad_manifest")
-}
 
 test "a bad manifest is refused with its row, and nothing is saved" {
   with_server(() => {
@@ -36,6 +35,16 @@ test "a manifest that's joined to one with another separator is refused" {
       run = upload(ann, "run-{at}", manifest)
       expect run.status() == 201 and run.int_at("samples") == 2
     }
+  })
+}
+
+test "a row that ends in an unplaced list's reason is only read with the file's own separator" {
+  with_server(() => {
+    (ann, start_of_file) = (sign_up("ann"), "sample_id,group,reason\nsample_id|group|x,a,")
+    sample = Sample { id: "sample_id|group|x", group: "a" }
+    _ = upload_and_check(ann, "a", [sample], manifest: "{start_of_file}plates_full\n")
+    expect manifest_refusal(ann, "b", "{start_of_file}thawed\n")
+      == "manifest: row 2: it's a second header"
   })
 }
 

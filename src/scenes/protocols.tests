@@ -122,6 +122,18 @@ test "a bad protocol is refused with its fault, and changes nothing" {
   })
 }
 
+test "a standard may be written as 1.0, but not as text" {
+  with_server(() => {
+    ann = sign_up("ann")
+    saved = ann.put("/protocols/kit", `{"standards":[{"well":"A1","standard":1.0}]}`)
+    expect saved.status() == 201 and saved.json_at("standards") == `[{"well":"A1","standard":1}]`
+
+    refused = ann.put("/protocols/kit", `{"standards":[{"well":"A1","standard":"1"}]}`)
+    expect refused.status() == 400 and refused.text_at("error") == "bad_request"
+    expect refused.text_at("field") == "standards[0].standard"
+  })
+}
+
 test "a technician can keep 100 protocols, and can still replace one" {
   with_server(() => {
     ann = sign_up("ann")

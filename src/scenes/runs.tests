@@ -54,6 +54,28 @@ test "runs are listed by name, a page at a time" {
   })
 }
 
+test "a page has 50 runs, unless its limit asks for 1 to 200" {
+  set_time_limit(120s)
+  with_server(() => {
+    ann = sign_up("ann")
+    for at in 0..=50 {
+      expect upload(ann, "r{at.zero_pad(2)}", one_donor).status() == 201
+    }
+
+    first = ann.get("/runs")
+    expect first.int_at("runs.size") == 50 and first.text_at("runs.49.name") == "r49"
+    expect ann.get("/runs?from={first.text_at("next")}").text_at("runs.0.name") == "r50"
+
+    whole = ann.get("/runs?limit=200")
+    expect whole.int_at("runs.size") == 51 and whole.json_at("next") == "null"
+    for limit in [0, 201] {
+      refused = ann.get("/runs?limit={limit}")
+      expect refused.status() == 400 and refused.text_at("error") == "bad_request"
+      expect refused.text_at("field") == "limit"
+    }
+  })
+}
+
 test "a deleted run is gone with its manifest, and another run of the same file is kept" {
   with_server(() => {
     ann = sign_up("ann")

@@ -1,8 +1,10 @@
 // What the scenes share. A scene runs the real server on a simulated network, disk and clock, and
 // each other file in this folder has the scenes of one subject.
+import codec
 import csv
 import json
 import multipart
+import sha256
 import server/scenarios { Reply, TestClient, anonymous, as_user }
 import ../descriptions { Description }
 import ../helpers { manifest_of }
@@ -77,12 +79,20 @@ pub fn refusal(client: TestClient, name: Str, reply: Reply, code: Str) -> Text {
   reply.text_at("message")
 }
 
+pub fn manifest_refusal(client: TestClient, name: Str, manifest: Str) -> Text {
+  refusal(client, name, upload(client, name, manifest), "bad_manifest")
+}
+
 pub fn capacity_in(reply: Reply) -> (Int, Int) {
   (reply.int_at("samples_per_plate"), reply.int_at("max_of_one_group"))
 }
 
 pub fn map_rows(client: TestClient, run: Str) -> List<List<Text>> {
   csv.rows(client.get("/runs/{run}/plate-map.csv").body, ',')
+}
+
+pub fn plate_map_hash(client: TestClient, run: Str) -> Text {
+  codec.hex(sha256.sha256(client.get("/runs/{run}/plate-map.csv").bytes()))
 }
 
 // How many samples each plate has, from the fewest to the most.

@@ -20,7 +20,7 @@ import ../manifest { Sample }
 import ../plate { Plate }
 import ../protocols { Protocol }
 import ../state { Run, RunV1 }
-import ./steps { capacity_in, map_rows, sign_up, upload }
+import ./steps { capacity_in, map_rows, plate_map_hash, sign_up, upload }
 
 with scenarios
 
@@ -195,7 +195,7 @@ test "a run skips nothing if its list is absent or blank, or it was saved before
     expect map_rows(ann, "absent") == map_rows(ann, "blank")
 
     // The hash is of the file that the build before skips sent for this manifest.
-    expect codec.hex(sha256.sha256(ann.get("/runs/fifties/plate-map.csv").bytes()))
+    expect plate_map_hash(ann, "fifties")
       == "82dd8b3f03a4971a912acfb73610aef277d02faf121b1ba5d40f7bc2329bebfa"
 
     for name in ["fifties", "absent", "blank"] {

@@ -28,6 +28,29 @@ test "an upload needs a plain name, a manifest, a protocol and someone who is si
   })
 }
 
+test "a limit on plates is the same limit, however its number is written" {
+  with_server(() => {
+    ann = sign_up("ann")
+    replies = [" 2 ", "2", "02", "+2", "3"].map(
+      limit => send_form(ann, "a", form_of(one_donor) + [:field("max_plates", limit)])
+    )
+
+    expect replies.map(reply => reply.status()) == [201, 200, 200, 200, 409]
+    expect replies[0].json_at("max_plates") == "2" and replies[4].text_at("error") == "name_taken"
+  })
+}
+
+test "a file input that was left empty is no file" {
+  with_server(() => {
+    // The library won't write an empty file name, so that's taken out afterward.
+    form = multipart.encode(form_of(one_donor) + [:file("extra", "unnamed", "", "")])
+    reply = sign_up("ann")
+      .with_header("content-type", form.content_type)
+      .call_with_bytes("PUT", "/runs/a", form.body.replace("unnamed", ""))
+    expect reply.status() == 201
+  })
+}
+
 test "a limit on plates that's sent the wrong way is refused, and so is a second file" {
   with_server(() => {
     ann = sign_up("ann")
@@ -130,5 +153,14 @@ test "only an unplaced list may be over 4 MiB" {
     refused = upload(ann, "a", "sample_id,group,note{rows}")
     expect refused.status() == 413 and refused.text_at("error") == "too_large"
     expect upload(ann, "a", "sample_id,group,reason{rows}").status() == 201
+  })
+}
+
+test "an upload that begins with just the unplaced list's header line may be 16 MiB" {
+  set_time_limit(120s)
+  (line_end, mebibytes, status) = each(("\r\n", 5, 201), ("\n", 5, 413), ("\r\n", 16, 413))
+  with_server(() => {
+    manifest = "sample_id,group,reason{line_end}S1,a,{"x".repeat(mebibytes << 20)}"
+    expect upload(sign_up("ann"), "a", manifest).status() == status
   })
 }
