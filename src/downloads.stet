@@ -7,6 +7,7 @@ import ./layout { Layout, Unplaced }
 import ./packed_plate { PackedPlate }
 import ./plate { Content }
 import ./protocols { Protocol }
+import ./unplaced_format
 import ./wells { Well, well_count, well_name }
 
 pub spec fn is_valid_csv(sheet: csv.Writer) -> Bool {
@@ -94,31 +95,27 @@ pub spec fn lists(row: [List<u8>], entry: Unplaced) -> Bool {
 }
 
 // A row for each sample that didn't fit, in the manifest's order. A person reads this.
-pub fn unplaced_list(layout: Layout) -> csv.Writer {
-  claim is_valid_csv(result) and read_back(result).size == 1 + layout.unplaced.size
-  claim every at, entry in layout.unplaced { lists(read_back(result)[1 + at], entry) }
+pub fn unplaced_list(entries: [Unplaced]) -> csv.Writer {
+  claim is_valid_csv(result) and read_back(result).size == 1 + entries.size
+  claim every at, entry in entries { lists(read_back(result)[1 + at], entry) }
 
-  var sheet = csv.Writer.for_people(',')
-  header: [Text; 3] = ["sample_id", "group", "reason"]
+  var sheet = unplaced_format.new_sheet()
+  header = unplaced_format.header()
   add_row(edit sheet, header, proof_only([]))
   spec var rows: List<List<Text>> = [header]
-  for at, entry in layout.unplaced {
+  for at, entry in entries {
     invariant has_rows(sheet, rows) and sheet.escapes_formulas() and rows.size == 1 + at
-    invariant every done, each in layout.unplaced[..at] {
+    invariant every done, each in entries[..at] {
       rows[1 + done] == [each.sample.id, each.sample.group, each.reason.name]
     }
 
-    row: [Text; 3] = [entry.sample.id, entry.sample.group, entry.reason.name]
+    row = unplaced_format.row_for(entry)
     add_row(edit sheet, row, proof_only(rows))
     spec rows = rows + [row]
   }
 
   proof csv.written_table_reads_back(sheet.pending_text(), rows, ',', true)
   sheet
-}
-
-pub fn starts_as_unplaced_list(file: [u8]) -> Bool {
-  (file.strip_prefix("\u{feff}") else file).starts_with("sample_id,group,reason\r\n")
 }
 
 fn add_row(edit sheet: csv.Writer, row: [Text], earlier: ProofOnly<List<List<Text>>>) {

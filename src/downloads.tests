@@ -32,13 +32,13 @@ test "a labelled control shows its label, and an unused well is empty" {
 
 test "the unplaced list gives a reason, and a spreadsheet can't run its cells" {
   layout = lay_out(samples_in_groups([40]) + [formula], elisa, 1)
-  expect lines_of(unplaced_list(layout))
+  expect lines_of(unplaced_list(layout.unplaced))
     == ["sample_id,group,reason", `"'=1+1","g0","group_too_large"`]
 }
 
 fn check_downloads_of(samples: [Sample], built_in: BuiltIn, max_plates: Int?) -> robot.Counts {
   layout = lay_out(samples, built_in.protocol(), max_plates)
-  var map = plate_map(layout, built_in.protocol()), list = unplaced_list(layout)
+  var map = plate_map(layout, built_in.protocol()), list = unplaced_list(layout.unplaced)
   robot.check_downloads(
     map.take_text(),
     list.take_text(),

@@ -118,7 +118,7 @@ fn quoted(cell: Str) -> Text { "\"{cell.replace("\"", "\"\"")}\"" }
 // The unplaced list of a run that left these samples out.
 pub fn list_of(samples: [Sample]) -> Text {
   unplaced = samples.map(sample => Unplaced { sample, reason: :group_too_large })
-  var sheet = unplaced_list(LayoutV1 { plates: [], unplaced }.packed())
+  var sheet = unplaced_list(unplaced)
   "\u{feff}{sheet.take_text()}"
 }
 

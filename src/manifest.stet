@@ -2,7 +2,7 @@
 import csv
 import error
 import unicode
-import ./allotment { Reason }
+import ./unplaced_format
 
 pub const max_samples = 20_000
 const max_columns = 1_000
@@ -196,7 +196,7 @@ fn next_sample_row(edit reader: csv.Reader, header: Header, edit lines: Lines) -
   // The unplaced list puts no quotes around a bar, so only its cells count: sample_id|group|x may
   // be the id of one that was left out.
   lines.skip_to(reader.line)
-  is_listed = reader.row is [_, _, reason] and Reason.from_name(reason) is not none
+  is_listed = unplaced_format.could_be_row(reader.row)
   is_header = if is_listed { is_a_header(reader.row) } else { starts_with_header(lines.rest) }
   if is_header { fail Problem.second_header(reader.row_number) }
   true
@@ -258,20 +258,9 @@ fn read_label(cell: Str, row: Int, column: Column) -> Text {
   // Trimming would hide a line break at either end, which may be all that shows a stray quote.
   if has_line_break(cell) { fail Problem.bad_cell(row, column, :line_break) }
 
-  label = unmarked(unicode.trim(cell))
+  label = unplaced_format.unmarked(unicode.trim(cell))
   if fault_in(label) is some(fault) { fail Problem.bad_cell(row, column, fault) }
   label
-}
-
-// Returns the text that the unplaced list writes as this cell, or else the cell. The library also
-// takes off marks that the list never writes, as in '007, so its answer is written out again.
-fn unmarked(cell: Str) -> Text {
-  text = csv.unescape_formula(cell)
-  if text == cell { return text }
-
-  var sheet = csv.Writer.for_people(',')
-  sheet.write_row([text])
-  if csv.rows(sheet.take_text(), ',')[0][0] == cell { text } else { cell }
 }
 
 // These are the characters that always end a line in Unicode.

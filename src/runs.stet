@@ -21,6 +21,7 @@ import ./refusals
 import ./seating { capacity_of }
 import ./skips { read_skip_wells }
 import ./state { database, Run }
+import ./unplaced_format
 import ./wells { Well, well_name }
 
 const max_upload_bytes = 4 << 20
@@ -132,7 +133,7 @@ fn create(
 }
 
 fn check_size(body: http.Body, form: multipart.Form) {
-  is_list = form.file("manifest") is some(file) and downloads.starts_as_unplaced_list(file.content)
+  is_list = form.file("manifest") is some(file) and unplaced_format.starts_with_header(file.content)
   if body.bytes.size > max_upload_bytes and not is_list {
     fail error.new(413, "the request is too large", code: "too_large")
   }
@@ -284,6 +285,6 @@ fn send_plate_map(caller: SignedIn<Text>, request: Request, name: Str) -> Respon
 fn send_unplaced(caller: SignedIn<Text>, request: Request, name: Str) -> Response {
   database.read(request, state => {
     run = access.run(state, access.viewer_for(caller), name)
-    sheets.download("{name}-unplaced.csv", downloads.unplaced_list(run.layout))
+    sheets.download("{name}-unplaced.csv", downloads.unplaced_list(run.layout.unplaced))
   })
 }
