@@ -2,6 +2,7 @@
 import csv
 import error
 import unicode
+import ./spellings { is_unseen, key_of, looks_empty, read_the_same, visible }
 import ./unplaced_format
 
 pub const max_samples = 20_000
@@ -103,17 +104,20 @@ fn read_rows(text: Str) -> List<Sample> {
   header = read_header(edit reader)
   if swallows_a_row(reader.row, separator) { fail Problem.swallowed_row(reader.row_number) }
 
-  var samples = List<Sample>(), row_by_id = Map<Text, Int>(), spellings = Map<Text, Spelling>()
+  var samples = List<Sample>()
+  var row_by_id = Map<Text, Int>()
+  var first_spellings = Map<Text, Spelling>()
   var lines = Lines { rest: text }
   while next_sample_row(edit reader, header, edit lines) {
     invariant samples.size <= max_samples and have_distinct_ids(samples)
     invariant every sample in samples { row_by_id.has(sample.id) }
-    invariant every key, spelling in spellings {
+    invariant every key, spelling in first_spellings {
       key_of(spelling.text) returns _ and key_of(spelling.text) == key
     }
 
     invariant every sample in samples {
-      key_of(sample.group) returns _ and spellings.get(key_of(sample.group))?.text == sample.group
+      key_of(sample.group) returns _
+        and first_spellings.get(key_of(sample.group))?.text == sample.group
     }
 
     if reader.row.size != header.size {
@@ -132,7 +136,7 @@ fn read_rows(text: Str) -> List<Sample> {
     // A group is shown by its first spelling, so that has to read as this row's does. If only
     // their case differs, they may be one group, as WT and wt are, or two, as AA and Aa are.
     typed = Spelling { text: read_label(reader.row[header.group_at], row, :group), row }
-    first = spellings.get_or_insert(key_of(typed.text), typed)
+    first = first_spellings.get_or_insert(key_of(typed.text), typed)
     if not read_the_same(typed.text, first.text) { fail Problem.case_clash(typed, first) }
     samples.push(Sample { id, group: first.text })
   }
@@ -274,50 +278,3 @@ fn fault_in(label: Str) -> CellFault? {
   if label.chars.any(c => c.is_unsafe_to_print()) { return :unprintable }
   none
 }
-
-// Names that read the same, apart from case, have the same key. Text that's pasted from a page or a
-// document often has no-break spaces or invisible characters, which a technician can't see to mend.
-// The invisible ones go first, since one may be keeping an accent from its letter.
-fn key_of(name: Str) -> Text { with_hyphens(single_spaced(unicode.name_key(visible(name)))) }
-
-fn read_the_same(one: Str, other: Str) -> Bool {
-  one == other or reading_of(one) == reading_of(other)
-}
-
-// The micro sign is read as the Greek letter mu. NFKD would do that too, but also drop differences
-// that can be seen.
-fn reading_of(name: Str) -> Text {
-  unicode.nfd(with_hyphens(single_spaced(visible(name)))).replace("\u{b5}", "\u{3bc}")
-}
-
-fn visible(text: Str) -> Text {
-  claim if every c in text.chars { not unicode.is_default_ignorable(c) } { result == text }
-
-  var kept = Text("")
-  for c in text.chars {
-    invariant if every each in text.chars { not unicode.is_default_ignorable(each) } {
-      kept.bytes + _rest.bytes == text.bytes
-        and every each in _rest.chars { not unicode.is_default_ignorable(each) }
-    }
-
-    if not unicode.is_default_ignorable(c) { kept.push_char(c) }
-  }
-
-  kept
-}
-
-fn single_spaced(text: Str) -> Text { unicode.words(text).join(" ") }
-
-// A word processor may turn a hyphen into any of these dashes, or a minus sign.
-fn with_hyphens(text: Str) -> Text {
-  var plain = Text("")
-  for c in text.chars {
-    plain.push_char(if c is '\u{2010}'..='\u{2015}' | '\u{2212}' { '-' } else { c })
-  }
-
-  plain
-}
-
-fn looks_empty(cell: Str) -> Bool { cell.chars.all(c => is_unseen(c)) }
-
-fn is_unseen(c: Char) -> Bool { c.is_space() or unicode.is_default_ignorable(c) }
