@@ -1,19 +1,18 @@
-// Reads a manifest: a CSV file with a row for each sample.
+// Reads a manifest, which is a CSV file with a row for each sample. manifest_rows.stet finds the
+// rows, and this module turns each into a sample.
 import csv
 import error
 import unicode
-import ./spellings { is_unseen, key_of, looks_empty, read_the_same, visible }
+import ./headers { Column }
+import ./manifest_rows { Rows }
+import ./spellings { has_line_break, key_of, looks_empty, read_the_same, visible }
 import ./unplaced_format
 
 pub const max_samples = 20_000
-const max_columns = 1_000
 const max_label_bytes = 200
-const separators: [csv.Separator; 4] = [',', ';', '\t', '|']
 
 // Samples are in the same group exactly when their `group` is the same text.
 pub data Sample { id: Text, group: Text }
-
-pub type Column = sample_id | group
 
 // A row's number is the one that a spreadsheet shows beside it.
 pub type Problem =
@@ -93,22 +92,15 @@ pub fn read_samples(file: [u8]) -> List<Sample> {
   }
 
   text = file.utf8() else fail Problem.not_utf8
-  samples = read_rows(text) catch csv.ParseError(cause) { fail Problem.bad_csv(cause) }
+  samples = samples_in(text) catch csv.ParseError(cause) { fail Problem.bad_csv(cause) }
   if samples.is_empty() { fail Problem.no_samples }
   samples
 }
 
-fn read_rows(text: Str) -> List<Sample> {
-  separator = separator_of(text)
-  var reader = csv.reader(text, separator)
-  header = read_header(edit reader)
-  if swallows_a_row(reader.row, separator) { fail Problem.swallowed_row(reader.row_number) }
-
-  var samples = List<Sample>()
-  var row_by_id = Map<Text, Int>()
-  var first_spellings = Map<Text, Spelling>()
-  var lines = Lines { rest: text }
-  while next_sample_row(edit reader, header, edit lines) {
+fn samples_in(text: Str) -> List<Sample> {
+  var rows = Rows(text), samples = List<Sample>()
+  var row_by_id = Map<Text, Int>(), first_spellings = Map<Text, Spelling>()
+  while rows.next() {
     invariant samples.size <= max_samples and have_distinct_ids(samples)
     invariant every sample in samples { row_by_id.has(sample.id) }
     invariant every key, spelling in first_spellings {
@@ -120,142 +112,22 @@ fn read_rows(text: Str) -> List<Sample> {
         and first_spellings.get(key_of(sample.group))?.text == sample.group
     }
 
-    if reader.row.size != header.size {
-      fail csv.ParseError { line: reader.line, kind: :wrong_cell_count }
-    }
-
     if samples.size == max_samples { fail Problem.too_many_samples }
 
-    row = reader.row_number
-    if swallows_a_row(reader.row, separator) { fail Problem.swallowed_row(row) }
-
-    id = read_label(reader.row[header.id_at], row, :sample_id)
+    (row, (id_cell, group_cell)) = (rows.number(), rows.id_and_group())
+    id = read_label(id_cell, row, :sample_id)
     if row_by_id.get(id) is some(first_row) { fail Problem.repeated_id(row, first_row) }
     row_by_id[id] = row
 
     // A group is shown by its first spelling, so that has to read as this row's does. If only
     // their case differs, they may be one group, as WT and wt are, or two, as AA and Aa are.
-    typed = Spelling { text: read_label(reader.row[header.group_at], row, :group), row }
+    typed = Spelling { text: read_label(group_cell, row, :group), row }
     first = first_spellings.get_or_insert(key_of(typed.text), typed)
     if not read_the_same(typed.text, first.text) { fail Problem.case_clash(typed, first) }
     samples.push(Sample { id, group: first.text })
   }
 
   samples
-}
-
-// The separator is whichever one gives a header that can be used. Failing that, a guess is good
-// enough to say what's wrong with the file.
-fn separator_of(text: Str) -> csv.Separator {
-  for separator in separators {
-    var reader = csv.reader(text, separator)
-    _ = read_header(edit reader) catch _ { continue }
-    return separator
-  }
-
-  csv.guess_separator(text)
-}
-
-data Header { size: Size, id_at: Size, group_at: Size }
-
-fn read_header(edit reader: csv.Reader) -> Header {
-  reader.max_cells = max_columns
-  if not next_row(edit reader) { fail Problem.missing_column(:sample_id) }
-
-  names = reader.row.map(cell => as_heading(cell))
-  if Column.all.any(column => names.count(name => name == column.name) > 1) {
-    fail csv.ParseError { line: reader.line, kind: :duplicate_column }
-  }
-
-  Header {
-    size: names.size,
-    id_at: position_of(names, :sample_id),
-    group_at: position_of(names, :group),
-  }
-}
-
-fn as_heading(cell: Str) -> Text { key_of(cell).replace(" ", "_") }
-
-// The text from one line of the file onward.
-data Lines { rest: Str, number: Int = 1 }
-
-fn Lines.skip_to(edit self, number: Int) {
-  while @number < number {
-    @rest = @rest.cut('\n').1 else panic("the reader has seen that line")
-    @number += 1
-  }
-}
-
-// Works like `next_row`, but refuses a second header. That may have another separator, so it's
-// looked for in the file's text, even where that isn't good CSV with this one.
-fn next_sample_row(edit reader: csv.Reader, header: Header, edit lines: Lines) -> Bool {
-  has_row = next_row(edit reader, labels_at: [header.id_at, header.group_at]) catch cause {
-    lines.skip_to(reader.line)
-    if starts_with_header(lines.rest) { fail Problem.second_header(reader.row_number) }
-    fail cause
-  }
-
-  if not has_row { return false }
-
-  // The unplaced list puts no quotes around a bar, so only its cells count: sample_id|group|x may
-  // be the id of one that was left out.
-  lines.skip_to(reader.line)
-  is_listed = unplaced_format.could_be_row(reader.row)
-  is_header = if is_listed { is_a_header(reader.row) } else { starts_with_header(lines.rest) }
-  if is_header { fail Problem.second_header(reader.row_number) }
-  true
-}
-
-// Whether the first row would be a header under any of the separators.
-fn starts_with_header(text: Str) -> Bool {
-  separators.any(separator => {
-    var reader = csv.reader(text, separator)
-    reader.max_cells = max_columns
-    (reader.next() catch _ { false }) and is_a_header(reader.row)
-  })
-}
-
-// When two manifests are joined, the second may have its columns in another order.
-fn is_a_header(cells: [Text]) -> Bool {
-  Column.all.all(column => cells.any(cell => is_heading_of(cell, column)))
-}
-
-// A long note is ruled out first, since its key could take more memory than a request has.
-fn is_heading_of(cell: Str, column: Column) -> Bool {
-  var seen = 0
-  for c in cell.chars {
-    if not is_unseen(c) { seen += 1 }
-    if seen > column.name.size { return false }
-  }
-
-  cell.size >= column.name.size and as_heading(cell) == column.name
-}
-
-// Reads the next row that has anything in it, and returns whether there was one. In the columns at
-// `labels_at`, even a line break counts.
-fn next_row(edit reader: csv.Reader, labels_at: [Size] = []) -> Bool {
-  while reader.next() {
-    if not reader.row.all(cell => looks_empty(cell)) { return true }
-    if labels_at.any(at => reader.row.get(at) is some(cell) and has_line_break(cell)) {
-      return true
-    }
-  }
-
-  false
-}
-
-// To CSV, all that's between two stray quotes, such as ditto marks, is one cell. That differs from
-// a note of several lines in that more than one of the lines has enough separators to be a whole
-// row.
-fn swallows_a_row(cells: [Text], separator: csv.Separator) -> Bool {
-  if not cells.any(cell => cell.has('\n')) { return false }
-
-  mark = "{Char(separator)}"
-  cells.join(mark).split('\n').filter(line => line.count(mark) >= cells.size - 1).size > 1
-}
-
-fn position_of(names: [Text], column: Column) -> Size {
-  names.find_where(name => name == column.name) else fail Problem.missing_column(column)
 }
 
 fn read_label(cell: Str, row: Int, column: Column) -> Text {
@@ -265,11 +137,6 @@ fn read_label(cell: Str, row: Int, column: Column) -> Text {
   label = unplaced_format.unmarked(unicode.trim(cell))
   if fault_in(label) is some(fault) { fail Problem.bad_cell(row, column, fault) }
   label
-}
-
-// These are the characters that always end a line in Unicode.
-fn has_line_break(cell: Str) -> Bool {
-  cell.chars.any(c => c is '\n' | '\u{b}' | '\u{c}' | '\r' | '\u{85}' | '\u{2028}' | '\u{2029}')
 }
 
 fn fault_in(label: Str) -> CellFault? {

@@ -1,4 +1,5 @@
 import random
+import ./headers { is_a_header }
 import ./helpers { as_listed, as_typed, awkward_labels, list_of, manifest_of }
 
 // Shows each sample as id:group, or else what the technician is told.

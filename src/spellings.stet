@@ -1,4 +1,5 @@
-// When two names read the same to a person, though their characters differ.
+// How a cell reads to a person: whether there's anything to see in it, and when two names read the
+// same though their characters differ.
 import unicode
 
 // Names that read the same, apart from case, have the same key. Text that's pasted from a page or a
@@ -47,3 +48,8 @@ fn with_hyphens(text: Str) -> Text {
 pub fn looks_empty(cell: Str) -> Bool { cell.chars.all(c => is_unseen(c)) }
 
 pub fn is_unseen(c: Char) -> Bool { c.is_space() or unicode.is_default_ignorable(c) }
+
+// These are the characters that always end a line in Unicode.
+pub fn has_line_break(cell: Str) -> Bool {
+  cell.chars.any(c => c is '\n' | '\u{b}' | '\u{c}' | '\r' | '\u{85}' | '\u{2028}' | '\u{2029}')
+}
