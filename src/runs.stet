@@ -3,7 +3,6 @@ import error
 import json { Json }
 import multipart
 import streams
-import url
 import server/attachments
 import server/http { Request, Response, SignedIn }
 import server/private_rows { Private }
@@ -14,27 +13,19 @@ import ./access
 import ./allotment { PlateLimit }
 import ./descriptions { Description }
 import ./downloads
-import ./names { check_name }
 import ./plan { Plan }
-import ./protocols { Protocol }
 import ./refusals
 import ./seating { capacity_of }
-import ./skips { read_skip_wells }
 import ./state { database, Run }
-import ./unplaced_format
+import ./uploads { Upload }
 import ./wells { Well, well_name }
-
-const max_upload_bytes = 4 << 20
-
-// Any unplaced list can be a manifest. With its quotes and marks, a row may take 830 bytes.
-const max_list_upload_bytes = 16 << 20
 
 // With one sample and 95 long labels on each of 20,000 plates, a plate map is about 170 MB, and it
 // takes a few times that to write.
 const plate_map_memory = 1 << 30
 
 pub fn add_routes(edit router: http.Router<Text>) {
-  router.with(http.Options { max_body: max_list_upload_bytes }, group => {
+  router.with(http.Options { max_body: uploads.max_list_bytes }, group => {
     group.with_errors(refusals.explain, inner => inner.write("PUT /runs/:name", create))
   })
 
@@ -83,8 +74,6 @@ fn describe(name: Str, run: Run) -> RunResponse {
   }
 }
 
-// The technician names the run, so an upload that's sent again finds the first one's run, and
-// doesn't save a second.
 fn create(
   caller: SignedIn<Text>,
   request: Request,
@@ -92,27 +81,24 @@ fn create(
   body: http.Body,
   form: multipart.Form,
 ) -> Response {
-  check_size(body, form)
-  check_name(name)
-  upload = error.check_field("manifest", form.file("manifest"), "is needed, as a file")
-  protocol_name = form.fields.get("protocol") else ""
-  protocol = chosen_protocol(caller, request, protocol_name)
-  skip_wells = chosen_skip_wells(form, protocol)
-  max_plates = chosen_plate_limit(form)
-  refuse_other_inputs(request, form)
-  plan = request.compute(() => plan_for(upload.content, protocol, skip_wells, max_plates))
+  upload = uploads.read_upload(caller, request, name, body, form)
+  save(caller, name, upload) catch failure { fail with_quota_explained(failure) }
+}
 
+// The technician names the run, so an upload that's sent again finds the first one's run, and
+// doesn't save a second.
+fn save(caller: SignedIn<Text>, name: Str, upload: Upload) -> Response {
   var sent: Size = 0
   attachments.create(
     rules.caller(caller),
     caller.id,
     database.upload_folder(),
-    upload.content.size,
-    () => streams.next_from(upload.content, edit sent),
+    upload.manifest.size,
+    () => streams.next_from(upload.manifest, edit sent),
     database,
     (state, tx, file) => {
       viewer = access.writer_for(tx)
-      run = run_from(plan, protocol_name, file, tx.now)
+      run = run_from(upload.plan, upload.protocol_name, file, tx.now)
       if access.find_run(state, viewer, name) is some(saved) {
         if not is_same_upload(saved, run) {
           fail error.conflict("you have a different run with that name", code: "name_taken")
@@ -125,73 +111,13 @@ fn create(
       state.runs.insert(viewer.key(name), Private(tx.user_id, run))
       response
     },
-  ) catch failure {
-    // The library keeps the quota for manifests, and its own refusal is a bare 403.
-    if failure.server_kind() is not :over_quota { fail failure }
-    fail error.conflict("Your manifests take too much space. Delete some runs first.")
-  }
+  )
 }
 
-fn check_size(body: http.Body, form: multipart.Form) {
-  is_list = form.file("manifest") is some(file) and unplaced_format.starts_with_header(file.content)
-  if body.bytes.size > max_upload_bytes and not is_list {
-    fail error.new(413, "the request is too large", code: "too_large")
-  }
-}
-
-// An upload reads its protocol just once, so replacing or deleting that meanwhile can't affect it.
-fn chosen_protocol(caller: SignedIn<Text>, request: Request, name: Str) -> Protocol {
-  protocol =
-    database.read(request, state => access.find_protocol(state, access.viewer_for(caller), name))
-  error.check_field("protocol", protocol, "must be one that GET /protocols lists")
-}
-
-fn chosen_skip_wells(form: multipart.Form, protocol: Protocol) -> List<Well> {
-  typed = form.fields.get("skip_wells") else ""
-  read_skip_wells(typed, protocol) catch problem {
-    refusal = error.bad_request("isn't a list of wells that can be skipped", code: "bad_request")
-    fail refusals.quoting(refusal, "skip_wells", problem.message())
-  }
-}
-
-// A browser sends a blank input as an empty field.
-fn chosen_plate_limit(form: multipart.Form) -> PlateLimit? {
-  typed = (form.fields.get("max_plates") else "").trim()
-  if typed.is_empty() { return none }
-
-  limit = if typed.to_int() is some(number) { PlateLimit.of(number) } else { none }
-  error.check_field("max_plates", limit, "must be a whole number, at least 1")
-}
-
-// An input that's ignored could be a limit or a second manifest. A known one that's sent twice is
-// refused by `form.file` or `form.fields.get`.
-fn refuse_other_inputs(request: Request, form: multipart.Form) {
-  (_, query) = request.target().cut('?')
-  if url.parse_query(query else "").first() is some(parameter) {
-    fail bad_input(parameter.name, "can't be sent in the address")
-  }
-
-  for (name, _) in form.fields.all {
-    if name is not "protocol" | "skip_wells" | "max_plates" {
-      fail bad_input(name, "isn't a text field that an upload takes")
-    }
-  }
-
-  for file in form.files {
-    name = file.header.field_name
-    if name != "manifest" { fail bad_input(name, "isn't a file that an upload takes") }
-  }
-}
-
-fn bad_input(name: Str, reason: error.Sentence) -> error.Error {
-  error.with_field(error.bad_request(reason), name)
-}
-
-fn plan_for(file: [u8], protocol: Protocol, skip_wells: [Well], max_plates: PlateLimit?) -> Plan {
-  Plan(file, protocol, skip_wells, max_plates) catch problem {
-    refusal = error.bad_request(problem.sentence(), code: "bad_manifest")
-    fail refusals.quoting(refusal, "manifest", problem.message())
-  }
+// The library keeps the quota for manifests, and its own refusal is a bare 403.
+fn with_quota_explained(take failure: error.Error) -> error.Error {
+  if failure.server_kind() is not :over_quota { return failure }
+  error.conflict("Your manifests take too much space. Delete some runs first.")
 }
 
 // The claims are what the proof of `State.rules` needs to know of a new run.
