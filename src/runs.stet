@@ -164,17 +164,44 @@ fn list(caller: SignedIn<Text>, request: Request, wanted: Wanted) -> RunPage {
   })
 }
 
+// Returns what `view` makes of the caller's run with this name, or fails with 404.
+fn view_run<T: Copy + Owned>(
+  caller: SignedIn<Text>,
+  request: Request,
+  name: Str,
+  view: fn(Run) -> T,
+) -> T {
+  database.read(request, state => view(access.run(state, access.viewer_for(caller), name)))
+}
+
 fn show(caller: SignedIn<Text>, request: Request, name: Str) -> RunResponse {
-  database.read(
-    request,
-    state => describe(name, access.run(state, access.viewer_for(caller), name)),
-  )
+  view_run(caller, request, name, run => describe(name, run))
 }
 
 fn show_protocol(caller: SignedIn<Text>, request: Request, name: Str) -> Description {
-  database.read(request, state => {
-    run = access.run(state, access.viewer_for(caller), name)
-    Description(run.protocol_name, run.protocol)
+  view_run(caller, request, name, run => Description(run.protocol_name, run.protocol))
+}
+
+fn send_manifest(caller: SignedIn<Text>, edit out: http.Stream, request: Request, name: Str) {
+  attachments.send(
+    request,
+    database.upload_folder(),
+    view_run(caller, request, name, run => run.manifest),
+    sheets.content_type,
+    "{name}-manifest.csv",
+    edit out,
+  )
+}
+
+fn send_plate_map(caller: SignedIn<Text>, request: Request, name: Str) -> Response {
+  view_run(caller, request, name, run => {
+    sheets.download("{name}-plate-map.csv", downloads.plate_map(run.layout, run.protocol))
+  })
+}
+
+fn send_unplaced(caller: SignedIn<Text>, request: Request, name: Str) -> Response {
+  view_run(caller, request, name, run => {
+    sheets.download("{name}-unplaced.csv", downloads.unplaced_list(run.layout.unplaced))
   })
 }
 
@@ -185,32 +212,5 @@ fn delete(caller: SignedIn<Text>, request: Request, name: Str) -> Response {
     _ = access.run(state, viewer, name)  // This fails unless the viewer has such a run.
     state.runs.remove(viewer.key(name))
     http.empty(204)
-  })
-}
-
-fn send_manifest(caller: SignedIn<Text>, edit out: http.Stream, request: Request, name: Str) {
-  file =
-    database.read(request, state => access.run(state, access.viewer_for(caller), name).manifest)
-  attachments.send(
-    request,
-    database.upload_folder(),
-    file,
-    sheets.content_type,
-    "{name}-manifest.csv",
-    edit out,
-  )
-}
-
-fn send_plate_map(caller: SignedIn<Text>, request: Request, name: Str) -> Response {
-  database.read(request, state => {
-    run = access.run(state, access.viewer_for(caller), name)
-    sheets.download("{name}-plate-map.csv", downloads.plate_map(run.layout, run.protocol))
-  })
-}
-
-fn send_unplaced(caller: SignedIn<Text>, request: Request, name: Str) -> Response {
-  database.read(request, state => {
-    run = access.run(state, access.viewer_for(caller), name)
-    sheets.download("{name}-unplaced.csv", downloads.unplaced_list(run.layout.unplaced))
   })
 }
