@@ -3,6 +3,7 @@ import json { Json }
 import ./names { Name }
 import ./protocols { Control, Protocol }
 import ./seating { capacity_of }
+import ./well_faults { WellFault }
 import ./wells { well_count, well_name, well_named }
 
 pub data StandardWell is Json { well: Text, standard: Int }
@@ -55,7 +56,7 @@ pub data Definition is Json {
 // A well as it was typed, with its path in the JSON.
 pub data Listed { well: Text, field: Text }
 
-pub type Problem = no_such_well(Listed) | listed_twice(Listed) | no_sample_well
+pub type Problem = bad_well(WellFault, Listed) | no_sample_well
 
 pub fn Definition.protocol(self) -> Protocol {
   var controls: [Control?; well_count] = [none; well_count]
@@ -73,7 +74,8 @@ pub fn Definition.protocol(self) -> Protocol {
 }
 
 fn reserve(edit controls: [Control?; well_count], name: Str, field: Str, take control: Control) {
-  well = well_named(name) else fail Problem.no_such_well(Listed { well: name, field })
-  if controls[well] is not none { fail Problem.listed_twice(Listed { well: name, field }) }
+  listed = Listed { well: name, field }
+  well = well_named(name) else fail Problem.bad_well(:no_such_well, listed)
+  if controls[well] is not none { fail Problem.bad_well(:listed_twice, listed) }
   controls[well] = control
 }

@@ -66,15 +66,16 @@ test "a well is only known by the name that the plate map gives it" {
   (listing, field) = each(listings)
   well = each("", "A", "1", "A0", "I1", "A13", "A01", "A+1", "a1", " A1", "A1 ", "1A", "\u{410}1")
   expect problem_in("\{{listing.replace("WELL", well)}}")
-    == Problem.no_such_well(Listed { well, field })
+    == Problem.bad_well(:no_such_well, Listed { well, field })
 }
 
 test "a well can't be in two lists, or twice in one" {
   second = each(1..4)
   both = "\{{listings[each(0..second)].0},{listings[second].0}}".replace("WELL", "C7")
-  expect problem_in(both) == Problem.listed_twice(Listed { well: "C7", field: listings[second].1 })
+  expect problem_in(both)
+    == Problem.bad_well(:listed_twice, Listed { well: "C7", field: listings[second].1 })
   expect problem_in(`{"unused":["A1","B1","A1"]}`)
-    == Problem.listed_twice(Listed { well: "A1", field: "unused[2]" })
+    == Problem.bad_well(:listed_twice, Listed { well: "A1", field: "unused[2]" })
 }
 
 test "a protocol needs a sample well" {

@@ -40,19 +40,13 @@ fn refuse_built_in(name: Str) {
 fn protocol_from(definition: Definition) -> Protocol {
   definition.protocol() catch problem {
     fail match problem {
-      :no_such_well(listed) => bad_well(listed, "isn't a well from A1 to H12")
-      :listed_twice(listed) => bad_well(listed, "is listed twice")
+      :bad_well(fault, listed) => {
+        refusal = error.bad_request(fault.sentence(), code: "bad_request")
+        refusals.quoting(refusal, listed.field, fault.message(listed.well))
+      }
       :no_sample_well => error.bad_request("the protocol has no sample well")
     }
   }
-}
-
-fn bad_well(listed: descriptions.Listed, fault: error.Sentence) -> error.Error {
-  refusals.quoting(
-    error.bad_request(fault, code: "bad_request"),
-    listed.field,
-    "\"{listed.well}\" {fault}",
-  )
 }
 
 pub data ProtocolList is Json { protocols: List<Description> }

@@ -1,21 +1,16 @@
 // The wells that one run leaves empty, as a technician lists them in an upload.
 import unicode
 import ./protocols { Protocol }
+import ./well_faults { WellFault }
 import ./wells { Well, are_in_order, well_named }
 
 // A well's name is as it was typed.
-pub type Problem =
-  | empty_item
-  | no_such_well(Text)
-  | listed_twice(Text)
-  | has_control(Text)
-  | no_sample_well
+pub type Problem = empty_item | bad_well(WellFault, Text) | has_control(Text) | no_sample_well
 
 pub fn Problem.message(self) -> Text {
   match self {
     :empty_item => "has an empty item"
-    :no_such_well(name) => "\"{name}\" isn't a well from A1 to H12"
-    :listed_twice(name) => "\"{name}\" is listed twice"
+    :bad_well(fault, name) => fault.message(name)
     :has_control(name) => "\"{name}\" holds one of the protocol's blanks, standards or controls"
     :no_sample_well => "leaves no sample well"
   }
@@ -35,8 +30,8 @@ pub fn read_skip_wells(typed: Str, protocol: Protocol) -> List<Well> {
 
     name = unicode.trim(item)
     if name.is_empty() { fail Problem.empty_item }
-    well = well_named(name) else fail Problem.no_such_well(name)
-    if wells.has(well) { fail Problem.listed_twice(name) }
+    well = well_named(name) else fail Problem.bad_well(:no_such_well, name)
+    if wells.has(well) { fail Problem.bad_well(:listed_twice, name) }
     if protocol.fills(well) { fail Problem.has_control(name) }
     wells.push(well)
   }

@@ -12,11 +12,11 @@ fn names_in(typed: Str, protocol: Protocol = elisa) -> List<Text> {
 expect names_in(each("", " ", "\t\r\n", "\u{a0}")) == []
 expect names_in("A10,\tD7 , C5\u{a0},H4") == ["H4", "C5", "D7", "A10"]
 expect names_in(each(",", "C5,", ",C5", "C5,,D7", "C5, ,D7")) fails Problem.empty_item
-expect names_in("C5,D7, C5") fails Problem.listed_twice("C5")
+expect names_in("C5,D7, C5") fails Problem.bad_well(:listed_twice, "C5")
 
 test "a well is only known by the name that the plate map gives it" {
   name = each("I1", "A13", "c5", "C05", "C 5", "C5 D7", "C5;D7", "C5-C7", "\u{421}5")
-  expect names_in("E5, {name}") fails Problem.no_such_well(name)
+  expect names_in("E5, {name}") fails Problem.bad_well(:no_such_well, name)
 }
 
 test "wells are put in the plate map's order, however they're listed" (seed: u64) {

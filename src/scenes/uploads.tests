@@ -11,7 +11,10 @@ test "an upload needs a plain name, a manifest, a protocol and someone who is si
   with_server(() => {
     ann = sign_up("ann")
     for name in ["a%20b", "a%22b", "a.b", "a".repeat(65)] {
-      expect upload(ann, name, one_donor).text_at("field") == "name"
+      reply = upload(ann, name, one_donor)
+      expect reply.text_at("field") == "name"
+      expect refusal(ann, name, reply, "bad_request")
+        == "name: must be 1 to 64 letters, digits, - or _"
     }
 
     expect send_form(ann, "a", [:field("manifest", one_donor)]).text_at("field") == "manifest"
