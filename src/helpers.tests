@@ -1,9 +1,8 @@
 import csv
 import random
 import ./downloads { unplaced_list }
-import ./layout { Layout, LayoutV1, Unplaced }
+import ./layout { Unplaced }
 import ./manifest { Sample }
-import ./plate { Plate }
 import ./protocols { BuiltIn, Control, Protocol }
 import ./wells { Well, well_count }
 
@@ -48,17 +47,6 @@ pub fn samples_in_groups(sizes: [Int]) -> List<Sample> {
 // The samples from `{prefix}{from}` up to `{prefix}{to - 1}`, all in one group.
 pub fn numbered(prefix: Str, from: Int, to: Int, group: Str) -> List<Sample> {
   List.filled_by(to - from, at => Sample { id: "{prefix}{from + at}", group })
-}
-
-// Returns a layout as an earlier version would have saved it.
-pub fn unpacked(layout: Layout, protocol: Protocol) -> LayoutV1 {
-  plates = layout.plates.map(packed => {
-    var plate = Plate(protocol)
-    for seat in packed.seats { plate.place(seat.well, seat.sample) }
-    plate
-  })
-
-  LayoutV1 { plates, unplaced: layout.unplaced }
 }
 
 // Labels that a manifest may have, and that a careless CSV writer or reader would change, run

@@ -15,16 +15,14 @@ import ./wells { Well }
 
 pub data Unplaced { sample: Sample, reason: Reason }
 
-// Only `lay_out` makes a new one, so its claims hold for every layout that's saved.
+// Every new run's comes from `lay_out`, and so meets that function's claims.
 pub type Layout { pub readonly plates: List<PackedPlate>, pub readonly unplaced: List<Unplaced> }
 pub Layout is store.Row
 
-// A layout as it was saved when each plate had its own copy of the controls.
-pub data LayoutV1 { plates: List<Plate>, unplaced: List<Unplaced> }
-pub LayoutV1 is store.Row
-
-pub fn LayoutV1.packed(self) -> Layout {
-  Layout { plates: @plates.map(plate => PackedPlate(plate)), unplaced: @unplaced }
+// Rebuilds a layout that an earlier version made, of which nothing is claimed. package.stet keeps
+// this for format_v1.stet.
+pub fn Layout.restored(plates: [Plate], unplaced: [Unplaced]) -> Layout {
+  Layout { plates: plates.map(plate => PackedPlate(plate)), unplaced }
 }
 
 pub spec fn Layout.times_placed(self, sample: Sample) -> Int {

@@ -21,6 +21,7 @@ pub type Plate { pub readonly wells: [Content; well_count] }
     }
   }
 
+// A run keeps PackedPlates, so this is only for format_v1.stet. The line has to be in this module.
 pub Plate is store.Row
 
 // Whether each of the protocol's controls is in its well, and there are no others.
@@ -31,16 +32,6 @@ pub fn Plate.follows(self, protocol: Protocol) -> Bool {
       none => @wells[well] is not :control(_)
     }
   }
-}
-
-// The protocol that has this plate's controls. Returns none if every well has one.
-pub fn Plate.protocol(self) -> Protocol? {
-  var controls: [Control?; well_count] = [none; well_count]
-  for well, content in @wells {
-    if content is :control(control) { controls[well] = control }
-  }
-
-  Protocol.with_controls(controls)
 }
 
 // The number of wells that hold this sample.

@@ -6,8 +6,9 @@ import server/saved_state { Tx }
 import server/store
 import ./access
 import ./allotment { PlateLimit }
-import ./layout { Layout, LayoutV1 }
-import ./protocols { BuiltIn, Protocol }
+import ./format_v1 { RunV1 }
+import ./layout { Layout }
+import ./protocols { Protocol }
 import ./wells { Well }
 
 const max_runs_per_technician = 10_000
@@ -27,33 +28,8 @@ pub data Run {
 
 pub Run is store.Row {
   version = 2
-
-  fn upgrade(take old: RunV1) -> Run {
-    // Its plates show the controls that it was laid out by, even if the built-in has changed since.
-    shown = if old.layout.plates.first() is some(plate) { plate.protocol() } else { none }
-    Run {
-      created_at: old.created_at,
-      manifest: old.manifest,
-      protocol_name: old.protocol.name,
-      protocol: Frozen.of(shown else old.protocol.protocol()),
-      max_plates: old.max_plates,
-      sample_count: old.sample_count,
-      layout: Frozen.of(old.layout.packed()),
-    }
-  }
+  fn upgrade(take old: RunV1) -> Run { old.upgraded() }
 }
-
-// A run as it was saved when every protocol was built in.
-pub data RunV1 {
-  created_at: Moment,
-  manifest: attachments.File,
-  protocol: BuiltIn,
-  max_plates: PlateLimit?,
-  sample_count: Size,
-  layout: Frozen<LayoutV1>,
-}
-
-pub RunV1 is store.Row
 
 // A row's key is its owner and its name. Only access.stet can look inside a `Private` row, so a
 // handler that finds the wrong one can't show it.

@@ -1,6 +1,6 @@
 // These tests break each rule in `State.rules` on purpose. The routes never do, so nothing else
 // would notice if a rule were weakened or removed.
-import ./helpers { bca, elisa, samples_in_groups, unpacked }
+import ./helpers { bca, elisa, samples_in_groups }
 import ./layout { lay_out }
 import ./manifest { Sample }
 
@@ -90,21 +90,6 @@ test "a run whose protocol has changed since can be kept or deleted" {
   if each(true, false) { after.runs.remove(("ann", "old")) } else { add_run(edit after, "ann", 1) }
   saved_state.run_rules(before, after, edit tx)
   expect tx.broken_rule is none
-}
-
-test "an upgraded run has the controls that its plates show, even if its built-in has changed" {
-  Run { created_at, manifest, layout, .. } = run_from("first", samples_in_groups([1]))
-  old_run = RunV1 {
-    created_at,
-    manifest,
-    protocol: :bca,
-    max_plates: none,
-    sample_count: 1,
-    layout: Frozen.of(unpacked(layout, elisa)),
-  }
-
-  run = Run.upgrade(old_run)
-  expect run.protocol_name == "bca" and run.protocol == Frozen.of(elisa) and run.layout == layout
 }
 
 test "a technician has at most 10,000 runs" {

@@ -13,13 +13,14 @@ import server/saved_state { Tx }
 import server/scenarios { start }
 import server/store
 import server/verbs { Verbs }
+import ../format_v1 { LayoutV1, RunV1 }
 import ../helpers { elisa, manifest_of, numbered, samples_in_groups }
-import ../layout { Layout, LayoutV1 }
+import ../layout { Layout }
 import ../main
 import ../manifest { Sample }
 import ../plate { Plate }
 import ../protocols { Protocol }
-import ../state { Run, RunV1 }
+import ../state { Run }
 import ./steps { capacity_in, map_rows, plate_map_hash, sign_up, upload }
 
 with scenarios
