@@ -142,15 +142,14 @@ test "two large groups take turns in each well" (
   }
 }
 
+fn share_no_corner(wells: [Well]) -> Bool {
+  wells.all(a => wells.all(b => a == b or (a % 8 - b % 8).abs() > 1 or (a / 8 - b / 8).abs() > 1))
+}
+
 test "where there's room, a group's samples don't even share a corner" {
   sizes = each([[6, 6, 6], List.filled(10, 5)])
   layout = lay_out(samples_in_groups(sizes), each(built_ins), none)
-  for group in 0..sizes.size {
-    wells = wells_of(layout, group)
-    expect wells.all(
-      a => wells.all(b => a == b or (a % 8 - b % 8).abs() > 1 or (a / 8 - b / 8).abs() > 1)
-    )
-  }
+  for group in 0..sizes.size { expect share_no_corner(wells_of(layout, group)) }
 }
 
 test "a group is spread out over a technician's own shape too" {
@@ -159,9 +158,7 @@ test "a group is spread out over a technician's own shape too" {
   layout = lay_out(samples_in_groups([4, 4]), strips, none)
   for group in 0..2 {
     wells = wells_of(layout, group)
-    expect wells.all(
-      a => wells.all(b => a == b or (a % 8 - b % 8).abs() > 1 or (a / 8 - b / 8).abs() > 1)
-    )
+    expect share_no_corner(wells)
 
     // The rim has 5 of the 23 wells.
     expect wells.count(well => is_outermost(well)) == 1
