@@ -20,14 +20,13 @@ pub spec fn Capacity.holds(self, samples: [Sample]) -> Bool {
 
 pub type Color = dark | light
 
-// Whether one of a protocol's sample `wells` counts as a color, which is 0 for dark and 1 for
-// light.
-pub spec fn counts_as(well: Well, color: Int, wells: [Well]) -> Bool {
-  (row_of(well) + column_of(well)) % 2 == color
+// Whether one of a protocol's sample `wells` counts as this color. A1 is dark.
+pub spec fn counts_as(well: Well, color: Color, wells: [Well]) -> Bool {
+  ((row_of(well) + column_of(well)) % 2 == 0) == (color is :dark)
     or not any other in wells { share_an_edge(well, other) }
 }
 
-pub spec fn count_of_color(wells: [Well], color: Int) -> Int {
+pub spec fn count_of_color(wells: [Well], color: Color) -> Int {
   wells.count(well => counts_as(well, color, wells))
 }
 
@@ -36,7 +35,7 @@ pub fn capacity_of(protocol: Protocol) -> Capacity {
   claim never panics
   claim terminates
   claim result.samples == wells.size
-  claim result.of_one_group == min(count_of_color(wells, 0), count_of_color(wells, 1))
+  claim result.of_one_group == min(count_of_color(wells, :dark), count_of_color(wells, :light))
   claim result.samples > 0 and result.of_one_group > 0
 
   Colors { dark, both, light } = colors_of(protocol)
@@ -96,18 +95,27 @@ fn colors_of(protocol: Protocol) -> Colors {
   colors
 }
 
-// Seating treats the two colors alike, so they can trade names.
-fn Colors.swapped(self) -> Colors { Colors { dark: @light, both: @both, light: @dark } }
-
 fn is_light(well: Well) -> Bool { (row_of(well) + column_of(well)) % 2 == 1 }
 
 fn touches(well: Well, others: [Well]) -> Bool { others.any(other => share_an_edge(well, other)) }
 
+// The same wells as seating sees them, which treats the two colors alike. `near` is whichever color
+// the largest group is to have, and `far` is the other.
+data Sides { near: List<Well>, both: List<Well>, far: List<Well> }
+
+fn Colors.sides(self, near: Color) -> Sides {
+  match near {
+    :dark => Sides { near: @dark, both: @both, far: @light }
+    :light => Sides { near: @light, both: @both, far: @dark }
+  }
+}
+
 // Returns a plate with all of these samples, and with their largest group on the given color.
 //
-// The wells are put in a line, from dark to light. The second largest group takes wells from its
-// back, and the others take them from its front, largest first. So the two largest each stay on one
-// color, and only one group can straddle both. The line is arranged so that its wells don't touch.
+// The wells are put in a line, from the near color to the far one. The second largest group takes
+// wells from its back, and the others take them from its front, largest first. So the two largest
+// each stay on one color, and only one group can straddle both. The line is arranged so that its
+// wells don't touch.
 pub fn seat(protocol: Protocol, samples: [Sample], largest_on: Color) -> Plate {
   proved require capacity_of(protocol).holds(samples)
   claim never panics
@@ -117,13 +125,11 @@ pub fn seat(protocol: Protocol, samples: [Sample], largest_on: Color) -> Plate {
   }
 
   (front, back) = set_second_group_aside(largest_groups_first(samples), capacity_of(protocol))
-  board = colors_of(protocol)
-  proof colors_make_a_chessboard(board, protocol.sample_wells())
-  proof swapping_keeps_the_chessboard(board)
-  colors = if largest_on is :dark { board } else { board.swapped() }
-  line = line_up(colors, front)
+  sides = colors_of(protocol).sides(near: largest_on)
+  proof sides_make_a_chessboard(colors_of(protocol), largest_on, protocol.sample_wells())
+  line = line_up(sides, front)
   wells = line[..front.size] + line.reversed()[..back.size]
-  proof both_ends_can_be_filled(protocol, colors, line, front, back, wells)
+  proof both_ends_can_be_filled(protocol, sides, line, front, back, wells)
   fill(protocol, wells, front + back)
 }
 
@@ -183,62 +189,57 @@ fn fill(protocol: Protocol, wells: [Well], samples: [Sample]) -> Plate {
 }
 
 // Puts the sample wells in an order in which `front` can take them, one after another.
-fn line_up(colors: Colors, front: [Sample]) -> List<Well> {
-  proved require colors.is_chessboard() and colors.can_take(front)
+fn line_up(sides: Sides, front: [Sample]) -> List<Well> {
+  proved require sides.is_chessboard() and sides.can_take(front)
   claim never panics
-  claim is_line_for(result, colors, front)
+  claim is_line_for(result, sides, front)
 
-  (on_dark, on_light) = straddle(colors, front)
-  (dark, light) = keep_apart(colors.dark, on_dark, colors.light, on_light)
-  proof only_the_ends_touch(colors, dark, light, on_dark, on_light, front)
-  dark.reversed() + colors.both + light
+  (on_near, on_far) = straddle(sides, front)
+  (near, far) = keep_apart(sides.near, on_near, sides.far, on_far)
+  proof only_the_ends_touch(sides, near, far, on_near, on_far, front)
+  near.reversed() + sides.both + far
 }
 
-// How many dark and light wells are taken by the group that's next when the dark ones run out.
-fn straddle(colors: Colors, front: [Sample]) -> (Size, Size) {
-  proved require colors.can_take(front)
+// How many near and far wells are taken by the group that's next when the near ones run out.
+fn straddle(sides: Sides, front: [Sample]) -> (Size, Size) {
+  proved require sides.can_take(front)
   claim never panics
-  claim can_spare(colors.dark.size, result.0, colors.light.size, result.1)
-  claim covers_straddlers(colors, front, result.0, result.1)
+  claim can_spare(sides.near.size, result.0, sides.far.size, result.1)
+  claim covers_straddlers(sides, front, result.0, result.1)
 
-  next = front.get(colors.dark.size) else return (0, 0)
+  next = front.get(sides.near.size) else return (0, 0)
   start = front.find_where(sample => sample.group == next.group) else panic("it has `next`")
   end = end_of_group(front, start)
-  (colors.dark.size - start, max(end - colors.dark.size - colors.both.size, 0))
+  (sides.near.size - start, max(end - sides.near.size - sides.both.size, 0))
 }
 
-// Reorders both colors, so that the first `on_dark` dark wells and the first `on_light` light ones
+// Reorders both colors, so that the first `on_near` near wells and the first `on_far` far ones
 // don't touch.
 //
 // Opposite ends of the plate usually do. Failing that, go through the wells in order until either
 // color has enough, and take those. They touch no more wells than the group has samples: fewer than
 // the other color's share behind, one below the last, and one to the right of each. The other
 // color can spare that many, since a group that's at least as large is on it.
-fn keep_apart(
-  dark: [Well],
-  on_dark: Size,
-  light: [Well],
-  on_light: Size,
-) -> (List<Well>, List<Well>) {
-  proved require are_in_order(dark) and are_in_order(light) and dark.size + light.size <= well_count
-  proved require every one in dark {
-    every other in light { one != other }
+fn keep_apart(near: [Well], on_near: Size, far: [Well], on_far: Size) -> (List<Well>, List<Well>) {
+  proved require are_in_order(near) and are_in_order(far) and near.size + far.size <= well_count
+  proved require every one in near {
+    every other in far { one != other }
   }
 
-  proved require can_spare(dark.size, on_dark, light.size, on_light)
+  proved require can_spare(near.size, on_near, far.size, on_far)
   claim never panics
-  claim is_permutation(result.0, dark) and is_permutation(result.1, light)
-  claim starts_are_apart(result.0, on_dark, result.1, on_light)
+  claim is_permutation(result.0, near) and is_permutation(result.1, far)
+  claim starts_are_apart(result.0, on_near, result.1, on_far)
 
-  from_the_right = dark.reversed()
-  if from_the_right[..on_dark].all(well => not touches(well, light[..on_light])) {
-    (from_the_right, light)
-  } else if dark[on_dark - 1] < light[on_light - 1] {
-    proof first_wells_touch_few(dark[..on_dark], light, on_light)
-    (dark, clear_ones_first(light, dark[..on_dark]))
+  from_the_right = near.reversed()
+  if from_the_right[..on_near].all(well => not touches(well, far[..on_far])) {
+    (from_the_right, far)
+  } else if near[on_near - 1] < far[on_far - 1] {
+    proof first_wells_touch_few(near[..on_near], far, on_far)
+    (near, clear_ones_first(far, near[..on_near]))
   } else {
-    proof first_wells_touch_few(light[..on_light], dark, on_dark)
-    (clear_ones_first(dark, light[..on_light]), light)
+    proof first_wells_touch_few(far[..on_far], near, on_near)
+    (clear_ones_first(near, far[..on_far]), far)
   }
 }
 

@@ -90,8 +90,8 @@ proof fn limit_is_half(protocol: Protocol) {
     prove share_an_edge(wells[2 * (at / 2)], wells[2 * (at / 2) + 1])
   }
 
-  prove count_of_color(wells, 1) == wells.count(well => is_light(well))
-  prove count_of_color(wells, 0) == wells.count(well => not is_light(well))
+  prove count_of_color(wells, :light) == wells.count(well => is_light(well))
+  prove count_of_color(wells, :dark) == wells.count(well => not is_light(well))
 }
 
 // The build works these out, so the proofs are about each built-in protocol's real wells.

@@ -84,8 +84,6 @@ spec fn are_sorted_by_color(colors: Colors, wells: [Well]) -> Bool {
     and colors.dark == wells.filter(well => touches(well, wells) and not is_light(well))
 }
 
-spec fn Colors.all(self) -> [Well] { @dark + @both + @light }
-
 proof fn neighbors_differ_in_color(a: Well, b: Well) {
   require share_an_edge(a, b)
   claim is_light(a) != is_light(b)
@@ -104,18 +102,18 @@ proof fn count_in_two_parts(
 proof fn colors_are_counted(colors: Colors, wells: [Well]) {
   require are_sorted_by_color(colors, wells), 0 < wells.size <= well_count
   claim colors.dark.size + colors.both.size + colors.light.size == wells.size
-  claim count_of_color(wells, 0) == colors.dark.size + colors.both.size > 0
-  claim count_of_color(wells, 1) == colors.light.size + colors.both.size > 0
+  claim count_of_color(wells, :dark) == colors.dark.size + colors.both.size > 0
+  claim count_of_color(wells, :light) == colors.light.size + colors.both.size > 0
 
   count_in_two_parts(
     wells,
-    well => counts_as(well, 0, wells),
+    well => counts_as(well, :dark, wells),
     well => touches(well, wells) and not is_light(well),
     well => not touches(well, wells),
   )
   count_in_two_parts(
     wells,
-    well => counts_as(well, 1, wells),
+    well => counts_as(well, :light, wells),
     well => touches(well, wells) and is_light(well),
     well => not touches(well, wells),
   )
@@ -131,62 +129,61 @@ spec fn are_one_color(wells: [Well]) -> Bool {
   }
 }
 
-// Whether no well is listed twice, and any two that share an edge are in `dark` and `light`.
-spec fn Colors.is_chessboard(self) -> Bool {
-  are_in_order(@dark)
-    and are_in_order(@light)
+spec fn Sides.all(self) -> [Well] { @near + @both + @far }
+
+// Whether no well is listed twice, and any two that share an edge are in `near` and `far`.
+spec fn Sides.is_chessboard(self) -> Bool {
+  are_in_order(@near)
+    and are_in_order(@far)
     and @all().all_distinct(well => well)
     and @all().size <= well_count
-    and are_one_color(@dark)
-    and are_one_color(@light)
+    and are_one_color(@near)
+    and are_one_color(@far)
     and every well in @both {
       every other in @all() { not share_an_edge(well, other) }
     }
 }
 
-proof fn colors_make_a_chessboard(colors: Colors, wells: [Well]) {
+proof fn sides_make_a_chessboard(colors: Colors, near: Color, wells: [Well]) {
   require are_sorted_by_color(colors, wells), are_in_order(wells), wells.size <= well_count
-  claim colors.is_chessboard() and is_permutation(colors.all(), wells)
 
-  prove is_permutation(colors.all(), wells)
+  spec sides = colors.sides(near)
+  claim sides.is_chessboard() and is_permutation(sides.all(), wells)
 
-  permutation_distinct(colors.all(), wells, well => well)
+  prove is_permutation(sides.all(), wells)
+
+  permutation_distinct(sides.all(), wells, well => well)
 }
 
-proof fn swapping_keeps_the_chessboard(colors: Colors) {
-  require colors.is_chessboard()
-  claim colors.swapped().is_chessboard() and is_permutation(colors.swapped().all(), colors.all())
-}
-
-spec fn Colors.can_take(self, front: [Sample]) -> Bool {
-  is_sheltered(front, @dark.size + @both.size, @all().size)
+spec fn Sides.can_take(self, front: [Sample]) -> Bool {
+  is_sheltered(front, @near.size + @both.size, @all().size)
 }
 
 // Whether each color has a group's share, and if it's on both, as many more wells as it has
 // samples.
-spec fn can_spare(dark: Int, on_dark: Int, light: Int, on_light: Int) -> Bool {
-  0 <= on_dark <= dark
-    and 0 <= on_light <= light
-    and if on_dark > 0 and on_light > 0 {
-      on_dark + on_light <= dark - on_dark and on_dark + on_light <= light - on_light
+spec fn can_spare(near: Int, on_near: Int, far: Int, on_far: Int) -> Bool {
+  0 <= on_near <= near
+    and 0 <= on_far <= far
+    and if on_near > 0 and on_far > 0 {
+      on_near + on_far <= near - on_near and on_near + on_far <= far - on_far
     }
 }
 
-// Whether any group that's on both colors is on the last `on_dark` and the first `on_light` wells.
-spec fn covers_straddlers(colors: Colors, front: [Sample], on_dark: Int, on_light: Int) -> Bool {
-  first_light = colors.dark.size + colors.both.size
-  every last in first_light..front.size {
-    every first in 0..colors.dark.size {
+// Whether any group that's on both colors is on the last `on_near` and the first `on_far` wells.
+spec fn covers_straddlers(sides: Sides, front: [Sample], on_near: Int, on_far: Int) -> Bool {
+  first_far = sides.near.size + sides.both.size
+  every last in first_far..front.size {
+    every first in 0..sides.near.size {
       if front[first].group == front[last].group {
-        first >= colors.dark.size - on_dark and last < first_light + on_light
+        first >= sides.near.size - on_near and last < first_far + on_far
       }
     }
   }
 }
 
-spec fn starts_are_apart(dark: [Well], on_dark: Int, light: [Well], on_light: Int) -> Bool {
-  on_dark <= dark.size and on_light <= light.size and every one in 0..on_dark {
-    every other in 0..on_light { not share_an_edge(dark[one], light[other]) }
+spec fn starts_are_apart(near: [Well], on_near: Int, far: [Well], on_far: Int) -> Bool {
+  on_near <= near.size and on_far <= far.size and every one in 0..on_near {
+    every other in 0..on_far { not share_an_edge(near[one], far[other]) }
   }
 }
 
@@ -207,14 +204,14 @@ proof fn first_wells_touch_few(taken: [Well], others: [Well], share: Int) {
   pigeonhole(touched, well => Int(well), suspects)
 }
 
-// Whether the line has each well once, and two that share an edge are at its dark and light ends,
+// Whether the line has each well once, and two that share an edge are at its near and far ends,
 // where `front` puts different groups.
-spec fn is_line_for(line: [Well], colors: Colors, front: [Sample]) -> Bool {
-  is_permutation(line, colors.all()) and every last in 0..line.size {
+spec fn is_line_for(line: [Well], sides: Sides, front: [Sample]) -> Bool {
+  is_permutation(line, sides.all()) and every last in 0..line.size {
     every first in 0..last {
       if share_an_edge(line[first], line[last]) {
-        first < colors.dark.size
-          and last >= colors.dark.size + colors.both.size
+        first < sides.near.size
+          and last >= sides.near.size + sides.both.size
           and (last >= front.size or front[first].group != front[last].group)
       }
     }
@@ -222,32 +219,30 @@ spec fn is_line_for(line: [Well], colors: Colors, front: [Sample]) -> Bool {
 }
 
 proof fn only_the_ends_touch(
-  colors: Colors,
-  dark: [Well],
-  light: [Well],
-  on_dark: Int,
-  on_light: Int,
+  sides: Sides,
+  near: [Well],
+  far: [Well],
+  on_near: Int,
+  on_far: Int,
   front: [Sample],
 ) {
-  require colors.is_chessboard(),
-    is_permutation(dark, colors.dark),
-    is_permutation(light, colors.light)
-  require starts_are_apart(dark, on_dark, light, on_light),
-    covers_straddlers(colors, front, on_dark, on_light)
+  require sides.is_chessboard(), is_permutation(near, sides.near), is_permutation(far, sides.far)
+  require starts_are_apart(near, on_near, far, on_far),
+    covers_straddlers(sides, front, on_near, on_far)
 
-  spec line = dark.reversed() + colors.both + light
-  claim is_line_for(line, colors, front)
+  spec line = near.reversed() + sides.both + far
+  claim is_line_for(line, sides, front)
 
-  // The dark wells are reversed, so the straddling group's are on either side of `both`.
-  prove every at in 0..dark.size {
-    line[at] == dark[dark.size - 1 - at] and is_light(line[at]) == is_light(colors.dark[0])
+  // The near wells are reversed, so the straddling group's are on either side of `both`.
+  prove every at in 0..near.size {
+    line[at] == near[near.size - 1 - at] and is_light(line[at]) == is_light(sides.near[0])
   }
 
-  first_light = dark.size + colors.both.size
+  first_far = near.size + sides.both.size
 
-  // The light wells keep their order, so the straddling group's come first.
-  prove every at in first_light..line.size {
-    line[at] == light[at - first_light] and is_light(line[at]) == is_light(colors.light[0])
+  // The far wells keep their order, so the straddling group's come first.
+  prove every at in first_far..line.size {
+    line[at] == far[at - first_far] and is_light(line[at]) == is_light(sides.far[0])
   }
 }
 
@@ -266,15 +261,15 @@ spec fn can_be_filled(protocol: Protocol, wells: [Well], samples: [Sample]) -> B
 
 proof fn both_ends_can_be_filled(
   protocol: Protocol,
-  colors: Colors,
+  sides: Sides,
   line: [Well],
   front: [Sample],
   back: [Sample],
   wells: [Well],
 ) {
-  require colors.is_chessboard(), is_line_for(line, colors, front)
-  require every well in colors.all() { protocol.control_at(well) is none }
-  require front.size + back.size <= line.size, back.size <= colors.light.size + colors.both.size
+  require sides.is_chessboard(), is_line_for(line, sides, front)
+  require every well in sides.all() { protocol.control_at(well) is none }
+  require front.size + back.size <= line.size, back.size <= sides.far.size + sides.both.size
   require every one in front {
     every other in back { one.group != other.group }
   }
