@@ -3,7 +3,6 @@ part proofs/allotment
 
 import random
 import ./manifest { Sample, count_in_group }
-import ./proofs/counting { count_up_to }
 import ./seating { Capacity }
 
 pub type PlateLimit = Int where it >= 1

@@ -7,7 +7,6 @@ part proofs/capacity, proofs/seating
 
 import ./manifest { Sample, count_in_group }
 import ./plate { Content, Plate, count_in_wells }
-import ./proofs/counting { count_up_to }
 import ./protocols { BuiltIn, Protocol }
 import ./wells { Well, are_in_order, column_of, row_of, share_an_edge, well_count }
 

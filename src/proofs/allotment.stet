@@ -126,6 +126,19 @@ proof fn joining_groups(chosen: [Int], samples: [Sample], groups: Map<Text, List
   joined_are_together(groups.entry_list(), samples)
 }
 
+// Moving a cutoff past `end` counts one more item at most, if no two have the same position.
+proof fn count_up_to<T: Exact>(
+  items: [T],
+  position: fn(T) -> Int,
+  end: Int,
+  is_counted: fn(T) -> Bool,
+) {
+  require items.all_distinct(position)
+  claim items.count(item => position(item) <= end and is_counted(item))
+    == items.count(item => position(item) < end and is_counted(item))
+      + Int(items.any(item => position(item) == end and is_counted(item)))
+}
+
 // The samples that were sent somewhere can be counted in the deck's order.
 proof fn count_in_deck(
   samples: [Sample],
