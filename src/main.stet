@@ -1,6 +1,6 @@
 // Well Plate Mapper lays out a manifest's samples on 96-well plates. accounts.stet, runs.stet and
-// protocol_routes.stet have the routes, state.stet has the data, and access.stet says who may do
-// what. NOTES.md lists the rules that must always hold.
+// protocol_routes.stet have the routes, uploads.stet reads an upload, state.stet has the data, and
+// access.stet says who may do what. NOTES.md lists the rules that must always hold.
 
 import cores
 import settings
