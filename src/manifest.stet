@@ -92,12 +92,12 @@ pub fn read_samples(file: [u8]) -> List<Sample> {
   }
 
   text = file.utf8() else fail Problem.not_utf8
-  samples = samples_in(text) catch csv.ParseError(cause) { fail Problem.bad_csv(cause) }
+  samples = read_rows(text) catch csv.ParseError(cause) { fail Problem.bad_csv(cause) }
   if samples.is_empty() { fail Problem.no_samples }
   samples
 }
 
-fn samples_in(text: Str) -> List<Sample> {
+fn read_rows(text: Str) -> List<Sample> {
   var rows = Rows(text), samples = List<Sample>()
   var row_by_id = Map<Text, Int>(), first_spellings = Map<Text, Spelling>()
   while rows.next() {
