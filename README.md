@@ -143,8 +143,8 @@ without the skipped wells:
   counts, and deleting an account deletes them.
 - A run and its manifest survive crashes and disk faults, and an upload can be sent again.
 
-The quotas are checked on every change. slow/manifest_quota.stet fills the one for manifests, and is
-run by hand. To run the proofs and the other tests, write `stet prove` and `stet test --scripts`.
+The quotas are checked at run time. slow/manifest_quota.stet fills the one for manifests, and is run
+by hand. `stet prove` runs the proofs, and `stet test --scripts` runs the other tests.
 
 ## Running the server
 
